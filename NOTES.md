@@ -1,0 +1,14 @@
+# Notes
+
+## Open questions
+- **What is a category's "exact share" of a part?** We take it to be the category's size times the part's share, over the total of the shares. It could also mean the category's size times the part's actual size, over the number of records. We keep each part's size within one of its own exact share too, so by that second reading a count is off by less than two.
+- **Should the parts of a split be shuffled?** We keep each part in the input's order, since a caller can shuffle a part but can't undo a shuffle.
+- **What if a sample asks for more records than can be drawn?** We refuse it, since a short sample could go unnoticed.
+
+## Rules that must always hold
+1. A shuffle loses nothing and repeats nothing.
+2. One seed gives one outcome, at any thread count, on any machine and in later versions.
+3. Chance is fair: every order is equally likely, and a weighted draw follows the weights.
+4. A split puts each record in exactly one part, and each category's count in each part is within one of its exact share.
+5. A record with zero weight is never sampled.
+6. A sample has as many records as I asked for, and never has one twice.

@@ -1,0 +1,3 @@
+// Shuffles, samples and splits records from one seed, with the same outcome at any thread count.
+
+pub module
