@@ -7,10 +7,10 @@ const last_batched = 1 << 20
 
 // Swaps each record with one at or before its position. One word makes the choices for three
 // records, as the digits of a number in mixed radix (Brackett-Rozinsky and Lemire, 2024).
-pub fn shuffle<T>(edit records: [T], take stream: Stream) {
+pub fn shuffle<T>(edit records: [T], choices: Stream) {
   claim is_permutation(records, old records)
 
-  var at = 1
+  var stream = copy choices, at = 1
   while at + 3 <= min(records.size, last_batched) {
     (first, second, third) = (u64(at + 1), u64(at + 2), u64(at + 3))
     word = stream.next_unbiased(first * second * third)

@@ -1,0 +1,47 @@
+// Times each job beside a copy of the same records. Its argument is the number of records.
+
+import parallel
+import random
+import shuffle
+
+type Usage {}
+
+Usage is Shown {
+  fn text(self) -> Text {
+    "give one argument, the number of records, which is at least 1000"
+  }
+}
+
+// Prints the best of three runs. `work` returns part of its result, so that it can't be skipped.
+fn time(name: Str, work: fn() -> u64) {
+  var best = 24h, check: u64 = 0
+  for _ in 0..3 {
+    start = Clock.monotonic()
+    check = work()
+    best = min(best, Clock.monotonic() - start)
+  }
+
+  Console.print("{name.pad_end(36)} {"{best.ms()}".pad_start(6)} ms  (check {check})")
+}
+
+fn main() {
+  [argument] = Env.args() else fail Usage {}
+  size = argument.to_int() else fail Usage {}
+  if size < 1000 { fail Usage {} }
+
+  var records = parallel.filled_by(size, index => u64(index))
+  time("copy, on one thread", () => records.list()[size / 2])
+  time("copy, on all threads", () => parallel.map(records, record => record)[size / 2])
+  time("shuffled", () => shuffle.shuffled(records, 1)[0])
+  time("order", () => u64(shuffle.order(size, 1)[0]))
+  time("in_place", () => {
+    shuffle.in_place(edit records, 1)
+    records[0]
+  })
+
+  time("plain Fisher-Yates, on one thread", () => {
+    var generator = random.new(1)
+    generator.shuffle(edit records)
+    records[0]
+  })
+}

@@ -1,0 +1,79 @@
+import ../tests/statistics { is_even, numbers_below }
+
+type SmallBits = Int where 0 <= it <= 4
+type SmallBlock = Int where 1 <= it <= 20
+
+fn shuffled(records: [Int], seed: u64, layout: Layout) -> List<Int> {
+  var result = copy records
+  shuffle(edit result, Stream.new(seed, :shuffling), layout)
+  result
+}
+
+// The same shuffle, with no blocks, no threads and no tricks with bits.
+fn plain_shuffled(records: [Int], seed: u64, bucket_count: Size) -> List<Int> {
+  stream = Stream.new(seed, :shuffling)
+  var buckets = List.filled(bucket_count, List<Int>())
+  for position, record in records {
+    digit = stream.child(0).word_at(position / 4) / u64(65_536).pow(position % 4)
+    buckets[Int(digit % u64(bucket_count))].push(record)
+  }
+
+  for number, edit bucket in buckets {
+    var choices = stream.child(1 + number), at = 1
+    while at < bucket.size {
+      batch = if at + 3 <= bucket.size { 3 } else { 1 }
+      var outcomes = 1
+      for position in at..at + batch { outcomes *= position + 1 }
+      outcome = choices.below(outcomes)
+      for position in at..at + batch {
+        outcomes /= position + 1
+        bucket.swap(position, outcome / outcomes % (position + 1))
+      }
+
+      at += batch
+    }
+  }
+
+  buckets.flatten()
+}
+
+test "blocks of any size give the plain version's order, and lose nothing" (
+  size: u8,
+  seed: u64,
+  bucket_bits: SmallBits,
+  block_size: SmallBlock,
+) {
+  records = numbers_below(size)
+  result = shuffled(records, seed, Layout { bucket_bits, block_size })
+  expect result == plain_shuffled(records, seed, 1 << bucket_bits)
+  expect result.sorted() == records
+}
+
+test "the real layout gives the plain version's order, around the end of a block" {
+  records = numbers_below(each(65_535, 65_536, 65_537, 200_003))
+  layout = Layout.for_size(records.size)
+  expect shuffled(records, 7, layout) == plain_shuffled(records, 7, layout.bucket_count())
+}
+
+test "every order is equally likely, across blocks and buckets" {
+  layout = Layout { bucket_bits: each(1, 3), block_size: 2 }
+  var counts = Map<List<Int>, Int>()
+  for seed in 0..12_000 {
+    counts.increment(shuffled([1, 2, 3, 4, 5], u64(seed), layout))
+  }
+
+  expect is_even(counts.values(), 120)
+}
+
+fn bucket_count_for(size: Size) -> Size { Layout.for_size(size).bucket_count() }
+
+// A change to these would change the order that a seed gives.
+test bucket_count_for {
+  0           => 1
+  65_535      => 1
+  65_536      => 32
+  1_000_000   => 128
+  100_000_000 => 1024
+  500_000_000 => 2048
+  1 << 40     => 4096
+}

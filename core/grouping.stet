@@ -1,0 +1,27 @@
+// A stable counting sort of one block's positions. It sorts two-byte offsets and not records, so
+// that its scattered writes stay in cache however large a record is.
+
+pub const max_block_size = 1 << 16
+
+pub type BlockSize = Int where 1 <= it <= max_block_size
+
+// Group g's offsets are `offsets[starts[g]..starts[g + 1]]`, in ascending order.
+pub data Grouping { offsets: List<u16>, starts: List<u32> }
+
+// Groups the offsets of `labels` by label. Each label has to be below `group_count`.
+pub fn group(labels: [u32], group_count: Size) -> Grouping {
+  require labels.size <= max_block_size
+
+  var starts = List<u32>.filled(group_count + 1, 0)
+  for label in labels { starts[Int(label) + 1] += 1 }
+  for label in 0..group_count { starts[label + 1] += starts[label] }
+
+  var offsets = List<u16>.filled(labels.size, 0), next = copy starts
+  for offset, label in labels {
+    at = next[label]
+    offsets[at] = u16(offset)
+    next[label] = at + 1
+  }
+
+  Grouping { offsets, starts }
+}
