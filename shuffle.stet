@@ -9,6 +9,17 @@ import parallel
 import ./core/buckets { Layout }
 import ./core/streams { Stream }
 
+// Why a sample was refused.
+pub type SampleError = too_few_records(available: Size)
+
+SampleError is Shown {
+  fn text(self) -> Text {
+    match self {
+      :too_few_records(available) => "the sample is too large: only {available} can be drawn"
+    }
+  }
+}
+
 // Puts the records in a random order. It uses a second copy of them while it works.
 pub fn in_place<T: Copy + Owned>(edit records: [T], seed: u64) uses nothing {
   buckets.shuffle(edit records, Stream.new(seed, :shuffling), Layout.for_size(records.size))
@@ -27,4 +38,28 @@ pub fn order(size: Size, seed: u64) -> List<Int> uses nothing {
   var indexes = parallel.filled_by(size, index => index)
   in_place(edit indexes, seed)
   indexes
+}
+
+// Draws `count` records without replacement. They're the first ones that `shuffled` would give, so
+// a larger sample from the same seed begins with the smaller one.
+pub fn sample<T: Copy + Owned>(records: [T], count: Size, seed: u64) -> List<T> fails SampleError
+    uses nothing {
+  claim fails == (count > records.size)
+  claim if succeeds { result.size == count }
+
+  pick(records, sample_indexes(records.size, count, seed))
+}
+
+// Returns the indexes of the records that `sample` would draw from a list of this size.
+pub fn sample_indexes(size: Size, count: Size, seed: u64) -> List<Int> fails SampleError
+    uses nothing {
+  claim fails == (count > size)
+  claim if succeeds { result.size == count }
+
+  if count > size { fail :too_few_records(size) }
+  buckets.first_positions(size, count, Stream.new(seed, :shuffling), Layout.for_size(size))
+}
+
+fn pick<T: Copy + Owned>(records: [T], indexes: [Int]) -> List<T> {
+  parallel.map(indexes, index => records[index])
 }

@@ -31,3 +31,16 @@ test "in a large shuffle, a record's place says nothing of its old place or its 
 
   expect is_even(moves, 400) and is_even(neighbors, 400) and is_even(low_digits, 400)
 }
+
+test "a sample is the start of the shuffle" {
+  records = numbers_below(each(10, 70_000)).map(number => "{number}")
+  count = each(0, 1, records.size / 2, records.size)
+  expect sample(records, count, 3) == shuffled(records, 3)[..count]
+}
+
+test "a sample can't be larger than its source" {
+  expect sample([1, 2], 3, 0) fails :too_few_records(2)
+  expect sample_indexes(0, 1, 0) fails :too_few_records(0)
+  expect sample_indexes(0, 0, 0).is_empty()
+  expect "{SampleError.too_few_records(2)}" == "the sample is too large: only 2 can be drawn"
+}

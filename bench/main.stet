@@ -13,7 +13,7 @@ Usage is Shown {
 }
 
 // Prints the best of three runs. `work` returns part of its result, so that it can't be skipped.
-fn time(name: Str, work: fn() -> u64) {
+fn time<E>(name: Str, work: fn() -> u64 fails E) {
   var best = 24h, check: u64 = 0
   for _ in 0..3 {
     start = Clock.monotonic()
@@ -34,6 +34,8 @@ fn main() {
   time("copy, on all threads", () => parallel.map(records, record => record)[size / 2])
   time("shuffled", () => shuffle.shuffled(records, 1)[0])
   time("order", () => u64(shuffle.order(size, 1)[0]))
+  time("sample of 1%", () => shuffle.sample(records, size / 100, 1)[0])
+  time("sample of 50%", () => shuffle.sample(records, size / 2, 1)[0])
   time("in_place", () => {
     shuffle.in_place(edit records, 1)
     records[0]

@@ -41,6 +41,34 @@ pub fn shuffle<T: Copy + Owned>(edit records: [T], stream: Stream, layout: Layou
   collect(blocks, bucket_bounds(blocks, layout.bucket_count()), stream, edit records)
 }
 
+// Returns the first `count` of the positions `0..size`, as `shuffle` would order them. It deals
+// only the positions in the buckets that it needs, and passes over the others.
+pub fn first_positions(size: Size, count: Size, stream: Stream, layout: Layout) -> List<Int> {
+  require count <= size
+
+  if count == 0 { return [] }
+
+  // With a spare bucket, the first try nearly always has enough. All the buckets always do.
+  fewest = count.ceil_div(size.ceil_div(layout.bucket_count()))
+  for kept in min(fewest + 1, layout.bucket_count())..=layout.bucket_count() {
+    blocks = parallel.filled_by(size.ceil_div(layout.block_size), number => {
+      start = number * layout.block_size
+      buckets = choose_buckets(stream, layout, start, min(layout.block_size, size - start))
+      deal_positions(start, buckets, kept)
+    })
+
+    bounds = bucket_bounds(blocks, kept)
+    if bounds[kept] >= count {
+      var positions = List.filled(bounds[kept], 0)
+      collect(blocks, bounds, stream, edit positions)
+      positions.truncate(count)
+      return positions
+    }
+  }
+
+  panic("every position is in some bucket")
+}
+
 fn dealing_stream(stream: Stream) -> Stream { stream.child(0) }
 fn bucket_stream(stream: Stream, bucket: Int) -> Stream { stream.child(1 + bucket) }
 
@@ -66,6 +94,19 @@ fn deal<T: Copy + Owned>(records: [T], buckets: [u32], layout: Layout) -> Block<
   grouping = group(buckets, layout.bucket_count())
   prefetch(records)
   Block { records: grouping.offsets.map(offset => records[offset]), starts: grouping.starts }
+}
+
+// Deals the positions from `start`, but only those that go to the first `kept` buckets.
+fn deal_positions(start: Size, buckets: [u32], kept: Size) -> Block<Int> {
+  // Storing every offset, and keeping only some, avoids a branch that can't be predicted.
+  var offsets = List<u16>.filled(buckets.size, 0), found = 0
+  for offset, bucket in buckets {
+    offsets[found] = u16(offset)
+    found += Int(Int(bucket) < kept)
+  }
+
+  grouping = group(offsets[..found].map(offset => buckets[offset]), kept)
+  Block { records: grouping.offsets.map(at => start + offsets[at]), starts: grouping.starts }
 }
 
 // Returns where each of the first `bucket_count` buckets starts in the output, and then their end.

@@ -49,6 +49,28 @@ test "blocks of any size give the plain version's order, and lose nothing" (
   expect result.sorted() == records
 }
 
+test "the first positions are those of a whole shuffle" (
+  size: u8,
+  seed: u64,
+  bucket_bits: SmallBits,
+  block_size: SmallBlock,
+) {
+  whole = plain_shuffled(numbers_below(size), seed, 1 << bucket_bits)
+  stream = Stream.new(seed, :shuffling)
+  layout = Layout { bucket_bits, block_size }
+  for count in [0, min(1, whole.size), whole.size / 3, max(0, whole.size - 1), whole.size] {
+    expect first_positions(size, count, stream, layout) == whole[..count]
+  }
+}
+
+// With so many buckets for so few records, the first ones are often empty.
+test "the first positions are found when the first try falls short" {
+  seed = u64(each(0..20))
+  layout = Layout { bucket_bits: 6, block_size: 2 }
+  whole = plain_shuffled([0, 1, 2], seed, 64)
+  expect first_positions(3, 2, Stream.new(seed, :shuffling), layout) == whole[..2]
+}
+
 test "the real layout gives the plain version's order, around the end of a block" {
   records = numbers_below(each(65_535, 65_536, 65_537, 200_003))
   layout = Layout.for_size(records.size)

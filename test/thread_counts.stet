@@ -6,7 +6,9 @@ import shuffle
 
 const size = 5_000_003
 
-fn outcomes() -> List<List<Int>> { [shuffle.order(size, 2027)] }
+fn outcomes() -> List<List<Int>> {
+  [shuffle.order(size, 2027), shuffle.sample_indexes(size, size / 10, 2027)]
+}
 
 fn main() -> u8 {
   if cores.count() == 1 {
