@@ -7,15 +7,18 @@ pub module
 
 import parallel
 import ./core/buckets { Layout }
+import ./core/race
 import ./core/streams { Stream }
 
-// Why a sample was refused.
-pub type SampleError = too_few_records(available: Size)
+// Why a sample was refused. Records with zero weight don't count as available.
+pub type SampleError = too_few_records(available: Size) | bad_weight(index: Size) | sizes_differ
 
 SampleError is Shown {
   fn text(self) -> Text {
     match self {
       :too_few_records(available) => "the sample is too large: only {available} can be drawn"
+      :bad_weight(index) => "the weight at index {index} is negative, infinite or not a number"
+      :sizes_differ => "there has to be one weight for each record"
     }
   }
 }
@@ -58,6 +61,44 @@ pub fn sample_indexes(size: Size, count: Size, seed: u64) -> List<Int> fails Sam
 
   if count > size { fail :too_few_records(size) }
   buckets.first_positions(size, count, Stream.new(seed, :shuffling), Layout.for_size(size))
+}
+
+// Draws `count` records without replacement, and returns them in the order drawn. In each draw, a
+// record that's left has a chance in proportion to its weight.
+pub fn weighted_sample<T: Copy + Owned>(
+  records: [T],
+  weights: [F64],
+  count: Size,
+  seed: u64,
+) -> List<T> fails SampleError uses nothing {
+  claim if succeeds { result.size == count }
+  claim if succeeds {
+    every drawn in result {
+      any index in 0..records.size { identical(drawn, records[index]) and weights[index] > 0.0 }
+    }
+  }
+
+  if weights.size != records.size { fail :sizes_differ }
+  pick(records, weighted_indexes(weights, count, seed))
+}
+
+// Returns the indexes of the records that `weighted_sample` would draw.
+pub fn weighted_indexes(weights: [F64], count: Size, seed: u64) -> List<Int> fails SampleError
+    uses nothing {
+  claim if succeeds { result.size == count }
+  claim if succeeds {
+    every index in result { 0 <= index < weights.size and weights[index] > 0.0 }
+  }
+
+  claim if succeeds {
+    every weight in weights { weight >= 0.0 and weight.is_finite() }
+  }
+
+  bad = parallel.find_where(weights, weight => not (weight >= 0.0 and weight.is_finite()))
+  if bad is some(index) { fail :bad_weight(index) }
+  indexes = race.winners(weights, count, Stream.new(seed, :weighing))
+  if indexes.size < count { fail :too_few_records(indexes.size) }
+  indexes
 }
 
 fn pick<T: Copy + Owned>(records: [T], indexes: [Int]) -> List<T> {

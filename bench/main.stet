@@ -36,6 +36,10 @@ fn main() {
   time("order", () => u64(shuffle.order(size, 1)[0]))
   time("sample of 1%", () => shuffle.sample(records, size / 100, 1)[0])
   time("sample of 50%", () => shuffle.sample(records, size / 2, 1)[0])
+
+  weights = parallel.filled_by(size, index => F64(index % 100))
+  time("weighted_sample of 1%", () => shuffle.weighted_sample(records, weights, size / 100, 1)[0])
+  time("weighted_sample of 50%", () => shuffle.weighted_sample(records, weights, size / 2, 1)[0])
   time("in_place", () => {
     shuffle.in_place(edit records, 1)
     records[0]

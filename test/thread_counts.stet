@@ -7,7 +7,12 @@ import shuffle
 const size = 5_000_003
 
 fn outcomes() -> List<List<Int>> {
-  [shuffle.order(size, 2027), shuffle.sample_indexes(size, size / 10, 2027)]
+  weights = List.filled_by(size, index => F64(index % 7))
+  [
+    shuffle.order(size, 2027),
+    shuffle.sample_indexes(size, size / 10, 2027),
+    shuffle.weighted_indexes(weights, size / 10, 2027),
+  ]
 }
 
 fn main() -> u8 {
