@@ -40,6 +40,13 @@ pub inline fn time_key(time: F64, weight: F64) -> Int {
   Int((time / mantissa).bits()) - exponent * (1 << fraction_bits)
 }
 
+// Returns at most `time_key(exponential(chance), weight)`, far more cheaply. A float's bits are
+// nearly its logarithm, so subtracting them divides, to within 0.172 of a doubling. The margin is
+// 0.25 of one. A weight of -0.0 wraps, but only a positive weight's key is used.
+pub inline fn earliest_key(chance: F64, weight: F64) -> Int {
+  Int.wrap(chance.bits() -% weight.bits() -% (1 << (fraction_bits - 2)))
+}
+
 // Returns a finite, positive number's mantissa, from 1 up to 2, and its biased exponent. That's
 // zero or less for a subnormal number.
 inline fn decompose(number: F64) -> (F64, Int) {

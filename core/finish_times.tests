@@ -35,3 +35,15 @@ test "doubling any weight is the same as halving its time" {
     weight *= 2.0
   }
 }
+
+test "the earliest key is never later than the real one" {
+  scale = each(64.0 * least_weight, 1.0, F64.max_value() / 2.0)
+  for chance_step in 0..64 {
+    for weight_step in 0..64 {
+      // The exponential of so small a chance is barely more than the chance, as in the worst case.
+      chance = (1.0 + F64(chance_step) / 64.0) * 0.5.powi(40)
+      weight = (1.0 + F64(weight_step) / 64.0) * scale
+      expect earliest_key(chance, weight) <= time_key(exponential(chance), weight)
+    }
+  }
+}

@@ -3,7 +3,7 @@
 // they were drawn one at a time, each with a chance in proportion to its weight.
 
 import parallel
-import ./finish_times { chance_at, exponential, time_key }
+import ./finish_times { chance_at, earliest_key, exponential, time_key }
 import ./streams { Stream }
 
 const block_size = 1 << 16
@@ -84,11 +84,10 @@ fn finish_block(weights: [F64], start: Size, chances: Stream, cutoff: Int) -> Li
   var finishers = List<Finisher>()
   for index in start..min(start + block_size, weights.size) {
     weight = weights[index]
-    if weight > 0.0 {
-      chance = chance_at(chances, index)
+    chance = chance_at(chances, index)
 
-      // `exponential(chance)` is at least `chance`, which rules out most records with no logarithm.
-      if time_key(chance, weight) > cutoff { continue }
+    // One branch rules out most records, with no logarithm or division.
+    if (weight > 0.0) & (earliest_key(chance, weight) <= cutoff) {
       time = time_key(exponential(chance), weight)
       if time <= cutoff { finishers.push(Finisher { time, index }) }
     }
