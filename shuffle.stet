@@ -7,7 +7,9 @@ pub module
 
 import parallel
 import ./core/buckets { Layout }
+import ./core/quotas { Shares }
 import ./core/race
+import ./core/strata { Pieces }
 import ./core/streams { Stream }
 
 // Why a sample was refused. Records with zero weight don't count as available.
@@ -19,6 +21,18 @@ SampleError is Shown {
       :too_few_records(available) => "the sample is too large: only {available} can be drawn"
       :bad_weight(index) => "the weight at index {index} is negative, infinite or not a number"
       :sizes_differ => "there has to be one weight for each record"
+    }
+  }
+}
+
+// Why a split was refused.
+pub type SplitError = bad_shares | sizes_differ
+
+SplitError is Shown {
+  fn text(self) -> Text {
+    match self {
+      :bad_shares => "shares can't be negative, and need a total that's positive and fits in an Int"
+      :sizes_differ => "there has to be one category for each record"
     }
   }
 }
@@ -99,6 +113,31 @@ pub fn weighted_indexes(weights: [F64], count: Size, seed: u64) -> List<Int> fai
   indexes = race.winners(weights, count, Stream.new(seed, :weighing))
   if indexes.size < count { fail :too_few_records(indexes.size) }
   indexes
+}
+
+// Splits the records at random into one part for each share, such as [80, 10, 10]. Each category's
+// count in each part is less than one from its exact share, and so is each part's size. A part
+// keeps its records in their original order.
+pub fn split<T: Copy + Owned, K: Key + Copy>(
+  records: [T],
+  categories: [K],
+  shares: [Int],
+  seed: u64,
+) -> List<List<T>> fails SplitError uses nothing {
+  claim if succeeds { result.size == shares.size }
+
+  if categories.size != records.size { fail :sizes_differ }
+  split_indexes(categories, shares, seed).map(indexes => pick(records, indexes))
+}
+
+// Returns the indexes of the records that `split` would put in each part.
+pub fn split_indexes<K: Key + Copy>(categories: [K], shares: [Int], seed: u64) -> List<List<Int>>
+    fails SplitError uses nothing {
+  claim if succeeds { result.size == shares.size }
+
+  valid_shares = Shares.of(shares) else fail :bad_shares
+  stream = Stream.new(seed, :splitting)
+  strata.split(categories, valid_shares, stream, Pieces.for_size(categories.size))
 }
 
 fn pick<T: Copy + Owned>(records: [T], indexes: [Int]) -> List<T> {

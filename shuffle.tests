@@ -91,3 +91,48 @@ test "each record needs one weight" {
   expect weighted_sample([1, 2], [1.0], 1, 0) fails :sizes_differ
   expect weighted_sample([1], [1.0, 1.0], 1, 0) fails :sizes_differ
 }
+
+test "a split has each record once, and keeps each category's share of each part" (
+  numbers: List<u8>,
+  amounts: List<u8>,
+  seed: u64,
+) {
+  categories = numbers.map(number => number % 4)
+  shares = amounts.map(amount => Int(amount)) + [1]
+  parts = split(numbers_below(categories.size), categories, shares, seed)
+  expect parts.flatten().sorted() == numbers_below(categories.size)
+
+  total = shares.sum()
+  for at, part in parts {
+    expect part.is_sorted() and (part.size * total - categories.size * shares[at]).abs() < total
+    for category in Set.of(categories) {
+      exact = categories.count(other => other == category) * shares[at]
+      expect (part.count(index => categories[index] == category) * total - exact).abs() < total
+    }
+  }
+}
+
+// The first category can be divided in 6 ways, and the second in 6, 3 for each way of rounding it.
+test "every way to split is equally likely" {
+  var counts = Map<List<Int>, Int>()
+  for seed in 0..3600 {
+    counts.increment(split_indexes([7, 8, 7, 8, 7, 8, 7], [1, 1], u64(seed))[0])
+  }
+
+  expect is_even(counts.values(), 36)
+}
+
+test "a split doesn't depend on what the categories are called" (seed: u64) {
+  names: List<Str> = "owl cat owl owl cat ant cat owl".words().list()
+  expect split_indexes(names, [2, 1], seed) == split_indexes([1, 2, 1, 1, 2, 3, 2, 1], [2, 1], seed)
+}
+
+test "a split of nothing, or a share of zero, gives an empty part" {
+  expect split_indexes(List<Int>(), [1, 1], 0).map(part => part.size) == [0, 0]
+  expect split_indexes([5, 5, 6], [0, 1, 0], 0).map(part => part.size) == [0, 3, 0]
+}
+
+test "a split needs valid shares, and one category for each record" {
+  expect split([1, 2], [0, 0], [3, -1], 0) fails :bad_shares
+  expect split([1, 2], [0], [1, 1], 0) fails :sizes_differ
+}

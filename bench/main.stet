@@ -40,6 +40,12 @@ fn main() {
   weights = parallel.filled_by(size, index => F64(index % 100))
   time("weighted_sample of 1%", () => shuffle.weighted_sample(records, weights, size / 100, 1)[0])
   time("weighted_sample of 50%", () => shuffle.weighted_sample(records, weights, size / 2, 1)[0])
+
+  categories = parallel.filled_by(size, index => u8(index % 10))
+  time(
+    "split in 3, with 10 categories",
+    () => shuffle.split(records, categories, [8, 1, 1], 1)[0][0],
+  )
   time("in_place", () => {
     shuffle.in_place(edit records, 1)
     records[0]

@@ -5,8 +5,12 @@ pub const max_block_size = 1 << 16
 
 pub type BlockSize = Int where 1 <= it <= max_block_size
 
-// Group g's offsets are `offsets[starts[g]..starts[g + 1]]`, in ascending order.
 pub data Grouping { offsets: List<u16>, starts: List<u32> }
+
+// Returns the offsets that have this label, in ascending order.
+pub fn Grouping.offsets_of(self, label: Int) -> [u16] {
+  @offsets[@starts[label]..@starts[label + 1]]
+}
 
 // Groups the offsets of `labels` by label. Each label has to be below `group_count`.
 pub fn group(labels: [u32], group_count: Size) -> Grouping {

@@ -5,7 +5,7 @@ test "each group has its own offsets, in order" (labels: List<Label>) {
   expect grouping.offsets.size == labels.size
   for label in 0..5 {
     wanted = List.filled_by(labels.size, at => u16(at)).filter(at => Int(labels[at]) == label)
-    expect grouping.offsets[grouping.starts[label]..grouping.starts[label + 1]] == wanted
+    expect grouping.offsets_of(label) == wanted
   }
 }
 

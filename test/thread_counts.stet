@@ -8,11 +8,12 @@ const size = 5_000_003
 
 fn outcomes() -> List<List<Int>> {
   weights = List.filled_by(size, index => F64(index % 7))
+  categories = List.filled_by(size, index => if index % 2 == 0 { -1 } else { index % 1001 })
   [
     shuffle.order(size, 2027),
     shuffle.sample_indexes(size, size / 10, 2027),
     shuffle.weighted_indexes(weights, size / 10, 2027),
-  ]
+  ] + shuffle.split_indexes(categories, [8, 1, 1], 2027)
 }
 
 fn main() -> u8 {

@@ -1,0 +1,38 @@
+type SmallPiece = Int where 1 <= it <= 10
+
+// Splits by the same quotas and decks, but a category at a time, with no stripes or blocks.
+fn plain_split(categories: [u8], shares: Shares, stream: Stream) -> List<List<Int>> {
+  members = List.filled_by(categories.size, at => at).group_by(at => categories[at]).values()
+  counts = allot(members.map(indexes => Size(indexes.size)), shares, stream.child(0))
+  var parts = List.filled(shares.amounts.size, List<Int>())
+  for category, indexes in members {
+    var deck = List<Int>()
+    for part, count in counts[category] { deck.grow_by(count, part) }
+    buckets.shuffle(edit deck, stream.child(1).child(category), Layout.for_size(deck.size))
+    for at, index in indexes { parts[deck[at]].push(index) }
+  }
+
+  parts.map(indexes => indexes.sorted())
+}
+
+test "stripes and blocks of any size give the plain version's split" (
+  numbers: List<u8>,
+  amounts: List<u8>,
+  seed: u64,
+  stripe_size: SmallPiece,
+  block_size: SmallPiece,
+) {
+  categories = numbers.map(number => number % 4)
+  shares = Shares.of(amounts.map(amount => Int(amount)) + [1]) else panic("the shares are valid")
+  stream = Stream.new(seed, :splitting)
+  expect split(categories, shares, stream, Pieces { stripe_size, block_size })
+    == plain_split(categories, shares, stream)
+}
+
+test "the real stripes and blocks give the plain version's split" {
+  categories = List.filled_by(140_000, at => u8(if at % 3 > 0 { 9 } else { at / 20_000 }))
+  shares = Shares.of([7, 2, 1]) else panic("the shares are valid")
+  stream = Stream.new(4, :splitting)
+  expect split(categories, shares, stream, Pieces.for_size(categories.size))
+    == plain_split(categories, shares, stream)
+}
