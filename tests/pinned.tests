@@ -12,3 +12,14 @@ test "a seed gives the order that it always has" {
   expect shuffle.order(10, 42) == [0, 2, 5, 3, 8, 7, 1, 6, 9, 4]
   expect fingerprint(shuffle.order(100_000, 42)) == 7114981222007091806
 }
+
+test "a seed gives the weighted sample that it always has" {
+  weights = List.filled_by(100_000, index => F64(index % 7))
+  expect fingerprint(shuffle.weighted_indexes(weights, 10_000, 42)) == 6535471729164656770
+}
+
+test "a seed gives the split that it always has" {
+  categories = List.filled_by(100_000, index => if index % 4 > 0 { -1 } else { index % 101 })
+  parts = shuffle.split_indexes(categories, [7, 3, 1], 42)
+  expect fingerprint(parts.flatten()) == 16105447101091721314
+}
