@@ -1,7 +1,6 @@
 // The times in a weighted race. They use only the arithmetic that IEEE 754 defines exactly, so
 // they're the same on every machine.
 
-import hint
 import ./streams { Stream }
 
 const fraction_bits = 52
@@ -51,10 +50,7 @@ pub inline fn earliest_key(chance: F64, weight: F64) -> Int {
 // zero or less for a subnormal number.
 inline fn decompose(number: F64) -> (F64, Int) {
   var bits = number.bits(), scaling = 0
-  if bits <= fraction_mask {
-    hint.cold_path()
-    (bits, scaling) = ((number * two_to_the_52).bits(), 52)
-  }
+  if bits <= fraction_mask { (bits, scaling) = ((number * two_to_the_52).bits(), 52) }
 
   mantissa = F64.from_bits((bits & fraction_mask) | (u64(exponent_bias) << fraction_bits))
   (mantissa, Int(bits >> fraction_bits) - scaling)

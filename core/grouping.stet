@@ -16,15 +16,16 @@ pub fn Grouping.offsets_of(self, label: Int) -> [u16] {
 pub fn group(labels: [u32], group_count: Size) -> Grouping {
   require labels.size <= max_block_size
 
+  // Each start begins at its group's end, and moves back as the group is filled from the back.
   var starts = List<u32>.filled(group_count + 1, 0)
-  for label in labels { starts[Int(label) + 1] += 1 }
+  for label in labels { starts[label] += 1 }
   for label in 0..group_count { starts[label + 1] += starts[label] }
 
-  var offsets = List<u16>.filled(labels.size, 0), next = copy starts
-  for offset, label in labels {
-    at = next[label]
+  var offsets = List<u16>.filled(labels.size, 0)
+  for offset, label in reverse labels {
+    at = starts[label] - 1
     offsets[at] = u16(offset)
-    next[label] = at + 1
+    starts[label] = at
   }
 
   Grouping { offsets, starts }
