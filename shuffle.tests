@@ -136,3 +136,10 @@ test "a split needs valid shares, and one category for each record" {
   expect split([1, 2], [0, 0], [3, -1], 0) fails :bad_shares
   expect split([1, 2], [0], [1, 1], 0) fails :sizes_differ
 }
+
+test "a refusal says what was wrong" {
+  expect "{SampleError.bad_weight(3)}".contains("weight at index 3")
+  expect "{SampleError.sizes_differ}".contains("one weight for each record")
+  expect "{SplitError.sizes_differ}".contains("one category for each record")
+  expect "{SplitError.bad_shares}".contains("shares can't be negative")
+}

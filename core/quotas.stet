@@ -8,7 +8,7 @@ import ./streams { Stream }
 
 // Part p should get `amounts[p] / total` of everything.
 pub type Shares { pub readonly amounts: List<Int>, pub readonly total: Int }
-  claim @total > 0 and @amounts.size > 0
+  claim @total == @amounts.sum() and @total > 0 and @amounts.size > 0
   claim every amount in @amounts { 0 <= amount <= @total }
 
 // Returns none unless the amounts are all at least 0, and have a positive total that fits an Int.
