@@ -12,3 +12,12 @@
 4. A split puts each record in exactly one part, and each category's count in each part is within one of its exact share.
 5. A record with zero weight is never sampled.
 6. A sample has as many records as I asked for, and never has one twice.
+
+## Other rules
+- A shuffle, a weighted sample and a split that are given the same seed are unrelated to each other.
+- A larger weighted sample from the same seed and weights begins with the smaller one.
+- Any positive weight can be drawn, however small. A weight of -0.0 counts as zero.
+- Where an exact share isn't whole, the seed decides which way it's rounded, so that even a category's only record has each part's share as its chance of going there.
+- Renaming the categories doesn't change a split, but reordering the records or the shares does.
+- A share of zero gives an empty part.
+- Adding or removing a record may change the whole outcome.

@@ -143,3 +143,8 @@ test "a refusal says what was wrong" {
   expect "{SplitError.sizes_differ}".contains("one category for each record")
   expect "{SplitError.bad_shares}".contains("shares can't be negative")
 }
+
+test "a larger weighted sample begins with the smaller one" (seed: u64) {
+  weights = List.filled_by(50, index => F64(index % 5))
+  expect weighted_indexes(weights, 30, seed).starts_with(weighted_indexes(weights, 7, seed))
+}
