@@ -37,7 +37,7 @@ demo/main.stet prepares a small experiment. Build and run it with `stet build de
 - The random numbers aren't fit for secrets, and 2^64 seeds can't reach every order of more than 20 records.
 
 ## Speed
-The shuffle deals each record to a bucket that the seed and its position pick, and then shuffles the buckets in parallel, each in cache. These times are for 300 million 8-byte records on four cores of a 2.1 GHz Xeon. To get yours, run `stet build bench/main.stet -o tmp/bench && tmp/bench 300000000`, which takes about 14 GB.
+The shuffle deals each record to a bucket that the seed and its position pick, and then shuffles the buckets in parallel, each in cache. These times are for 300 million 8-byte records on four cores of a 2.1 GHz Xeon. To get yours, run `stet build bench/main.stet -o tmp/bench && tmp/bench 300000000`, which takes about 11 GB.
 
 | Job | Seconds |
 |-|-:|

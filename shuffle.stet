@@ -92,6 +92,10 @@ pub fn weighted_sample<T: Copy + Owned>(
     }
   }
 
+  claim if succeeds {
+    every weight in weights { weight >= 0.0 and weight.is_finite() }
+  }
+
   if weights.size != records.size { fail :sizes_differ }
   pick(records, weighted_indexes(weights, count, seed))
 }
