@@ -1,22 +1,35 @@
 // The Fisher-Yates shuffle, for records that fit in one core's cache.
 
 import ./streams { Stream }
+import ./swaps { Swaps, max_ready, next_three }
 
-// Up to this position, the choices for three records fit in one random word with bits to spare.
-const last_batched = 1 << 20
+// Below this size, it isn't worth setting up the vector code.
+const fewest_for_vectors = 256
 
-// Swaps each record with one at or before its position. One word makes the choices for three
-// records, as the digits of a number in mixed radix (Brackett-Rozinsky and Lemire, 2024).
+// Swaps each record with one at or before its position.
 pub fn shuffle<T>(edit records: [T], choices: Stream) {
-  claim is_permutation(records, old records)
+  tested claim is_permutation(records, old records)
+
+  if records.size < fewest_for_vectors {
+    shuffle_few(edit records, choices)
+    return
+  }
+
+  var planned = Swaps.new(choices, records.size)
+  for start in 0..records.size by max_ready {
+    planned.with_next(min(max_ready, records.size - start), partners => {
+      for offset, partner in partners { records.swap(start + offset, Int(partner)) }
+    })
+  }
+}
+
+fn shuffle_few<T>(edit records: [T], choices: Stream) {
+  require records.size < fewest_for_vectors
+  tested claim is_permutation(records, old records)
 
   var stream = copy choices, at = 1
-  while at + 3 <= min(records.size, last_batched) {
-    (first, second, third) = (u64(at + 1), u64(at + 2), u64(at + 3))
-    word = stream.next_unbiased(first * second * third)
-    records.swap(at, Int(word.mul_high(first)))
-    records.swap(at + 1, Int((word *% first).mul_high(second)))
-    records.swap(at + 2, Int((word *% first *% second).mul_high(third)))
+  while at + 3 <= records.size {
+    for offset, partner in next_three(edit stream, at) { records.swap(at + offset, Int(partner)) }
     at += 3
   }
 

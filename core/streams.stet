@@ -6,6 +6,9 @@
 
 const golden_gamma: u64 = 0x9e37_79b9_7f4a_7c15
 
+// The number of words in the widest vectors.
+pub const row_size = 8
+
 // Each job has its own stream, so that a shuffle, a weighted sample and a split that were given the
 // same seed are unrelated.
 pub table Purpose | number: Int {
@@ -23,6 +26,11 @@ pub fn Stream.new(seed: u64, purpose: Purpose) -> Stream {
 // Returns the word that's `position` words ahead, without moving the stream.
 pub inline fn Stream.word_at(self, position: Int) -> u64 {
   mix(@state +% (u64.wrap(position) +% 1) *% golden_gamma)
+}
+
+// Returns the stream as it will be after this many more words.
+pub inline fn Stream.after(self, words: Int) -> Stream {
+  Stream { state: @state +% u64.wrap(words) *% golden_gamma }
 }
 
 // Returns a separate stream for a numbered piece of work, such as a bucket.
@@ -53,6 +61,22 @@ pub inline fn Stream.next_unbiased(edit self, bound: u64) -> u64 {
     // The first test nearly always settles it, and saves the division.
     if fraction >= bound or fraction >= (0 -% bound) % bound { return word }
   }
+}
+
+// A stream that gives its words a row at a time, for vector code.
+pub type Rows { states: [u64; row_size] }
+
+pub inline fn Stream.rows(self) -> Rows {
+  var states = [u64(0); row_size]
+  for lane in 0..row_size { states[lane] = @after(lane + 1).state }
+  Rows { states }
+}
+
+pub inline fn Rows.next(edit self) -> [u64; row_size] {
+  var words = [u64(0); row_size]
+  for lane in 0..row_size { words[lane] = mix(@states[lane]) }
+  for lane in 0..row_size { @states[lane] = @states[lane] +% row_size *% golden_gamma }
+  words
 }
 
 inline fn mix(word: u64) -> u64 {

@@ -32,3 +32,13 @@ test "a huge bound favors no number" {
   for _ in 0..9000 { counts[stream.below(3 << 61) % 3] += 1 }
   expect counts.all(count => (count - 3000).abs() < 200)
 }
+
+test "rows have the stream's words, in order" (seed: u64, skipped: u8) {
+  stream = Stream.new(seed, :shuffling)
+  var rows = stream.after(skipped).rows()
+  for row in 0..3 {
+    for lane, word in rows.next() {
+      expect word == stream.word_at(Int(skipped) + row * row_size + lane)
+    }
+  }
+}
