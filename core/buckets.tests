@@ -2,6 +2,9 @@ import ../tests/statistics { is_even, numbers_below }
 
 type SmallBits = Int where 0 <= it <= 4
 type SmallBlock = Int where 1 <= it <= 20
+type SmallWave = Int where 1 <= it <= 5
+type ShortSize = Int where 0 <= it <= 3000
+type ShortStripe = Int where 1 <= it <= 1500
 
 fn shuffled(records: [Int], seed: u64, layout: Layout) -> List<Int> {
   var result = copy records
@@ -37,16 +40,25 @@ fn plain_shuffled(records: [Int], seed: u64, bucket_count: Size) -> List<Int> {
   buckets.flatten()
 }
 
-test "blocks of any size give the plain version's order, and lose nothing" (
-  size: u8,
+test "stripes and waves of any size give the plain version's order, and lose nothing" (
+  size: ShortSize,
   seed: u64,
   bucket_bits: SmallBits,
-  block_size: SmallBlock,
+  stripe_size: ShortStripe,
+  wave_size: SmallWave,
 ) {
   records = numbers_below(size)
-  result = shuffled(records, seed, Layout { bucket_bits, block_size })
+  result = shuffled(records, seed, Layout { bucket_bits, stripe_size, wave_size })
   expect result == plain_shuffled(records, seed, 1 << bucket_bits)
   expect result.sorted() == records
+}
+
+// The second stripe keeps 127 buckets' piles, and with some of these seeds those reach into it.
+test "a stripe's piles are saved when their buckets are larger than was guessed" {
+  layout = Layout { bucket_bits: 8, stripe_size: 8192, wave_size: 1 }
+  records = numbers_below(16_384)
+  seed = u64(each(0..20))
+  expect shuffled(records, seed, layout) == plain_shuffled(records, seed, 256)
 }
 
 test "the first positions are those of a whole shuffle" (
@@ -57,7 +69,7 @@ test "the first positions are those of a whole shuffle" (
 ) {
   whole = plain_shuffled(numbers_below(size), seed, 1 << bucket_bits)
   stream = Stream.new(seed, :shuffling)
-  layout = Layout { bucket_bits, block_size }
+  layout = Layout { bucket_bits, stripe_size: 1, wave_size: 1, block_size }
   for count in [0, min(1, whole.size), whole.size / 3, max(0, whole.size - 1), whole.size] {
     expect first_positions(size, count, stream, layout) == whole[..count]
   }
@@ -66,19 +78,19 @@ test "the first positions are those of a whole shuffle" (
 // With so many buckets for so few records, the first ones are often empty.
 test "the first positions are found when the first try falls short" {
   seed = u64(each(0..20))
-  layout = Layout { bucket_bits: 6, block_size: 2 }
+  layout = Layout { bucket_bits: 6, stripe_size: 2, wave_size: 1, block_size: 2 }
   whole = plain_shuffled([0, 1, 2], seed, 64)
   expect first_positions(3, 2, Stream.new(seed, :shuffling), layout) == whole[..2]
 }
 
-test "the real layout gives the plain version's order, around the end of a block" {
+test "the real layout gives the plain version's order, around the end of a stripe" {
   records = numbers_below(each(65_535, 65_536, 65_537, 200_003))
   layout = Layout.for_size(records.size)
   expect shuffled(records, 7, layout) == plain_shuffled(records, 7, layout.bucket_count())
 }
 
-test "every order is equally likely, across blocks and buckets" {
-  layout = Layout { bucket_bits: each(1, 3), block_size: 2 }
+test "every order is equally likely, across stripes and buckets" {
+  layout = Layout { bucket_bits: each(1, 3), stripe_size: 2, wave_size: 1 }
   var counts = Map<List<Int>, Int>()
   for seed in 0..12_000 {
     counts.increment(shuffled([1, 2, 3, 4, 5], u64(seed), layout))

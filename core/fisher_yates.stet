@@ -1,5 +1,6 @@
 // The Fisher-Yates shuffle, for records that fit in one core's cache.
 
+import ./piles { tray_size }
 import ./streams { Stream }
 import ./swaps { Swaps, max_ready, next_three }
 
@@ -20,6 +21,47 @@ pub fn shuffle<T>(edit records: [T], choices: Stream) {
     planned.with_next(min(max_ready, records.size - start), partners => {
       for offset, partner in partners { records.swap(start + offset, Int(partner)) }
     })
+  }
+}
+
+// Fills `out` with the runs' records, in the order that `shuffle` would give them. It reads each
+// record just as its turn comes, so that waiting for memory overlaps with swapping.
+pub fn shuffle_runs<T: Copy + Owned>(runs: [[T]], choices: Stream, edit out: [T]) {
+  var planned = Swaps.new(choices, out.size), filled: Size = 0
+  for number, run in runs {
+    // Runs are too short and too far apart for the processor to see them coming. Asking for them a
+    // line at a time is much faster than in bursts.
+    later = runs[min(number + 5, runs.size - 1)]
+    planned.with_next(run.size, partners => {
+      if run.size == tray_size {
+        edit front = out[..filled + tray_size]
+        later.prefetch(tray_size - 1)
+        for line in 0..tray_size / 8 {
+          later.prefetch(8 * line)
+          front.prefetch(filled + 8 * (16 + line))
+          for lane in 0..8 {
+            offset = 8 * line + lane
+            insert(edit front, filled + offset, partners[offset], run[offset])
+          }
+        }
+      } else {
+        for line in 0..=tray_size / 8 { later.prefetch(8 * line) }
+        for offset, record in run { insert(edit out, filled + offset, partners[offset], record) }
+      }
+    })
+
+    filled += run.size
+  }
+}
+
+// Has the effect of storing the record at `position`, and swapping it with its partner.
+inline fn insert<T>(edit records: [T], position: Size, partner: u64, take record: T) {
+  require position < records.size
+
+  if partner < u64(position) {
+    records[position] = replace(edit records[partner], record)
+  } else {
+    records[position] = record
   }
 }
 

@@ -24,3 +24,17 @@ test "records past the last batch are mixed in too" {
   shuffle(edit records, Stream.new(1, :shuffling))
   expect records[last_batched..].all(record => record < last_batched)
 }
+
+test "runs of any sizes are shuffled as their records would be" (sizes: List<u8>, seed: u64) {
+  runs = sizes.map(size => min(Int(size) % 64, tray_size))
+  var records = numbers_below(runs.sum()).map(number => "{number}"), start = 0
+  var out = List<Text>.filled(records.size, ""), slices = List<[Text]>()
+  for size in runs {
+    slices.push(records[start..start + size])
+    start += size
+  }
+
+  shuffle_runs(slices, Stream.new(seed, :shuffling), edit out)
+  shuffle(edit records, Stream.new(seed, :shuffling))
+  expect out == records
+}
