@@ -29,24 +29,13 @@ pub fn shuffle<T>(edit records: [T], choices: Stream) {
 pub fn shuffle_runs<T: Copy + Owned>(runs: [[T]], choices: Stream, edit out: [T]) {
   var planned = Swaps.new(choices, out.size), filled: Size = 0
   for number, run in runs {
-    // Runs are too short and too far apart for the processor to see them coming. Asking for them a
-    // line at a time is much faster than in bursts.
-    later = runs[min(number + 5, runs.size - 1)]
+    later = runs[min(number + 4, runs.size - 1)]
     planned.with_next(run.size, partners => {
+      // The two calls are the same, but the first is unrolled.
       if run.size == tray_size {
-        edit front = out[..filled + tray_size]
-        later.prefetch(tray_size - 1)
-        for line in 0..tray_size / 8 {
-          later.prefetch(8 * line)
-          front.prefetch(filled + 8 * (16 + line))
-          for lane in 0..8 {
-            offset = 8 * line + lane
-            insert(edit front, filled + offset, partners[offset], run[offset])
-          }
-        }
+        insert_run(edit out, filled, partners, run[..tray_size], later)
       } else {
-        for line in 0..=tray_size / 8 { later.prefetch(8 * line) }
-        for offset, record in run { insert(edit out, filled + offset, partners[offset], record) }
+        insert_run(edit out, filled, partners, run, later)
       }
     })
 
@@ -54,14 +43,29 @@ pub fn shuffle_runs<T: Copy + Owned>(runs: [[T]], choices: Stream, edit out: [T]
   }
 }
 
-// Has the effect of storing the record at `position`, and swapping it with its partner.
-inline fn insert<T>(edit records: [T], position: Size, partner: u64, take record: T) {
-  require position < records.size
+// Has the effect of storing the run at `start`, and swapping each record with its partner.
+inline fn insert_run<T: Copy + Owned>(
+  edit out: [T],
+  start: Size,
+  partners: [u64],
+  run: [T],
+  later: [T],
+) {
+  require partners.size == run.size, start + run.size <= out.size
 
-  if partner < u64(position) {
-    records[position] = replace(edit records[partner], record)
-  } else {
-    records[position] = record
+  for offset in 0..run.size {
+    // Runs are too short and too far apart for the processor to see them coming. Asking for a
+    // record at a time suits records of any size, and is much faster than asking in bursts.
+    position = start + offset
+    later.prefetch(offset)
+    out.prefetch(position + 64)
+
+    partner = partners[offset]
+    if partner < u64(position) {
+      out[position] = replace(edit out[partner], run[offset])
+    } else {
+      out[position] = run[offset]
+    }
   }
 }
 

@@ -78,7 +78,6 @@ inline fn Dealer.empty_tray<T: Copy + Owned>(edit self, pile: u16, edit home: [T
     edit place = home.chunk(@owners.size, tray_size)
     for at in 0..tray_size { place[at] = tray[at] }
   } else {
-    for line in 0..tray_size / 8 { @spilled.prefetch(@spilled.size + 8 * (16 + line)) }
     @spilled.extend(tray)
   }
 
