@@ -37,7 +37,7 @@ SplitError is Shown {
   }
 }
 
-// Puts the records in a random order. It uses a second copy of them while it works.
+// Puts the records in a random order. It holds a copy of about half of them while it works.
 pub fn in_place<T: Copy + Owned>(edit records: [T], seed: u64) uses nothing {
   buckets.shuffle(edit records, Stream.new(seed, :shuffling), Layout.for_size(records.size))
 }
@@ -61,20 +61,29 @@ pub fn order(size: Size, seed: u64) -> List<Int> uses nothing {
 // a larger sample from the same seed begins with the smaller one.
 pub fn sample<T: Copy + Owned>(records: [T], count: Size, seed: u64) -> List<T> fails SampleError
     uses nothing {
-  claim fails == (count > records.size)
-  claim if succeeds { result.size == count }
+  tested claim fails == (count > records.size)
+  tested claim if succeeds { result.size == count }
 
-  pick(records, sample_indexes(records.size, count, seed))
+  // Whole buckets are dealt, so for less than one, dealing indexes saves copying the rest.
+  layout = Layout.for_size(records.size)
+  if count < layout.bucket_size(records.size) {
+    return pick(records, sample_indexes(records.size, count, seed))
+  }
+
+  if count > records.size { fail :too_few_records(records.size) }
+  stream = Stream.new(seed, :shuffling)
+  buckets.first_shuffled(records.size, count, stream, layout, index => records[index])
 }
 
 // Returns the indexes of the records that `sample` would draw from a list of this size.
 pub fn sample_indexes(size: Size, count: Size, seed: u64) -> List<Int> fails SampleError
     uses nothing {
-  claim fails == (count > size)
-  claim if succeeds { result.size == count }
+  tested claim fails == (count > size)
+  tested claim if succeeds { result.size == count }
 
   if count > size { fail :too_few_records(size) }
-  buckets.first_positions(size, count, Stream.new(seed, :shuffling), Layout.for_size(size))
+  stream = Stream.new(seed, :shuffling)
+  buckets.first_shuffled(size, count, stream, Layout.for_size(size), index => index)
 }
 
 // Draws `count` records without replacement, and returns them in the order drawn. In each draw, a

@@ -7,9 +7,9 @@
 // stripe can keep the piles of the waves that end before it, and only half of the records are
 // spilled.
 
+import masks
 import parallel
 import ./fisher_yates
-import ./grouping { BlockSize, group, max_block_size }
 import ./piles { Dealer, PileCount, Piles, max_dealt, tray_size }
 import ./streams { Stream, row_size }
 
@@ -18,7 +18,6 @@ pub data Layout {
   bucket_bits: Int where 0 <= it <= 12,
   stripe_size: Int where 1 <= it <= max_dealt,
   wave_size: Int where 1 <= it <= 4096,
-  block_size: BlockSize = max_block_size,
 }
 
 // More buckets fit the cache better, but so do fewer trays, and about sqrt(size) / 8 balances the
@@ -34,16 +33,14 @@ pub fn Layout.for_size(size: Size) -> Layout {
 
 fn Layout.bucket_count(self) -> PileCount { 1 << @bucket_bits }
 
+// Returns about how many of `size` records go to each bucket.
+pub fn Layout.bucket_size(self, size: Size) -> Size { size.ceil_div(@bucket_count()) }
+
 // Buckets are chosen for this many records at a time.
 const piece_size = 1024
 
 // A word has the buckets of four records.
 const buckets_per_row = 4 * row_size
-
-// Bucket b's run is `records[starts[b]..starts[b + 1]]`.
-type Block<T: Owned> { records: List<T>, starts: List<u32> }
-
-inline fn Block.run(self, bucket: Int) -> [T] { @records[@starts[bucket]..@starts[bucket + 1]] }
 
 pub fn shuffle<T: Copy + Owned>(edit records: [T], stream: Stream, layout: Layout) {
   if layout.bucket_bits == 0 {
@@ -61,7 +58,7 @@ pub fn shuffle<T: Copy + Owned>(edit records: [T], stream: Stream, layout: Layou
     deal_stripe(edit stripe, start, buckets_before(start, size, layout), stream, layout)
   })
 
-  bounds = pile_bounds(stripes, layout.bucket_count())
+  bounds = piles.bounds(stripes, layout.bucket_count())
   for number, edit stripe in stripes {
     // The guess can be wrong, though with the real layout it's over ten standard deviations out.
     if bounds[stripe.staying] > number * stripe_size {
@@ -99,7 +96,7 @@ pub fn shuffle<T: Copy + Owned>(edit records: [T], stream: Stream, layout: Layou
 fn buckets_before(position: Size, size: Size, layout: Layout) -> PileCount {
   require position < size
 
-  expected = position / size.ceil_div(layout.bucket_count())
+  expected = position / layout.bucket_size(size)
   max(expected - 1, 0).round_down(layout.wave_size)
 }
 
@@ -152,109 +149,80 @@ simd fn fill_buckets(stream: Stream, mask: u16, edit buckets: [u16]) {
   }
 }
 
-// Returns where each of the first `count` buckets starts in the output, and then their end.
-fn pile_bounds<T: Owned>(stripes: [Piles<T>], count: Size) -> List<Int> {
-  var bounds = List.filled(count + 1, 0)
-  for stripe in stripes {
-    for bucket in 0..count { bounds[bucket + 1] += stripe.size_of(bucket) }
-  }
-
-  for bucket in 0..count { bounds[bucket + 1] += bounds[bucket] }
-  bounds
-}
-
-// Returns the first `count` of the positions `0..size`, as `shuffle` would order them. It deals
-// only the positions in the buckets that it needs, and passes over the others.
-pub fn first_positions(size: Size, count: Size, stream: Stream, layout: Layout) -> List<Int> {
+// Returns the first `count` of `size` records, as `shuffle` would order them. It deals only the
+// records in the buckets that it needs, and passes over the others.
+pub fn first_shuffled<T: Copy + Owned>(
+  size: Size,
+  count: Size,
+  stream: Stream,
+  layout: Layout,
+  record_at: pure fn(Int) -> T,
+) -> List<T> {
   require count <= size
 
   if count == 0 { return [] }
 
   // With a spare bucket, the first try nearly always has enough. All the buckets always do.
-  fewest = count.ceil_div(size.ceil_div(layout.bucket_count()))
+  fewest = count.ceil_div(layout.bucket_size(size))
+  blank = record_at(0)
   for kept in min(fewest + 1, layout.bucket_count())..=layout.bucket_count() {
-    blocks = parallel.filled_by(size.ceil_div(layout.block_size), number => {
-      start = number * layout.block_size
-      buckets = choose_buckets(stream, layout, start, min(layout.block_size, size - start))
-      deal_positions(start, buckets, kept)
+    stripes = parallel.filled_by(size.ceil_div(layout.stripe_size), number => {
+      start = number * layout.stripe_size
+      stripe_size = min(layout.stripe_size, size - start)
+      var dealer = Dealer<T>.new(kept, 0, layout.bucket_size(stripe_size) * kept, blank)
+      each_piece(stream, layout, start, stripe_size, (offset, buckets) => {
+        each_below(
+          buckets,
+          u16(kept),
+          at => dealer.deal(buckets[at], record_at(start + offset + at)),
+        )
+      })
+
+      dealer.finish()
     })
 
-    bounds = bucket_bounds(blocks, kept)
-    if bounds[kept] >= count {
-      var positions = List.filled(bounds[kept], 0)
-      collect(blocks, bounds, stream, edit positions)
-      positions.truncate(count)
-      return positions
-    }
+    bounds = piles.bounds(stripes, kept)
+    needed = bounds.find_where(bound => bound >= count) else continue
+    var first = parallel.filled_by(bounds[needed], _ => blank)
+
+    // allow(slow-guard): it checks the bounds once, and there is only one for each bucket.
+    parallel.parts(edit first, bounds[..=needed], (bucket, edit out) => {
+      fisher_yates.shuffle_runs(
+        piles.spilled_runs(stripes, bucket),
+        bucket_stream(stream, bucket),
+        edit out,
+      )
+    })
+
+    first.truncate(count)
+    return first
   }
 
-  panic("every position is in some bucket")
+  panic("every record is in some bucket")
+}
+
+// Passes `visit` the index of each bucket that's below the limit, in order.
+inline fn each_below(buckets: [u16], limit: u16, visit: fn(Size)) {
+  var found = [u64(0); piece_size / 64]
+  mark_below(buckets, limit, edit found)
+  for number, marks in found {
+    var left = marks
+    while left != 0 {
+      visit(64 * number + masks.first_set_bit(left))
+      left = masks.clear_first_set_bit(left)
+    }
+  }
+}
+
+simd fn mark_below(buckets: [u16], limit: u16, edit marks: [u64]) {
+  whole = buckets.size / 64
+  for number in 0..whole {
+    row = buckets.chunk(number, 64)
+    marks[number] = masks.bitmask_x64(lane => row[lane] < limit)
+  }
+
+  for lane, bucket in buckets[64 * whole..] { marks[whole] |= u64(Int(bucket < limit)) << lane }
 }
 
 fn dealing_stream(stream: Stream) -> Stream { stream.child(0) }
 fn bucket_stream(stream: Stream, bucket: Int) -> Stream { stream.child(1 + bucket) }
-
-// Returns the buckets of `size` records from position `start`. A word has those of four records.
-fn choose_buckets(stream: Stream, layout: Layout, start: Size, size: Size) -> List<u32> {
-  words = dealing_stream(stream)
-  mask = u32(layout.bucket_count() - 1)
-  skipped = start % 4
-  var buckets = List<u32>.filled((skipped + size).round_up(4), 0)
-  for number in 0..buckets.size / 4 {
-    word = words.word_at(start / 4 + number)
-    for lane in 0..4 {
-      buckets[4 * number + lane] = u32.wrap(word >> (16 * lane)) & mask
-    }
-  }
-
-  buckets.remove_range(0, skipped)
-  buckets.truncate(size)
-  buckets
-}
-
-// Deals the positions from `start`, but only those that go to the first `kept` buckets.
-fn deal_positions(start: Size, buckets: [u32], kept: Size) -> Block<Int> {
-  // Storing every offset, and keeping only some, avoids a branch that can't be predicted.
-  var offsets = List<u16>.filled(buckets.size, 0), found = 0
-  for offset, bucket in buckets {
-    offsets[found] = u16(offset)
-    found += Int(Int(bucket) < kept)
-  }
-
-  grouping = group(offsets[..found].map(offset => buckets[offset]), kept)
-  Block { records: grouping.offsets.map(at => start + offsets[at]), starts: grouping.starts }
-}
-
-// Returns where each of the first `bucket_count` buckets starts in the output, and then their end.
-fn bucket_bounds<T: Owned>(blocks: [Block<T>], bucket_count: Size) -> List<Int> {
-  var bounds = List.filled(bucket_count + 1, 0)
-  for block in blocks {
-    for bucket, start in block.starts[..bounds.size] { bounds[bucket] += start }
-  }
-
-  bounds
-}
-
-fn collect<T: Copy + Owned>(blocks: [Block<T>], bounds: [Int], stream: Stream, edit out: [T]) {
-  // allow(slow-guard): it checks the bounds once, and there is only one for each bucket.
-  parallel.parts(edit out, bounds, (bucket, edit records) => {
-    var filled = 0
-    for number, block in blocks {
-      // Runs are too short and too far apart for the processor to see them coming.
-      if blocks.get(number + 16) is some(later) { later.starts.prefetch(bucket) }
-      if blocks.get(number + 6) is some(later) { prefetch(later.run(bucket)) }
-
-      run = block.run(bucket)
-      edit place = records[filled..filled + run.size]
-      for at, record in run { place[at] = record }
-      filled += run.size
-    }
-
-    fisher_yates.shuffle(edit records, bucket_stream(stream, bucket))
-  })
-}
-
-// The step is one cache line of 8-byte records.
-inline fn prefetch<T>(records: [T]) {
-  for at in 0..records.size by 8 { records.prefetch(at) }
-}

@@ -1,7 +1,6 @@
 import ../tests/statistics { is_even, numbers_below }
 
 type SmallBits = Int where 0 <= it <= 4
-type SmallBlock = Int where 1 <= it <= 20
 type SmallWave = Int where 1 <= it <= 5
 type ShortSize = Int where 0 <= it <= 3000
 type ShortStripe = Int where 1 <= it <= 1500
@@ -62,25 +61,25 @@ test "a stripe's piles are saved when their buckets are larger than was guessed"
 }
 
 test "the first positions are those of a whole shuffle" (
-  size: u8,
+  size: ShortSize,
   seed: u64,
   bucket_bits: SmallBits,
-  block_size: SmallBlock,
+  stripe_size: ShortStripe,
 ) {
   whole = plain_shuffled(numbers_below(size), seed, 1 << bucket_bits)
   stream = Stream.new(seed, :shuffling)
-  layout = Layout { bucket_bits, stripe_size: 1, wave_size: 1, block_size }
+  layout = Layout { bucket_bits, stripe_size, wave_size: 1 }
   for count in [0, min(1, whole.size), whole.size / 3, max(0, whole.size - 1), whole.size] {
-    expect first_positions(size, count, stream, layout) == whole[..count]
+    expect first_shuffled(size, count, stream, layout, at => at) == whole[..count]
   }
 }
 
 // With so many buckets for so few records, the first ones are often empty.
 test "the first positions are found when the first try falls short" {
   seed = u64(each(0..20))
-  layout = Layout { bucket_bits: 6, stripe_size: 2, wave_size: 1, block_size: 2 }
+  layout = Layout { bucket_bits: 6, stripe_size: 2, wave_size: 1 }
   whole = plain_shuffled([0, 1, 2], seed, 64)
-  expect first_positions(3, 2, Stream.new(seed, :shuffling), layout) == whole[..2]
+  expect first_shuffled(3, 2, Stream.new(seed, :shuffling), layout, at => at) == whole[..2]
 }
 
 test "the real layout gives the plain version's order, around the end of a stripe" {

@@ -55,9 +55,14 @@ pub fn Dealer.deal_home<T: Copy + Owned>(edit self, edit home: [T], start: Size,
   for offset, pile in piles {
     if @add(pile, home[start + offset]) {
       for line in 0..tray_size / 8 { home.prefetch(start + offset + 8 * (32 + line)) }
-      @empty_tray(pile, edit home)
+      if Int(pile) < @staying { @keep_tray(pile, edit home) } else { @spill_tray(pile) }
     }
   }
+}
+
+// Deals one record, for a dealer that spills every pile.
+pub inline fn Dealer.deal<T: Copy + Owned>(edit self, pile: u16, take record: T) {
+  if @add(pile, record) { @spill_tray(pile) }
 }
 
 // Returns whether the pile's tray is now full.
@@ -71,16 +76,20 @@ inline fn Dealer.add(edit self, pile: u16, take record: T) -> Bool {
   (top + 1) % tray_size == 0
 }
 
-// Run number n stays home at chunk n, which was read lately and is still in cache.
-inline fn Dealer.empty_tray<T: Copy + Owned>(edit self, pile: u16, edit home: [T]) {
-  tray = @trays.chunk(pile, tray_size)
-  if Int(pile) < @staying {
-    edit place = home.chunk(@owners.size, tray_size)
-    for at in 0..tray_size { place[at] = tray[at] }
-  } else {
-    @spilled.extend(tray)
-  }
+inline fn Dealer.spill_tray<T: Copy + Owned>(edit self, pile: u16) {
+  @spilled.extend(@trays.chunk(pile, tray_size))
+  @end_run(pile)
+}
 
+// Run number n goes in chunk n, which was read lately and is still in cache.
+inline fn Dealer.keep_tray<T: Copy + Owned>(edit self, pile: u16, edit home: [T]) {
+  tray = @trays.chunk(pile, tray_size)
+  edit place = home.chunk(@owners.size, tray_size)
+  for at in 0..tray_size { place[at] = tray[at] }
+  @end_run(pile)
+}
+
+inline fn Dealer.end_run(edit self, pile: u16) {
   @owners.push(pile)
   @tops[pile] = u32(pile) * tray_size
 }
@@ -140,4 +149,23 @@ pub fn Piles.leave_home<T: Copy + Owned>(edit self, home: [T]) {
   }
 
   @staying = 0
+}
+
+// Joins the dealers' piles that have the same number, and returns where each of the first `count`
+// would start in a list of them all, and then their end.
+pub fn bounds<T: Owned>(dealt: [Piles<T>], count: Size) -> List<Int> {
+  var totals = List.filled(count + 1, 0)
+  for piles in dealt {
+    for pile in 0..count { totals[pile + 1] += piles.size_of(pile) }
+  }
+
+  for pile in 0..count { totals[pile + 1] += totals[pile] }
+  totals
+}
+
+// Returns the runs of one pile from each dealer in turn. None of them can have stayed home.
+pub fn spilled_runs<T: Owned>(dealt: [Piles<T>], pile: Int) -> List<[T]> {
+  var runs = List<[T]>()
+  for piles in dealt { piles.list_runs(pile, [], edit runs) }
+  runs
 }
