@@ -94,38 +94,51 @@ pub fn weighted_sample<T: Copy + Owned>(
   count: Size,
   seed: u64,
 ) -> List<T> fails SampleError uses nothing {
-  claim if succeeds { result.size == count }
-  claim if succeeds {
+  tested claim if succeeds { result.size == count }
+  tested claim if succeeds {
     every drawn in result {
       any index in 0..records.size { identical(drawn, records[index]) and weights[index] > 0.0 }
     }
   }
 
-  claim if succeeds {
+  tested claim if succeeds {
     every weight in weights { weight >= 0.0 and weight.is_finite() }
   }
 
   if weights.size != records.size { fail :sizes_differ }
-  pick(records, weighted_indexes(weights, count, seed))
+  draw_weighted(weights, count, seed, index => records.prefetch(index), index => records[index])
 }
 
 // Returns the indexes of the records that `weighted_sample` would draw.
 pub fn weighted_indexes(weights: [F64], count: Size, seed: u64) -> List<Int> fails SampleError
     uses nothing {
-  claim if succeeds { result.size == count }
-  claim if succeeds {
+  tested claim if succeeds { result.size == count }
+  tested claim if succeeds {
     every index in result { 0 <= index < weights.size and weights[index] > 0.0 }
   }
 
-  claim if succeeds {
+  tested claim if succeeds {
     every weight in weights { weight >= 0.0 and weight.is_finite() }
   }
 
-  bad = parallel.find_where(weights, weight => not (weight >= 0.0 and weight.is_finite()))
-  if bad is some(index) { fail :bad_weight(index) }
-  indexes = race.winners(weights, count, Stream.new(seed, :weighing))
-  if indexes.size < count { fail :too_few_records(indexes.size) }
-  indexes
+  draw_weighted(weights, count, seed, _ => {}, index => index)
+}
+
+fn draw_weighted<T: Copy + Owned>(
+  weights: [F64],
+  count: Size,
+  seed: u64,
+  prefetch: pure fn(Int),
+  record_at: pure fn(Int) -> T,
+) -> List<T> fails SampleError {
+  stream = Stream.new(seed, :weighing)
+  pieces = race.Pieces.for_size(weights.size)
+  race.winners(weights, count, stream, pieces, prefetch, record_at) catch refusal {
+    match refusal {
+      :too_few_records(available) => fail :too_few_records(available)
+      :bad_weight(index) => fail :bad_weight(index)
+    }
+  }
 }
 
 // Splits the records at random into one part for each share, such as [80, 10, 10]. Each category's

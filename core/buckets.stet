@@ -10,6 +10,7 @@
 import masks
 import parallel
 import ./fisher_yates
+import ./marks { each_mark }
 import ./piles { Dealer, PileCount, Piles, max_dealt, tray_size }
 import ./streams { Stream, row_size }
 
@@ -205,13 +206,7 @@ pub fn first_shuffled<T: Copy + Owned>(
 inline fn each_below(buckets: [u16], limit: u16, visit: fn(Size)) {
   var found = [u64(0); piece_size / 64]
   mark_below(buckets, limit, edit found)
-  for number, marks in found {
-    var left = marks
-    while left != 0 {
-      visit(64 * number + masks.first_set_bit(left))
-      left = masks.clear_first_set_bit(left)
-    }
-  }
+  each_mark(found, visit)
 }
 
 simd fn mark_below(buckets: [u16], limit: u16, edit marks: [u64]) {
