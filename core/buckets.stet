@@ -11,6 +11,7 @@ import masks
 import parallel
 import ./fisher_yates
 import ./marks { each_mark }
+import ./narrow { Narrow }
 import ./piles { Dealer, PileCount, Piles, max_dealt, tray_size }
 import ./streams { Stream, row_size }
 
@@ -148,6 +149,73 @@ simd fn fill_buckets(stream: Stream, mask: u16, edit buckets: [u16]) {
       out[lane] = u16.wrap(words[lane / 4] >> (16 * (lane % 4))) & mask
     }
   }
+}
+
+// Fills the deck with `quotas[0]` zeros, `quotas[1]` ones and so on, in the order that `shuffle`
+// would give. Equal cards needn't be dealt, so it only counts how many go to each bucket.
+pub fn shuffle_deck<Card: Narrow>(
+  edit deck: [Card],
+  quotas: [Int],
+  stream: Stream,
+  layout: Layout,
+) {
+  // With this many kinds of card, the counts would be more work than the cards.
+  if layout.bucket_bits == 0 or quotas.size > layout.bucket_size(deck.size) {
+    fill_deck(edit deck, quotas.size, kind => (kind, quotas[kind]))
+    shuffle(edit deck, stream, layout)
+    return
+  }
+
+  var stretches = List<Stretch>(), end = 0
+  for kind, quota in quotas {
+    for dealt in 0..quota by layout.stripe_size {
+      stretches.push(Stretch {
+        kind,
+        start: end + dealt,
+        size: min(layout.stripe_size, quota - dealt),
+      })
+    }
+
+    end += quota
+  }
+
+  counts = parallel.map(stretches, stretch => count_buckets(stretch, stream, layout))
+  var bounds = List.filled(layout.bucket_count() + 1, 0)
+  for bucket in 0..layout.bucket_count() {
+    bounds[bucket + 1] = bounds[bucket] + counts.sum(row => row[bucket])
+  }
+
+  // allow(slow-guard): it checks the bounds once, and there is only one for each bucket.
+  parallel.parts(edit deck, bounds, (bucket, edit cards) => {
+    fill_deck(edit cards, stretches.size, at => (stretches[at].kind, counts[at][bucket]))
+    fisher_yates.shuffle(edit cards, bucket_stream(stream, bucket))
+  })
+}
+
+// Some equal cards that are next to each other in an unshuffled deck.
+data Stretch { kind: Int, start: Size, size: Size }
+
+// Lays out groups of equal cards in turn. `group` gives each one's kind and size.
+inline fn fill_deck<Card: Narrow>(
+  edit deck: [Card],
+  group_count: Size,
+  group: fn(Int) -> (Int, Int),
+) {
+  var filled = 0
+  for number in 0..group_count {
+    (kind, size) = group(number)
+    deck[filled..filled + size].fill(Card.narrowed(kind))
+    filled += size
+  }
+}
+
+fn count_buckets(stretch: Stretch, stream: Stream, layout: Layout) -> List<Int> {
+  var counts = List.filled(layout.bucket_count(), 0)
+  each_piece(stream, layout, stretch.start, stretch.size, (_, buckets) => {
+    for bucket in buckets { counts[bucket] += 1 }
+  })
+
+  counts
 }
 
 // Returns the first `count` of `size` records, as `shuffle` would order them. It deals only the

@@ -60,6 +60,21 @@ test "a stripe's piles are saved when their buckets are larger than was guessed"
   expect shuffled(records, seed, layout) == plain_shuffled(records, seed, 256)
 }
 
+test "a deck gets the order that shuffling its cards would" (
+  amounts: List<u8>,
+  seed: u64,
+  bucket_bits: SmallBits,
+  stripe_size: ShortStripe,
+) {
+  limit = each(3, 256)
+  quotas = amounts.map(amount => Int(amount) % limit)
+  cards = List.filled_by(quotas.size, kind => List.filled(quotas[kind], kind)).flatten()
+  var deck = List<u16>.filled(cards.size, 0)
+  layout = Layout { bucket_bits, stripe_size: 1 + stripe_size % 100, wave_size: 2 }
+  shuffle_deck(edit deck, quotas, Stream.new(seed, :shuffling), layout)
+  expect deck.map(card => Int(card)) == plain_shuffled(cards, seed, 1 << bucket_bits)
+}
+
 test "the first positions are those of a whole shuffle" (
   size: ShortSize,
   seed: u64,

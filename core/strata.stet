@@ -98,13 +98,12 @@ fn shuffled_decks(quotas: [List<Int>], bounds: [Int], stream: Stream) -> List<u3
 
   // allow(slow-guard): it checks the bounds once, and there is only one for each category.
   parallel.parts(edit cards, bounds, (category, edit deck) => {
-    var filled = 0
-    for part, quota in quotas[category] {
-      deck[filled..filled + quota].fill(u32(part))
-      filled += quota
-    }
-
-    buckets.shuffle(edit deck, stream.child(category), Layout.for_size(deck.size))
+    buckets.shuffle_deck(
+      edit deck,
+      quotas[category],
+      stream.child(category),
+      Layout.for_size(deck.size),
+    )
   })
 
   cards

@@ -1,0 +1,25 @@
+// A split keeps a small number or two for each record, and stores them as narrowly as they allow.
+
+pub trait Narrow: Plain {
+  const limit: Int
+  narrowed(number: Int) -> Self uses nothing
+  widened(self) -> Int uses nothing
+}
+
+u8 is Narrow {
+  limit = 1 << 8
+  fn narrowed(number: Int) -> u8 { u8(number) }
+  fn widened(self) -> Int { self }
+}
+
+u16 is Narrow {
+  limit = 1 << 16
+  fn narrowed(number: Int) -> u16 { u16(number) }
+  fn widened(self) -> Int { self }
+}
+
+u32 is Narrow {
+  limit = 1 << 32
+  fn narrowed(number: Int) -> u32 { u32(number) }
+  fn widened(self) -> Int { self }
+}
