@@ -150,20 +150,31 @@ pub fn split<T: Copy + Owned, K: Key + Copy>(
   shares: [Int],
   seed: u64,
 ) -> List<List<T>> fails SplitError uses nothing {
-  claim if succeeds { result.size == shares.size }
+  tested claim if succeeds { result.size == shares.size }
 
   if categories.size != records.size { fail :sizes_differ }
-  split_indexes(categories, shares, seed).map(indexes => pick(records, indexes))
+  draw_split(categories, shares, seed, index => records[index])
 }
 
 // Returns the indexes of the records that `split` would put in each part.
 pub fn split_indexes<K: Key + Copy>(categories: [K], shares: [Int], seed: u64) -> List<List<Int>>
     fails SplitError uses nothing {
-  claim if succeeds { result.size == shares.size }
+  tested claim if succeeds { result.size == shares.size }
+
+  draw_split(categories, shares, seed, index => index)
+}
+
+fn draw_split<T: Copy + Owned, K: Key + Copy>(
+  categories: [K],
+  shares: [Int],
+  seed: u64,
+  record_at: pure fn(Int) -> T,
+) -> List<List<T>> fails SplitError {
+  tested claim if succeeds { result.size == shares.size }
 
   valid_shares = Shares.of(shares) else fail :bad_shares
   stream = Stream.new(seed, :splitting)
-  strata.split(categories, valid_shares, stream, Pieces.for_size(categories.size))
+  strata.split(categories, valid_shares, stream, Pieces.for_size(categories.size), record_at)
 }
 
 fn pick<T: Copy + Owned>(records: [T], indexes: [Int]) -> List<T> {

@@ -1,6 +1,6 @@
 // A split keeps a small number or two for each record, and stores them as narrowly as they allow.
 
-pub trait Narrow: Plain {
+pub trait Narrow: Plain + Equal {
   const limit: Int
   narrowed(number: Int) -> Self uses nothing
   widened(self) -> Int uses nothing

@@ -4,17 +4,18 @@
 
 import parallel
 import ./buckets { Layout }
-import ./grouping { BlockSize, group, max_block_size }
+import ./narrow { Narrow }
+import ./partition { Rounds, partition }
 import ./quotas { Shares, allot }
 import ./streams { Stream }
 
 // How the work is shared out, which doesn't affect the outcome. A stripe numbers its categories
 // with a u32.
-pub data Pieces { stripe_size: Int where 1 <= it <= 1 << 32, block_size: BlockSize }
+pub data Pieces { stripe_size: Int where 1 <= it <= 1 << 32 }
 
 // There are few stripes, since one thread has to merge the categories that they find.
 pub fn Pieces.for_size(size: Size) -> Pieces {
-  Pieces { stripe_size: size.ceil_div(64).clamp(1 << 16, 1 << 32), block_size: max_block_size }
+  Pieces { stripe_size: size.ceil_div(64).clamp(1 << 16, 1 << 32) }
 }
 
 // One category's records within one stripe.
@@ -23,16 +24,34 @@ data Tally { first_index: Size, count: Size }
 // Where a tally's records come among all of their category's.
 data Rank { category: Size, earlier: Size }
 
-// Returns the indexes of each part's records, in ascending order.
-pub fn split<K: Key + Copy>(
+// Returns each part's records, in their original order.
+pub fn split<T: Copy + Owned, K: Key + Copy>(
   categories: [K],
   shares: Shares,
   stream: Stream,
   pieces: Pieces,
-) -> List<List<Int>> {
-  claim result.size == shares.amounts.size
+  record_at: pure fn(Int) -> T,
+) -> List<List<T>> {
+  tested claim result.size == shares.amounts.size
 
-  // A record's label is first its category's number within its stripe, and then its part.
+  rounds = Rounds.for_parts(shares.amounts.size)
+  if shares.amounts.size <= 256 {
+    (parts, sizes) = draw_parts<K, u8>(categories, shares, stream, pieces)
+    partition(parts, sizes, rounds, record_at)
+  } else {
+    (parts, sizes) = draw_parts<K, u32>(categories, shares, stream, pieces)
+    partition(parts, sizes, rounds, record_at)
+  }
+}
+
+// Returns each record's part, and each part's size.
+fn draw_parts<K: Key + Copy, Card: Narrow>(
+  categories: [K],
+  shares: Shares,
+  stream: Stream,
+  pieces: Pieces,
+) -> (List<Card>, List<Int>) {
+  // A record's label is its category's number within its stripe.
   var labels = List<u32>.filled(categories.size, 0)
   stripe_size = pieces.stripe_size
   var tallies = List.filled(categories.size.ceil_div(stripe_size), List<Tally>())
@@ -43,18 +62,25 @@ pub fn split<K: Key + Copy>(
 
   (sizes, ranks) = merge(categories, tallies)
   deck_bounds = running_totals(sizes)
-  cards = shuffled_decks(allot(sizes, shares, stream.child(0)), deck_bounds, stream.child(1))
-  labels.parallel_chunks(stripe_size, (start, edit stripe) => {
+  quotas = allot(sizes, shares, stream.child(0))
+  cards = shuffled_decks<Card>(quotas, deck_bounds, stream.child(1))
+  var parts = List.filled(categories.size, Card.narrowed(0))
+  parts.parallel_chunks(stripe_size, (start, edit stripe) => {
     var next_card =
       ranks[start / stripe_size].map(rank => deck_bounds[rank.category] + rank.earlier)
-    for edit label in stripe {
+    for offset, label in labels[start..start + stripe.size] {
       at = next_card[label]
       next_card[label] = at + 1
-      label = cards[at]
+      stripe[offset] = cards[at]
     }
   })
 
-  indexes_by_part(labels, shares.amounts.size, pieces.block_size)
+  var part_sizes = List.filled(shares.amounts.size, 0)
+  for counts in quotas {
+    for part, count in counts { part_sizes[part] += count }
+  }
+
+  (parts, part_sizes)
 }
 
 // Counts the categories of the stripe at `start`, and labels each record with its tally's number.
@@ -93,8 +119,8 @@ fn merge<K: Key + Copy>(categories: [K], stripes: [List<Tally>]) -> (List<Size>,
 }
 
 // Returns the categories' decks, one after another.
-fn shuffled_decks(quotas: [List<Int>], bounds: [Int], stream: Stream) -> List<u32> {
-  var cards = List<u32>.filled(bounds[quotas.size], 0)
+fn shuffled_decks<Card: Narrow>(quotas: [List<Int>], bounds: [Int], stream: Stream) -> List<Card> {
+  var cards = List.filled(bounds[quotas.size], Card.narrowed(0))
 
   // allow(slow-guard): it checks the bounds once, and there is only one for each category.
   parallel.parts(edit cards, bounds, (category, edit deck) => {
@@ -107,26 +133,6 @@ fn shuffled_decks(quotas: [List<Int>], bounds: [Int], stream: Stream) -> List<u3
   })
 
   cards
-}
-
-fn indexes_by_part(parts: [u32], part_count: Size, block_size: BlockSize) -> List<List<Int>> {
-  claim result.size == part_count
-
-  blocks = parallel.filled_by(parts.size.ceil_div(block_size), number => {
-    group(parts.chunk_up_to(number, block_size), part_count)
-  })
-
-  parallel.filled_by(part_count, part => {
-    bounds = running_totals(blocks.map(block => block.offsets_of(part).size))
-    var indexes = List.filled(bounds[blocks.size], 0)
-
-    // allow(slow-guard): it checks the bounds once, and there is only one for each block.
-    parallel.parts(edit indexes, bounds, (number, edit run) => {
-      for at, offset in blocks[number].offsets_of(part) { run[at] = number * block_size + offset }
-    })
-
-    indexes
-  })
 }
 
 // Returns 0, and then the total after each size.

@@ -15,17 +15,16 @@ fn plain_split(categories: [u8], shares: Shares, stream: Stream) -> List<List<In
   parts.map(indexes => indexes.sorted())
 }
 
-test "stripes and blocks of any size give the plain version's split" (
+test "stripes of any size give the plain version's split" (
   numbers: List<u8>,
   amounts: List<u8>,
   seed: u64,
   stripe_size: SmallPiece,
-  block_size: SmallPiece,
 ) {
   categories = numbers.map(number => number % 4)
   shares = Shares.of(amounts.map(amount => Int(amount)) + [1]) else panic("the shares are valid")
   stream = Stream.new(seed, :splitting)
-  expect split(categories, shares, stream, Pieces { stripe_size, block_size })
+  expect split(categories, shares, stream, Pieces { stripe_size }, at => at)
     == plain_split(categories, shares, stream)
 }
 
@@ -33,6 +32,14 @@ test "the real stripes and blocks give the plain version's split" {
   categories = List.filled_by(140_000, at => u8(if at % 3 > 0 { 9 } else { at / 20_000 }))
   shares = Shares.of([7, 2, 1]) else panic("the shares are valid")
   stream = Stream.new(4, :splitting)
-  expect split(categories, shares, stream, Pieces.for_size(categories.size))
+  expect split(categories, shares, stream, Pieces.for_size(categories.size), at => at)
+    == plain_split(categories, shares, stream)
+}
+
+test "a split with more parts than a byte can number is the plain version's" {
+  categories = List.filled_by(2000, at => u8(at % 3))
+  shares = Shares.of(List.filled(each(255, 256, 257, 3000), 1)) else panic("the shares are valid")
+  stream = Stream.new(4, :splitting)
+  expect split(categories, shares, stream, Pieces { stripe_size: 700 }, at => at)
     == plain_split(categories, shares, stream)
 }
