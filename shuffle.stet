@@ -7,9 +7,10 @@ pub module
 
 import parallel
 import ./core/buckets { Layout }
+import ./core/census { stripe_size_for }
 import ./core/quotas { Shares }
 import ./core/race
-import ./core/strata { Pieces }
+import ./core/strata
 import ./core/streams { Stream }
 
 // Why a sample was refused. Records with zero weight don't count as available.
@@ -174,7 +175,7 @@ fn draw_split<T: Copy + Owned, K: Key + Copy>(
 
   valid_shares = Shares.of(shares) else fail :bad_shares
   stream = Stream.new(seed, :splitting)
-  strata.split(categories, valid_shares, stream, Pieces.for_size(categories.size), record_at)
+  strata.split(categories, valid_shares, stream, stripe_size_for(categories), record_at)
 }
 
 fn pick<T: Copy + Owned>(records: [T], indexes: [Int]) -> List<T> {
