@@ -10,10 +10,16 @@ import ./streams { Stream }
 // A line is a row or a column. The rows are numbered first, and then the columns.
 type Line = Int
 
-// The lines that may still cross one line at an open cell. Both ends only move inward.
-data Span { first: Line, last: Line }
+// The lines that may still cross one line at an open cell. Both ends only move inward. The cell
+// where line n crosses it is at index `origin + n * stride`.
+data Span { first: Line, last: Line, origin: Int, stride: Int }
 
-type Table { numerators: List<Int>, denominator: Int, rows: Size, columns: Size, spans: List<Span> }
+// A line on the walk's path, and the cell that the walk left it by.
+data Step { line: Line, exit: Int }
+
+type Table { numerators: List<Int>, denominator: Int, spans: List<Span> }
+
+const off_path = -1
 
 // Returns whether each cell was rounded up. The cells are given and returned row by row.
 pub fn round_table(
@@ -25,68 +31,78 @@ pub fn round_table(
   require columns > 0, numerators.size % columns == 0
 
   rows = numerators.size / columns
-  spans = List.filled(rows, Span { first: rows, last: rows + columns - 1 })
-    + List.filled(columns, Span { first: 0, last: rows - 1 })
+  spans = List.filled_by(rows + columns, line => {
+    if line < rows {
+      Span { first: rows, last: rows + columns - 1, origin: line * columns - rows, stride: 1 }
+    } else {
+      Span { first: 0, last: rows - 1, origin: line - rows, stride: columns }
+    }
+  })
 
-  var table = Table { numerators, denominator, rows, columns, spans }, stream = copy choices
-  var path = List<Line>(), is_on_path = List.filled(rows + columns, false)
+  var table = Table { numerators, denominator, spans }, stream = copy choices
+  var path = List<Step>(), depth_of = List.filled(rows + columns, off_path)
   for row in 0..rows {
-    path.push(row)
-    is_on_path[row] = true
-    while table.step_from(path[path.size - 1], path.get(path.size - 2)) is some(next) {
-      if is_on_path[next] {
-        start = path.find_last(next) else panic("a marked line is on the path")
-        table.shift_around(path[start..], edit stream)
-        for line in path[start + 1..] { is_on_path[line] = false }
-        path.truncate(start + 1)
+    var line = row, came_from = off_path
+    depth_of[row] = 0
+    while table.step_from(line, came_from) is some((next, exit)) {
+      path.push(Step { line, exit })
+      start = depth_of[next]
+      if start == off_path {
+        depth_of[next] = path.size
+        came_from = line
       } else {
-        path.push(next)
-        is_on_path[next] = true
+        table.shift_around(path[start..], edit stream)
+        for step in path[start + 1..] { depth_of[step.line] = off_path }
+        path.truncate(start)
+        came_from = if start == 0 { off_path } else { path[start - 1].line }
       }
+
+      line = next
     }
 
-    if path.size > 1 { panic("a row or column doesn't have a whole sum") }
-    path.clear()
+    if not path.is_empty() { panic("a row or column doesn't have a whole sum") }
   }
 
   table.numerators.map(numerator => numerator == denominator)
 }
 
-// Returns the index of the cell where a row and a column cross, given in either order.
-fn Table.cell(self, line: Line, other: Line) -> Int {
-  min(line, other) * @columns + max(line, other) - @rows
+inline fn Table.is_open(self, cell: Int) -> Bool {
+  numerator = @numerators[cell]
+  (numerator > 0) & (numerator < @denominator)
 }
 
-fn Table.is_open(self, line: Line, other: Line) -> Bool {
-  0 < @numerators[@cell(line, other)] < @denominator
+// Returns a line that crosses this one at an open cell, other than the one that the walk came from,
+// along with that cell.
+inline fn Table.step_from(edit self, line: Line, came_from: Line) -> (Line, Int)? {
+  span = @spans[line]
+  var next = span.first
+  while next <= span.last and not @is_open(span.cell(next)) { next += 1 }
+  @spans[line].first = next
+  if next > span.last { return none }
+  if next != came_from { return (next, span.cell(next)) }
+
+  next = span.last
+  while not @is_open(span.cell(next)) { next -= 1 }
+  @spans[line].last = next
+  if next != came_from { (next, span.cell(next)) } else { none }
 }
 
-// Returns a line that crosses this one at an open cell, other than the one that the walk came from.
-fn Table.step_from(edit self, line: Line, came_from: Line?) -> Line? {
-  var first = @spans[line].first, last = @spans[line].last
-  while first <= last and not @is_open(line, first) { first += 1 }
-  while first < last and not @is_open(line, last) { last -= 1 }
-  @spans[line] = Span { first, last }
-
-  if first > last { return none }
-  if came_from != first { first } else if came_from != last { last } else { none }
-}
+inline fn Span.cell(self, line: Line) -> Int { @origin + line * @stride }
 
 // Shifts the cycle's cells as far as they can go one way or the other, with odds that leave each
-// one's expected value as it was.
-fn Table.shift_around(edit self, cycle: [Line], edit stream: Stream) {
+// one's expected value as it was. Rows and columns take turns, so it has an even number of steps.
+inline fn Table.shift_around(edit self, cycle: [Step], edit stream: Stream) {
   var room_forward = @denominator, room_back = @denominator
-  for at, line in cycle {
-    numerator = @numerators[@cell(line, cycle[(at + 1) % cycle.size])]
-    room = if at % 2 == 0 { @denominator - numerator } else { numerator }
-    room_forward = min(room_forward, room)
-    room_back = min(room_back, @denominator - room)
+  for pair in 0..cycle.size / 2 {
+    (rising, falling) = (@numerators[cycle[2 * pair].exit], @numerators[cycle[2 * pair + 1].exit])
+    room_forward = min(room_forward, min(@denominator - rising, falling))
+    room_back = min(room_back, min(rising, @denominator - falling))
   }
 
   goes_forward = stream.below(room_forward + room_back) < room_back
-  shift = if goes_forward { room_forward } else { -room_back }
-  for at, line in cycle {
-    cell = @cell(line, cycle[(at + 1) % cycle.size])
-    @numerators[cell] += if at % 2 == 0 { shift } else { -shift }
+  shift = Int(goes_forward) * (room_forward + room_back) - room_back
+  for pair in 0..cycle.size / 2 {
+    @numerators[cycle[2 * pair].exit] += shift
+    @numerators[cycle[2 * pair + 1].exit] -= shift
   }
 }

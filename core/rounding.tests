@@ -45,3 +45,52 @@ test "each cell is rounded up as often as its fraction says" {
     expect fits([count, 4000 - count], [chance, 1.0 - chance])
   }
 }
+
+// The same walk, which searches a whole line at each step.
+fn plain_round_table(cells: [List<Int>], denominator: Int, choices: Stream) -> List<Bool> {
+  var table = copy cells, stream = copy choices
+  rows = table.size
+  for row in 0..rows {
+    var path: List<Line> = [row]
+    loop {
+      line = path[path.size - 1]
+      open = List.filled_by(rows + table[0].size, other => other).filter(other => {
+        (line < rows) != (other < rows)
+          and 0 < table[min(line, other)][max(line, other) - rows] < denominator
+      })
+
+      first = open.first() else break
+      next = if path.get(path.size - 2) == first { open[open.size - 1] } else { first }
+      start = path.find(next) else {
+        path.push(next)
+        continue
+      }
+
+      cycle = List.filled_by(path.size - start, at => {
+        (one, other) = (path[start + at], path.get(start + at + 1) else next)
+        (min(one, other), max(one, other) - rows, if at % 2 == 0 { 1 } else { -1 })
+      })
+
+      rooms =
+        cycle.map(((y, x, sign)) => if sign > 0 { denominator - table[y][x] } else { table[y][x] })
+      (forward, back) = (rooms.min() else 0, denominator - (rooms.max() else 0))
+      shift = if stream.below(forward + back) < back { forward } else { -back }
+      for (y, x, sign) in cycle { table[y][x] += sign * shift }
+      path.truncate(start + 1)
+    }
+  }
+
+  table.flatten().map(numerator => numerator == denominator)
+}
+
+test "the rounding is the plain version's" (
+  rows: Side,
+  columns: Side,
+  denominator: Denominator,
+  seed: u64,
+) {
+  table = random_table(rows, columns, denominator, seed)
+  stream = Stream.new(seed, :splitting)
+  expect round_table(table.flatten(), denominator, columns, stream)
+    == plain_round_table(table, denominator, stream)
+}
