@@ -1,3 +1,4 @@
+import sim
 import ./tests/statistics { fits, is_even, numbers_below }
 
 test "a shuffle keeps every record, even equal ones" (records: List<Text>, seed: u64) {
@@ -147,4 +148,19 @@ test "a refusal says what was wrong" {
 test "a larger weighted sample begins with the smaller one" (seed: u64) {
   weights = List.filled_by(50, index => F64(index % 5))
   expect weighted_indexes(weights, 30, seed).starts_with(weighted_indexes(weights, 7, seed))
+}
+
+test "one large record isn't copied once for each of the others" {
+  size = 70_000
+  var records = List<Text>.filled(size, "")
+  records[0] = "x".repeat(100_000)
+  (weights, categories) = (List.filled(size, 1.0), List.filled(size, 0))
+  bytes = sim.bytes_allocated(() => {
+    _ = shuffled(records, 1)
+    _ = sample(records, size / 2, 1)
+    _ = weighted_sample(records, weights, size / 2, 1)
+    _ = split(records, categories, [3, 1], 1)
+  })
+
+  expect bytes < 100_000_000
 }

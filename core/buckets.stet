@@ -13,6 +13,7 @@ import ./fisher_yates
 import ./marks { each_mark }
 import ./narrow { Narrow }
 import ./piles { Dealer, PileCount, Piles, max_dealt, tray_size }
+import ./placeholders { placeholders }
 import ./streams { Stream, row_size }
 
 // The outcome depends on the number of buckets, but not on the size of a stripe or a wave.
@@ -29,7 +30,8 @@ pub fn Layout.for_size(size: Size) -> Layout {
   buckets = 1 << bucket_bits
 
   // A stripe is much larger than its trays, and a wave has enough buckets to share among threads.
-  stripe_size = size.ceil_div(64).round_up(piece_size).clamp(16 * buckets * tray_size, max_dealt)
+  stripes = (size / (16 * buckets * tray_size)).clamp(1, 64)
+  stripe_size = size.ceil_div(stripes).round_up(tray_size).clamp(1, max_dealt)
   Layout { bucket_bits, stripe_size, wave_size: max(buckets / 16, 32) }
 }
 
@@ -109,7 +111,8 @@ fn deal_stripe<T: Copy + Owned>(
   stream: Stream,
   layout: Layout,
 ) -> Piles<T> {
-  var dealer = Dealer<T>.new(layout.bucket_count(), staying, stripe.size, stripe[0])
+  var dealer =
+    Dealer<T>.new(layout.bucket_count(), staying, stripe.size, at => stripe[at % stripe.size])
   each_piece(stream, layout, start, stripe.size, (offset, buckets) => {
     dealer.deal_home(edit stripe, offset, buckets)
   })
@@ -230,15 +233,24 @@ pub fn first_shuffled<T: Copy + Owned>(
   require count <= size
 
   if count == 0 { return [] }
+  if layout.bucket_bits == 0 {
+    var positions = List.filled_by(size, position => position)
+    fisher_yates.shuffle(edit positions, bucket_stream(stream, 0))
+    return positions[..count].map(position => record_at(position))
+  }
 
   // With a spare bucket, the first try nearly always has enough. All the buckets always do.
   fewest = count.ceil_div(layout.bucket_size(size))
-  blank = record_at(0)
   for kept in min(fewest + 1, layout.bucket_count())..=layout.bucket_count() {
     stripes = parallel.filled_by(size.ceil_div(layout.stripe_size), number => {
       start = number * layout.stripe_size
       stripe_size = min(layout.stripe_size, size - start)
-      var dealer = Dealer<T>.new(kept, 0, layout.bucket_size(stripe_size) * kept, blank)
+      var dealer = Dealer<T>.new(
+        kept,
+        0,
+        layout.bucket_size(stripe_size) * kept,
+        at => record_at(start + at % stripe_size),
+      )
       each_piece(stream, layout, start, stripe_size, (offset, buckets) => {
         each_below(
           buckets,
@@ -252,7 +264,7 @@ pub fn first_shuffled<T: Copy + Owned>(
 
     bounds = piles.bounds(stripes, kept)
     needed = bounds.find_where(bound => bound >= count) else continue
-    var first = parallel.filled_by(bounds[needed], _ => blank)
+    var first = placeholders(bounds[needed], record_at)
 
     // allow(slow-guard): it checks the bounds once, and there is only one for each bucket.
     parallel.parts(edit first, bounds[..=needed], (bucket, edit out) => {

@@ -7,6 +7,7 @@
 import masks
 import parallel
 import ./narrow { Narrow }
+import ./placeholders { placeholders }
 
 // How the work is shared out, which doesn't affect the outcome.
 pub data Rounds { block_size: Int where 1 <= it <= 1 << 20, blocks: Int where 1 <= it <= 1 << 10 }
@@ -31,18 +32,19 @@ pub fn partition<T: Copy + Owned, Part: Narrow>(
   var lists = List.filled_by(sizes.size, _ => Growing { records: List<T>(), filled: 0 })
   if parts.is_empty() { return lists.map(_ => List<T>()) }
 
-  blank = record_at(0)
   for part, edit list in lists {
     if sizes[part] > parts.size / 8 and sizes[part] > rounds.block_size {
-      list.records = parallel.filled_by(sizes[part], _ => blank)
+      list.records = placeholders(sizes[part], record_at)
     } else {
       list.records.reserve_exact(sizes[part])
     }
   }
 
   block_size = min(rounds.block_size, parts.size)
-  var blocks = parallel.filled_by(min(rounds.blocks, parts.size.ceil_div(block_size)), _ => {
-    Block { records: List.filled(block_size, blank), starts: List.filled(sizes.size + 1, u32(0)) }
+  var blocks = parallel.filled_by(min(rounds.blocks, parts.size.ceil_div(block_size)), number => {
+    start = min(number * block_size, parts.size - block_size)
+    records = List.filled_by(block_size, at => record_at(start + at))
+    Block { records, starts: List.filled(sizes.size + 1, u32(0)) }
   })
 
   for first in 0..parts.size by blocks.size * block_size {

@@ -26,17 +26,17 @@ pub type Dealer<T: Owned> {
   spilled: List<T> = [],
 }
 
-// `blank` is any record, and is never dealt. `size` is about how many will be.
+// `size` is about how many records will be dealt. The trays start with placeholders, which aren't.
 pub inline fn Dealer.new<T: Copy + Owned>(
   count: PileCount,
   staying: PileCount,
   size: Size,
-  blank: T,
+  placeholder_at: fn(Int) -> T,
 ) -> Dealer<T> {
   require 0 < count, staying <= count
 
   var dealer = Dealer {
-    trays: List.filled(count * tray_size, blank),
+    trays: List.filled_by(count * tray_size, placeholder_at),
     tops: [0; max_piles],
     staying,
   }

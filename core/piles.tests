@@ -15,7 +15,7 @@ test "each pile has its own records, in order, wherever they're kept" (
 ) {
   labels = List.filled_by(size, at => u16(Int(pattern.get(at % (pattern.size + 1)) else 0) % count))
   var home = List.filled_by(size, at => "{at}")
-  var dealer = Dealer<Text>.new(count, Int(choice) % (count + 1), size, "blank")
+  var dealer = Dealer<Text>.new(count, Int(choice) % (count + 1), size, _ => "placeholder")
   dealer.deal_home(edit home, 0, labels[..size / 3])
   dealer.deal_home(edit home, size / 3, labels[size / 3..])
   var piles = dealer.finish()

@@ -9,6 +9,7 @@ import parallel
 import ./finish_times { chance_at, exponential, time_key }
 import ./heats { each_finisher, is_valid }
 import ./piles { Dealer, PileCount, Piles, max_dealt, max_piles }
+import ./placeholders { placeholders }
 import ./ranking { Cells, Finisher }
 import ./streams { Stream }
 
@@ -40,13 +41,7 @@ pub fn winners<T: Copy + Owned>(
   prefetch: pure fn(Int),
   record_at: pure fn(Int) -> T,
 ) -> List<T> fails Refusal {
-  if weights.is_empty() {
-    if count > 0 { fail :too_few_records(0) }
-    return []
-  }
-
   // A plan that lets too few finish only costs time.
-  blank = record_at(0)
   probes = probe(weights, stream)
   var rank = safe_rank(count, weights.size)
   loop {
@@ -54,7 +49,7 @@ pub fn winners<T: Copy + Owned>(
     stripes = finish_by(weights, stream, plan, pieces, prefetch, record_at)
     bounds = piles.bounds(stripes, plan.pile_count)
     finished = bounds[plan.pile_count]
-    if finished >= count { return first_ranked(stripes, bounds, plan, count, blank) }
+    if finished >= count { return first_ranked(stripes, bounds, plan, count, record_at) }
     if plan.cutoff == no_cutoff { fail :too_few_records(finished) }
     rank *= 2
   }
@@ -138,8 +133,12 @@ fn finish_by<T: Copy + Owned>(
   stripe_count = weights.size.ceil_div(pieces.stripe_size)
   parallel.filled_by(stripe_count, number => {
     start = number * pieces.stripe_size
-    blank = Finisher { time: 0, record: record_at(start) }
-    var dealer = Dealer<Finisher<T>>.new(plan.pile_count, 0, plan.expected / stripe_count, blank)
+    var dealer = Dealer<Finisher<T>>.new(
+      plan.pile_count,
+      0,
+      plan.expected / stripe_count,
+      at => Finisher { time: 0, record: record_at((start + at) % weights.size) },
+    )
     each_finisher(
       weights.chunk_up_to(number, pieces.stripe_size),
       stream.child(0).after(start),
@@ -162,9 +161,9 @@ fn first_ranked<T: Copy + Owned>(
   bounds: [Int],
   plan: Plan,
   count: Size,
-  blank: T,
+  record_at: pure fn(Int) -> T,
 ) -> List<T> {
-  var records = parallel.filled_by(count, _ => blank)
+  var records = placeholders(count, record_at)
 
   // allow(slow-guard): it checks the bounds once, and there is only one for each pile.
   parallel.parts(edit records, bounds.map(bound => min(bound, count)), (pile, edit out) => {

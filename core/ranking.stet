@@ -35,9 +35,9 @@ pub fn rank<T: Copy + Owned>(runs: [[Finisher<T>]], earliest: Int, latest: Int, 
 
   size = runs.sum(run => run.size)
   var finishers = if few < size <= most_for_cells {
-    nearly_sorted(runs, size, Cells.new(earliest, latest, 2 * size), out[0])
+    nearly_sorted(runs, size, Cells.new(earliest, latest, 2 * size))
   } else {
-    runs.flat_map(run => run.list()).sorted_by(finisher => finisher.time)
+    joined(runs, size).sorted_by(finisher => finisher.time)
   }
 
   for next in 1..finishers.size {
@@ -56,7 +56,6 @@ fn nearly_sorted<T: Copy + Owned>(
   runs: [[Finisher<T>]],
   size: Size,
   cells: Cells,
-  blank: T,
 ) -> List<Finisher<T>> {
   var tops = List<u32>.filled(cells.count, 0)
   for number, run in runs {
@@ -74,7 +73,8 @@ fn nearly_sorted<T: Copy + Owned>(
     (top, total) = (total, total + top)
   }
 
-  var finishers = List.filled(size, Finisher { time: 0, record: blank })
+  // The list starts with placeholders, which are all overwritten.
+  var finishers = joined(runs, size)
   for run in runs {
     for finisher in run {
       edit top = tops[cells.cell_of(finisher.time)]
@@ -85,5 +85,12 @@ fn nearly_sorted<T: Copy + Owned>(
   }
 
   for (start, end) in crowded { finishers[start..end].sort_by_int(finisher => finisher.time) }
+  finishers
+}
+
+fn joined<T: Copy + Owned>(runs: [[Finisher<T>]], size: Size) -> List<Finisher<T>> {
+  var finishers = List<Finisher<T>>()
+  finishers.reserve_exact(size)
+  for run in runs { finishers.extend(run) }
   finishers
 }
