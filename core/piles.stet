@@ -52,12 +52,21 @@ pub inline fn Dealer.new<T: Copy + Owned>(
 pub fn Dealer.deal_home<T: Copy + Owned>(edit self, edit home: [T], start: Size, piles: [u16]) {
   require start + piles.size <= home.size
 
-  for offset, pile in piles {
-    if @add(pile, home[start + offset]) {
-      for line in 0..tray_size / 8 { home.prefetch(start + offset + 8 * (32 + line)) }
-      if Int(pile) < @staying { @keep_tray(pile, edit home) } else { @spill_tray(pile) }
+  for group in 0..piles.size / 8 {
+    home.prefetch(start + 8 * group + 256)
+    for lane in 0..8 {
+      @deal_from(edit home, start + 8 * group + lane, piles[8 * group + lane])
     }
   }
+
+  for offset in piles.size.round_down(8)..piles.size {
+    @deal_from(edit home, start + offset, piles[offset])
+  }
+}
+
+inline fn Dealer.deal_from<T: Copy + Owned>(edit self, edit home: [T], at: Int, pile: u16) {
+  if not @add(pile, home[at]) { return }
+  if Int(pile) < @staying { @keep_tray(pile, edit home) } else { @spill_tray(pile) }
 }
 
 // Deals one record, for a dealer that spills every pile.
