@@ -62,8 +62,8 @@ pub fn order(size: Size, seed: u64) -> List<Int> uses nothing {
 // a larger sample from the same seed begins with the smaller one.
 pub fn sample<T: Copy + Owned>(records: [T], count: Size, seed: u64) -> List<T> fails SampleError
     uses nothing {
-  tested claim fails == (count > records.size)
-  tested claim if succeeds { result.size == count }
+  claim fails == (count > records.size)
+  claim if succeeds { result.size == count }
 
   // Whole buckets are dealt, so for less than one, dealing indexes saves copying the rest.
   layout = Layout.for_size(records.size)
@@ -79,8 +79,8 @@ pub fn sample<T: Copy + Owned>(records: [T], count: Size, seed: u64) -> List<T> 
 // Returns the indexes of the records that `sample` would draw from a list of this size.
 pub fn sample_indexes(size: Size, count: Size, seed: u64) -> List<Int> fails SampleError
     uses nothing {
-  tested claim fails == (count > size)
-  tested claim if succeeds { result.size == count }
+  claim fails == (count > size)
+  claim if succeeds { result.size == count }
 
   if count > size { fail :too_few_records(size) }
   stream = Stream.new(seed, :shuffling)
@@ -95,7 +95,7 @@ pub fn weighted_sample<T: Copy + Owned>(
   count: Size,
   seed: u64,
 ) -> List<T> fails SampleError uses nothing {
-  tested claim if succeeds { result.size == count }
+  claim if succeeds { result.size == count }
   tested claim if succeeds {
     every drawn in result {
       any index in 0..records.size { identical(drawn, records[index]) and weights[index] > 0.0 }
@@ -113,7 +113,7 @@ pub fn weighted_sample<T: Copy + Owned>(
 // Returns the indexes of the records that `weighted_sample` would draw.
 pub fn weighted_indexes(weights: [F64], count: Size, seed: u64) -> List<Int> fails SampleError
     uses nothing {
-  tested claim if succeeds { result.size == count }
+  claim if succeeds { result.size == count }
   tested claim if succeeds {
     every index in result { 0 <= index < weights.size and weights[index] > 0.0 }
   }
@@ -151,7 +151,7 @@ pub fn split<T: Copy + Owned, K: Key + Copy>(
   shares: [Int],
   seed: u64,
 ) -> List<List<T>> fails SplitError uses nothing {
-  tested claim if succeeds { result.size == shares.size }
+  claim if succeeds { result.size == shares.size }
 
   if categories.size != records.size { fail :sizes_differ }
   draw_split(categories, shares, seed, index => records[index])
@@ -160,7 +160,7 @@ pub fn split<T: Copy + Owned, K: Key + Copy>(
 // Returns the indexes of the records that `split` would put in each part.
 pub fn split_indexes<K: Key + Copy>(categories: [K], shares: [Int], seed: u64) -> List<List<Int>>
     fails SplitError uses nothing {
-  tested claim if succeeds { result.size == shares.size }
+  claim if succeeds { result.size == shares.size }
 
   draw_split(categories, shares, seed, index => index)
 }
@@ -171,7 +171,7 @@ fn draw_split<T: Copy + Owned, K: Key + Copy>(
   seed: u64,
   record_at: pure fn(Int) -> T,
 ) -> List<List<T>> fails SplitError {
-  tested claim if succeeds { result.size == shares.size }
+  claim if succeeds { result.size == shares.size }
 
   valid_shares = Shares.of(shares) else fail :bad_shares
   stream = Stream.new(seed, :splitting)

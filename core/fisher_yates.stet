@@ -9,7 +9,7 @@ const fewest_for_vectors = 256
 
 // Swaps each record with one at or before its position.
 pub fn shuffle<T>(edit records: [T], choices: Stream) {
-  tested claim is_permutation(records, old records)
+  claim is_permutation(records, old records)
 
   if records.size < fewest_for_vectors {
     shuffle_few(edit records, choices)
@@ -71,7 +71,7 @@ inline fn insert_run<T: Copy + Owned>(
 
 fn shuffle_few<T>(edit records: [T], choices: Stream) {
   require records.size < fewest_for_vectors
-  tested claim is_permutation(records, old records)
+  claim is_permutation(records, old records)
 
   var stream = copy choices, at = 1
   while at + 3 <= records.size {

@@ -20,7 +20,7 @@ pub fn split<T: Copy + Owned, K: Key + Copy>(
   stripe_size: StripeSize,
   record_at: pure fn(Int) -> T,
 ) -> List<List<T>> {
-  tested claim result.size == shares.amounts.size
+  claim result.size == shares.amounts.size
 
   rounds = Rounds.for_parts(shares.amounts.size)
   if shares.amounts.size <= 256 {
