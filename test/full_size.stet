@@ -1,4 +1,5 @@
-// Checks the package's rules on 200 million records. It takes about 4 GB of memory.
+// Checks the package's rules on 200 million records, and that each outcome is the one that the
+// first version gave. It takes about 4 GB of memory.
 
 import parallel
 import shuffle
@@ -15,6 +16,16 @@ fn check(holds: Bool, rule: Str) {
   if not holds { fail Broken { rule } }
 }
 
+// If one of these changes, undo the change to the code.
+fn check_pinned(lists: [List<Int>], wanted: u64, job: Str) {
+  var hash: u64 = 0
+  for indexes in lists {
+    for index in indexes { hash = hash *% 1_000_003 +% u64(index) }
+  }
+
+  check(hash == wanted, "a seed gives the {job} that it always has")
+}
+
 // Whether the lists have this many indexes in all, and none of them twice.
 fn are_distinct(lists: [List<Int>], count: Size) -> Bool {
   var seen = List<u64>.filled(size.ceil_div(64), 0)
@@ -28,6 +39,7 @@ fn are_distinct(lists: [List<Int>], count: Size) -> Bool {
 fn check_shuffle() {
   orders = [shuffle.order(size, 1)]
   check(are_distinct(orders, size), "a shuffle loses and repeats nothing")
+  check_pinned(orders, 4688073639881562340, "order")
 
   // In a fair shuffle, this has a standard deviation of about 4,100.
   order = orders[0]
@@ -43,6 +55,7 @@ fn check_weighted_sample() {
   weights = parallel.filled_by(size, index => F64(index % 4))
   drawn = shuffle.weighted_indexes(weights, 600_000, 1)
   check(are_distinct([drawn], 600_000), "a weighted sample repeats nothing")
+  check_pinned([drawn], 11956305048972426372, "weighted sample")
   check(drawn.all(index => weights[index] > 0.0), "a record with zero weight is never sampled")
   for weight in 1..4 {
     count = drawn.count(index => index % 4 == weight)
@@ -56,6 +69,7 @@ fn check_split() {
   shares = [7, 3, 1]
   parts = shuffle.split_indexes(categories, shares, 1)
   check(are_distinct(parts, size), "each record is in one part")
+  check_pinned(parts, 5159363949585052324, "split")
 
   var sizes = [0; 256]
   for category in categories { sizes[category] += 1 }
