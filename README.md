@@ -37,34 +37,42 @@ demo/main.stet prepares a small experiment. Build and run it with `stet build de
 - The random numbers aren't fit for secrets, and 2^64 seeds can't reach every order of more than 20 records.
 
 ## Speed
-The shuffle deals each record to a bucket that the seed and its position pick, and then shuffles the buckets in parallel, each in cache. These times are for 300 million 8-byte records on four cores of a 2.1 GHz Xeon. To get yours, run `stet build bench/main.stet -o tmp/bench && tmp/bench 300000000`, which takes about 11 GB.
+The shuffle deals each record to a bucket that the seed and its position pick, and then shuffles the buckets in parallel, each in cache. These times are for 200 million 8-byte records on four shared cores of a 2 GHz Xeon. Each is the median of five runs, which differed from it by up to a quarter.
 
 | Job | Seconds |
 |-|-:|
-| Copying the list, on one thread | 0.8 |
-| Copying it on all four | 0.45 |
-| `in_place` | 1.3 |
-| `shuffled` | 1.9 |
-| A plain Fisher-Yates shuffle, on one thread | 7 |
-| `sample` of 1%, and of 50% | 0.2, 1.8 |
-| `weighted_sample` of 1%, and of 50% | 1.1, 9 |
-| `split` in three, with 10 categories | 3.3 |
+| `in_place` | 0.38 |
+| `shuffled` | 0.62 |
+| `in_place`, for 25 million 64-byte records | 0.31 |
+| `sample` of 1%, and of 25% | 0.04, 0.2 |
+| `weighted_sample` of 1%, and of 25% | 0.08, 0.64 |
+| `split` in three, with 1,000 uneven categories | 1.1 |
+| `split` in ten, with 100,000 | 1.7 |
 
-A shuffle's cost is mostly per record, so 64-byte records take no longer than a one-thread copy, and single bytes take over ten times as long. On one core, 8-byte records take about 4.5 times as long as a copy. A weighted sample sorts what it draws. A split with a million categories takes about four times as long as one with ten.
+There, copying the list takes 0.4 s on one thread and 0.2 s on all four, and a plain Fisher-Yates shuffle takes 3.5 s. On one core, `in_place` takes 1.3 s. With AVX2 and no AVX-512, the jobs together take about a tenth longer. A third to a half of a split's time goes to looking up each record's category.
 
-While it works, a shuffle holds a second copy of the records, a weighted sample about 40 bytes for each record drawn, and a split about 14 for each record.
+To get your own times, run `stet build bench/experiment.stet -o tmp/bench && tmp/bench 200000000`, which takes 4.4 GB. bench/main.stet takes the same argument, and times the jobs beside a copy.
+
+| While it works, besides its result | Holds about |
+|-|-|
+| A shuffle | a copy of half of the records, or up to all of them if there are under ten million |
+| A sample | a copy of the records drawn |
+| A weighted sample | a copy of the records drawn, and 8 bytes for each |
+| A split | 4 to 6 bytes for each record, or up to 12 with over 256 parts. Then 1 or 4, and a copy of two million records, or more with thousands of parts |
+
+Samples and splits copy each record that they return several times. If records own memory, as a Text does, or are 64 bytes or more, it can be two or three times as fast to get the indexes and copy each record once.
 
 ## What's proved
 These hold for every call that returns. The generic calls are proved for the record types that this project gives them.
-- A weighted sample never has a record with zero weight, and is never drawn from weights that are negative, infinite or not a number. That it accepts all other requests that it can meet is only tested.
 - A sample has exactly as many records as were asked for. An unweighted one is refused just when there are too few.
 - The number of records that a split allots to each part from each category is less than one from the exact share. Counting the categories, and giving each part the records that it was allotted, are only tested.
-- Shuffling one bucket loses and repeats nothing. Dealing records into the buckets and collecting them are only tested.
+- The routine that shuffles a list of fewer than 65,536 records loses and repeats nothing. Dealing a longer list into buckets, and shuffling those, are only tested.
 
 ## What's checked at run time
 On every split, each category's allotted counts are checked to add up to its size. Indexes and sums that aren't proved are checked too, and would panic rather than give a wrong answer.
 
 ## What's only tested
+- A weighted sample never has a record with zero weight, and is never drawn from weights that are negative, infinite or not a number. Those are `tested` claims in shuffle.stet, which were proved before the race was tuned. It also accepts all other requests that it can meet.
 - A whole shuffle loses and repeats nothing, a sample has no record twice, and a split has each record once, with each part's size less than one from its share. The tests compare each job with a plain version, and test/full_size.stet checks the rules on 200 million records.
-- One seed gives one outcome. test/thread_counts.stet compares thread counts, and tests/pinned.tests records outcomes that later versions have to keep. The compiler also checks that no call uses the clock, outside randomness or any other port.
+- One seed gives one outcome. test/thread_counts.stet compares thread counts, and tests/pinned.tests and test/full_size.stet record outcomes that later versions have to keep. The compiler also checks that no call uses the clock, outside randomness or any other port.
 - Orders and splits are fair, and weighted draws follow the weights, by chi-squared tests.

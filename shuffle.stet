@@ -38,7 +38,8 @@ SplitError is Shown {
   }
 }
 
-// Puts the records in a random order. It holds a copy of about half of them while it works.
+// Puts the records in a random order. While it works, it holds a copy of about half of a large
+// list.
 pub fn in_place<T: Copy + Owned>(edit records: [T], seed: u64) uses nothing {
   buckets.shuffle(edit records, Stream.new(seed, :shuffling), Layout.for_size(records.size))
 }
