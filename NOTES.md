@@ -8,7 +8,7 @@
 ## Rules that must always hold
 1. A shuffle loses nothing and repeats nothing.
 2. One seed gives one outcome, at any thread count, on any machine and in later versions.
-3. Chance is fair: every order is equally likely, and a weighted draw follows the weights.
+3. Chance is fair: every order is equally likely, and a weighted draw follows the weights. In a split, each record's chance of going to a part is that part's share, and splits that have the same counts are equally likely.
 4. A split puts each record in exactly one part, and each category's count in each part is within one of its exact share.
 5. A record with zero weight is never sampled.
 6. A sample has as many records as I asked for, and never has one twice.

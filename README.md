@@ -33,6 +33,7 @@ demo/main.stet prepares a small experiment. Build and run it with `stet build de
 
 - An outcome doesn't depend on the records' type, so columns that are given the same seed stay aligned. Use the indexes for records that are on disk, that borrow, or that are costly to copy.
 - Shares are whole numbers, such as `[80, 10, 10]`. If they add up to the number of records, they're the parts' exact sizes. A category is anything that can be a Map's key.
+- In a split, each record's chance of going to a part is that part's share, and splits that have the same counts are equally likely. But not every split can happen, since categories whose exact shares aren't whole are rounded together, in the order that they first appear. Ten one-record categories split by `[1, 1]` give only 32 of the 252 possible splits, and the first and last are never in the same part. If you have many tiny categories, and it matters which records end up together, shuffle the records and their categories first.
 - A sample fails if it asks for more records than can be drawn, or if a weight is negative, infinite or not a number. A split fails if a share is negative, or their total is zero or overflows. Both fail if their lists differ in size.
 - The random numbers aren't fit for secrets, and 2^64 seeds can't reach every order of more than 20 records.
 
@@ -75,4 +76,4 @@ On every split, each category's allotted counts are checked to add up to its siz
 - A weighted sample never has a record with zero weight, and is never drawn from weights that are negative, infinite or not a number. Those are `tested` claims in shuffle.stet, which were proved before the race was tuned. It also accepts all other requests that it can meet.
 - A whole shuffle loses and repeats nothing, a sample has no record twice, and a split has each record once, with each part's size less than one from its share. The tests compare each job with a plain version, and test/full_size.stet checks the rules on 200 million records.
 - One seed gives one outcome. test/thread_counts.stet compares thread counts, and tests/pinned.tests and test/full_size.stet record outcomes that later versions have to keep. The compiler also checks that no call uses the clock, outside randomness or any other port.
-- Orders and splits are fair, and weighted draws follow the weights, by chi-squared tests.
+- By chi-squared tests, every order is equally likely, weighted draws follow the weights, each record's chance of a part is that part's share, and splits that have the same counts are equally likely.
