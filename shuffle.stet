@@ -8,6 +8,7 @@ pub module
 import parallel
 import ./core/buckets { Layout }
 import ./core/census { stripe_size_for }
+import ./core/heats { is_bad }
 import ./core/quotas { Shares }
 import ./core/race
 import ./core/strata
@@ -103,9 +104,11 @@ pub fn weighted_sample<T: Copy + Owned>(
     }
   }
 
-  tested claim if succeeds {
+  claim if succeeds {
     every weight in weights { weight >= 0.0 and weight.is_finite() }
   }
+
+  claim if fails :bad_weight(index) { is_bad(weights, index) }
 
   if weights.size != records.size { fail :sizes_differ }
   draw_weighted(weights, count, seed, index => records.prefetch(index), index => records[index])
@@ -119,9 +122,11 @@ pub fn weighted_indexes(weights: [F64], count: Size, seed: u64) -> List<Int> fai
     every index in result { 0 <= index < weights.size and weights[index] > 0.0 }
   }
 
-  tested claim if succeeds {
+  claim if succeeds {
     every weight in weights { weight >= 0.0 and weight.is_finite() }
   }
+
+  claim if fails :bad_weight(index) { is_bad(weights, index) }
 
   draw_weighted(weights, count, seed, _ => {}, index => index)
 }

@@ -8,7 +8,19 @@ import ./streams { Stream, row_size }
 // The first weight that's negative, infinite or not a number.
 pub data BadWeight { offset: Size }
 
-pub inline fn is_valid(weight: F64) -> Bool { (weight >= 0.0) & (weight <= F64.max_value()) }
+pub inline fn is_valid(weight: F64) -> Bool {
+  claim result == (weight >= 0.0 and weight.is_finite())
+
+  (weight >= 0.0) & (weight <= F64.max_value())
+}
+
+pub spec fn are_valid(weights: [F64], start: Int, end: Int) -> Bool {
+  0 <= start and end <= weights.size and every at in start..end { is_valid(weights[at]) }
+}
+
+pub spec fn is_bad(weights: [F64], at: Int) -> Bool {
+  0 <= at < weights.size and not is_valid(weights[at])
+}
 
 // The weights are read this many at a time, and a heat is run once it has this many records.
 const piece_size = 256
@@ -29,9 +41,14 @@ pub inline fn each_finisher(
   foresee: fn(Int),
   visit: fn(Int, Int),
 ) fails BadWeight {
+  claim if succeeds { are_valid(weights, 0, weights.size) }
+  claim if fails BadWeight(bad) { is_bad(weights, bad.offset) }
+
   deadline = Deadline.new(cutoff)
   var heat = Heat {}, size = 0
   for start in 0..weights.size by piece_size {
+    invariant are_valid(weights, 0, min(start, weights.size))
+
     var hopeful = [u64(0); piece_size / 64]
     piece = weights[start..min(start + piece_size, weights.size)]
     if not mark_hopeful(piece, chances.after(start), deadline, edit hopeful) {
@@ -61,11 +78,17 @@ simd fn mark_hopeful(
   deadline: Deadline,
   edit marks: [u64],
 ) -> Bool {
+  claim result == are_valid(weights, 0, weights.size)
+
   var rows = chances.rows(), invalid = [u64(0); row_size]
   for number in 0..weights.size / 64 {
+    invariant (invalid == [0; row_size]) == are_valid(weights, 0, 64 * number)
+
     group = weights.chunk(number, 64)
     var group_marks: u64 = 0
     for row in 0..64 / row_size {
+      invariant (invalid == [0; row_size]) == are_valid(weights, 0, 64 * number + row_size * row)
+
       weights.prefetch(64 * number + row_size * row + 256)
       words = rows.next()
       var row_marks: u8 = 0
@@ -85,6 +108,8 @@ simd fn mark_hopeful(
   }
 
   for at in weights.size.round_down(64)..weights.size {
+    invariant (invalid == [0; row_size]) == are_valid(weights, 0, at)
+
     if not is_valid(weights[at]) { return false }
     if deadline.may_be_met(chance_at(chances, at), weights[at]) {
       marks[at / 64] |= u64(1) << (at % 64)

@@ -7,7 +7,7 @@
 
 import parallel
 import ./finish_times { chance_at, exponential, time_key }
-import ./heats { each_finisher, is_valid }
+import ./heats { are_valid, each_finisher, is_bad, is_valid }
 import ./piles { Dealer, PileCount, Piles, max_dealt, max_piles }
 import ./placeholders { placeholders }
 import ./ranking { Cells, Finisher }
@@ -41,6 +41,9 @@ pub fn winners<T: Copy + Owned>(
   prefetch: pure fn(Int),
   record_at: pure fn(Int) -> T,
 ) -> List<T> fails Refusal {
+  claim if succeeds { are_valid(weights, 0, weights.size) }
+  claim if fails :bad_weight(index) { is_bad(weights, index) }
+
   // A plan that lets too few finish only costs time.
   probes = probe(weights, stream)
   var rank = safe_rank(count, weights.size)
@@ -130,30 +133,72 @@ fn finish_by<T: Copy + Owned>(
   prefetch: pure fn(Int),
   record_at: pure fn(Int) -> T,
 ) -> List<Piles<Finisher<T>>> fails Refusal {
-  stripe_count = weights.size.ceil_div(pieces.stripe_size)
-  parallel.filled_by(stripe_count, number => {
-    start = number * pieces.stripe_size
-    var dealer = Dealer<Finisher<T>>.new(
-      plan.pile_count,
-      0,
-      plan.expected / stripe_count,
-      at => Finisher { time: 0, record: record_at((start + at) % weights.size) },
-    )
-    each_finisher(
-      weights.chunk_up_to(number, pieces.stripe_size),
-      stream.child(0).after(start),
-      plan.cutoff,
-      offset => prefetch(start + offset),
-      (time, offset) => dealer.deal(plan.pile_of(time), Finisher {
-        time,
-        record: record_at(start + offset),
-      }),
-    ) catch bad {
-      fail Refusal.bad_weight(start + bad.offset)
-    }
+  claim if succeeds { are_valid(weights, 0, weights.size) }
+  claim if fails refusal { refusal is :bad_weight(index) and is_bad(weights, index) }
 
-    dealer.finish()
+  stripe_count = weights.size.ceil_div(pieces.stripe_size)
+  stripes = parallel.filled_by(stripe_count, number => {
+    start = number * pieces.stripe_size
+    end = min(start + pieces.stripe_size, weights.size)
+    finish_stripe(
+      weights,
+      start,
+      end,
+      stream,
+      plan,
+      plan.expected / stripe_count,
+      prefetch,
+      record_at,
+    )
   })
+
+  prove every number in 0..stripe_count {
+    are_valid(
+      weights,
+      number * pieces.stripe_size,
+      min((number + 1) * pieces.stripe_size, weights.size),
+    )
+  }
+
+  prove every number in 0..=stripe_count {
+    are_valid(weights, 0, min(number * pieces.stripe_size, weights.size))
+  }
+
+  stripes
+}
+
+fn finish_stripe<T: Copy + Owned>(
+  weights: [F64],
+  start: Size,
+  end: Size,
+  stream: Stream,
+  plan: Plan,
+  expected: Size,
+  prefetch: pure fn(Int),
+  record_at: pure fn(Int) -> T,
+) -> Piles<Finisher<T>> fails Refusal {
+  claim if succeeds { are_valid(weights, start, end) }
+  claim if fails refusal { refusal is :bad_weight(index) and is_bad(weights, index) }
+
+  var dealer = Dealer<Finisher<T>>.new(plan.pile_count, 0, expected, at => Finisher {
+    time: 0,
+    record: record_at((start + at) % weights.size),
+  })
+
+  each_finisher(
+    weights[start..end],
+    stream.child(0).after(start),
+    plan.cutoff,
+    offset => prefetch(start + offset),
+    (time, offset) => dealer.deal(plan.pile_of(time), Finisher {
+      time,
+      record: record_at(start + offset),
+    }),
+  ) catch bad {
+    fail Refusal.bad_weight(start + bad.offset)
+  }
+
+  dealer.finish()
 }
 
 fn first_ranked<T: Copy + Owned>(
