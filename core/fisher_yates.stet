@@ -1,5 +1,6 @@
 // The Fisher-Yates shuffle, for records that fit in one core's cache.
 
+import ./counting { joined }
 import ./piles { tray_size }
 import ./streams { Stream }
 import ./swaps { Swaps, max_ready, next_three }
@@ -27,8 +28,13 @@ pub fn shuffle<T>(edit records: [T], choices: Stream) {
 // Fills `out` with the runs' records, in the order that `shuffle` would give them. It reads each
 // record just as its turn comes, so that waiting for memory overlaps with swapping.
 pub fn shuffle_runs<T: Copy + Owned>(runs: [[T]], choices: Stream, edit out: [T]) {
+  claim if joined(runs).size == out.size { is_permutation(out, joined(runs)) }
+
   var planned = Swaps.new(choices, out.size), filled: Size = 0
   for number, run in runs {
+    invariant filled == joined(runs[..number]).size and filled <= out.size
+    invariant is_permutation(out[..filled], joined(runs[..number]))
+
     later = runs[min(number + 4, runs.size - 1)]
     planned.with_next(run.size, partners => {
       // The two calls are the same, but the first is unrolled.
@@ -52,8 +58,11 @@ inline fn insert_run<T: Copy + Owned>(
   later: [T],
 ) {
   require partners.size == run.size, start + run.size <= out.size
+  claim is_permutation(out[..start + run.size], (old out)[..start] + run)
 
   for offset in 0..run.size {
+    invariant is_permutation(out[..start + offset], (old out)[..start] + run[..offset])
+
     // Runs are too short and too far apart for the processor to see them coming. Asking for a
     // record at a time suits records of any size, and is much faster than asking in bursts.
     position = start + offset
