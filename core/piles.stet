@@ -4,6 +4,8 @@
 // so memory is only written a few whole cache lines at a time. A run either goes to a list of
 // spilled runs, or stays home, over records that have already been dealt.
 
+import ./counting { joined }
+
 pub const tray_size = 32
 pub const max_piles = 4096
 
@@ -22,8 +24,75 @@ pub type Dealer<T: Owned> {
   owners: List<u16> = [],
 
   // The piles below this number stay home.
-  staying: PileCount,
+  pub readonly staying: PileCount,
   spilled: List<T> = [],
+
+  // For proofs, the records that belong on each pile, and all of them in the order dealt.
+  pub readonly piles: ProofOnly<List<List<T>>>,
+  pub readonly dealt: ProofOnly<List<T>> = proof_only([]),
+}
+
+// Whether every record that was dealt is still in its place, in a tray, in `spilled` or at home.
+pub spec fn Dealer.has_all(self, home: [T]) -> Bool { @has_trays(-1) and @has_runs(home) }
+
+// One pile may be `full`, which means that its tray hasn't been emptied yet.
+spec fn Dealer.has_trays(self, full: Int) -> Bool {
+  @piles.size <= max_piles
+    and @trays.size == @piles.size * tray_size
+    and @staying <= @piles.size
+    and is_permutation(joined(@piles), @dealt)
+    and (@owners.size + Int(full >= 0)) * tray_size
+        + @piles.sum(records => records.size % tray_size)
+      == @dealt.size
+    and every pile, records in @piles {
+      runs = runs_of(@owners, pile)
+      runs == records.size / tray_size - Int(pile == full)
+        and is_tray(@trays, pile, @tops[pile], records, runs)
+    }
+}
+
+spec fn Dealer.has_runs(self, home: [T]) -> Bool {
+  every number, pile in @owners {
+    pile < @piles.size
+      and if pile < @staying {
+        is_run(home, number, @piles[pile], rank_of(@owners, number))
+      } else {
+        is_run(
+          @spilled,
+          spills_in(@owners[..number], @staying),
+          @piles[pile],
+          rank_of(@owners, number),
+        )
+      }
+  } and @spilled.size == spills_in(@owners, @staying) * tray_size
+}
+
+spec fn runs_of(owners: [u16], pile: Int) -> Int { owners.count(owner => owner == pile) }
+spec fn spills_in(owners: [u16], staying: Int) -> Int { owners.count(owner => owner >= staying) }
+
+// How many runs of its pile came before this one.
+spec fn rank_of(owners: [u16], number: Int) -> Int {
+  require 0 <= number < owners.size
+
+  runs_of(owners[..number], owners[number])
+}
+
+// Whether the chunk at `place` is the pile's run that has this rank.
+spec fn is_run<T: Exact>(source: [T], place: Int, pile: [T], rank: Int) -> Bool {
+  0 <= place < source.size / tray_size
+    and 0 <= rank < pile.size / tray_size
+    and identical(
+      source[place * tray_size..(place + 1) * tray_size],
+      pile[rank * tray_size..(rank + 1) * tray_size],
+    )
+}
+
+// Whether a pile's tray has all of its records that come after this many runs.
+spec fn is_tray<T: Exact>(trays: [T], pile: Int, top: Int, records: [T], runs: Int) -> Bool {
+  0 <= pile * tray_size <= top <= trays.size
+    and 0 <= runs * tray_size <= records.size
+    and top - pile * tray_size == records.size - runs * tray_size
+    and identical(trays[pile * tray_size..top], records[runs * tray_size..])
 }
 
 // `size` is about how many records will be dealt. The trays start with placeholders, which aren't.
@@ -34,11 +103,14 @@ pub inline fn Dealer.new<T: Copy + Owned>(
   placeholder_at: fn(Int) -> T,
 ) -> Dealer<T> {
   require 0 < count, staying <= count
+  claim result.piles.size == count and result.dealt.is_empty() and result.staying == staying
+  claim result.has_trays(-1) and result.owners.is_empty() and result.spilled.is_empty()
 
   var dealer = Dealer {
     trays: List.filled_by(count * tray_size, placeholder_at),
     tops: [0; max_piles],
     staying,
+    piles: proof_only(range_list(0, count).map(_ => [])),
   }
 
   for pile in 0..count { dealer.tops[pile] = u32(pile * tray_size) }
@@ -52,30 +124,81 @@ pub inline fn Dealer.new<T: Copy + Owned>(
 pub fn Dealer.deal_home<T: Copy + Owned>(edit self, edit home: [T], start: Size, piles: [u16]) {
   require start + piles.size <= home.size
 
+  spec is_ready = (old self).has_all(old home)
+    and old @dealt.size == start
+    and piles.all(pile => pile < old @piles.size)
+  claim if is_ready { @has_dealt(home, old self, old home, start + piles.size) }
+
   for group in 0..piles.size / 8 {
+    invariant if is_ready { @has_dealt(home, old self, old home, start + 8 * group) }
+
     home.prefetch(start + 8 * group + 256)
     for lane in 0..8 {
+      invariant if is_ready {
+        @has_dealt(home, old self, old home, start + 8 * group + lane)
+      }
+
       @deal_from(edit home, start + 8 * group + lane, piles[8 * group + lane])
     }
   }
 
   for offset in piles.size.round_down(8)..piles.size {
+    invariant if is_ready { @has_dealt(home, old self, old home, start + offset) }
+
     @deal_from(edit home, start + offset, piles[offset])
   }
 }
 
+// Whether the dealer has gone on from `earlier` to deal the `original` records up to `end`, and has
+// left the rest of them alone.
+pub spec fn Dealer.has_dealt(self, home: [T], earlier: Dealer<T>, original: [T], end: Int) -> Bool {
+  @has_all(home)
+    and @piles.size == earlier.piles.size
+    and earlier.dealt.size <= end <= home.size
+    and home.size == original.size
+    and identical(@dealt, earlier.dealt + original[earlier.dealt.size..end])
+    and identical(home[end..], original[end..])
+}
+
 inline fn Dealer.deal_from<T: Copy + Owned>(edit self, edit home: [T], at: Int, pile: u16) {
+  claim if (old self).has_all(old home) and old @dealt.size == at and pile < old @piles.size {
+    @has_dealt(home, old self, old home, at + 1)
+  }
+
+  spec is_ready = @has_all(home) and @dealt.size == at and pile < @piles.size
   if not @add(pile, home[at]) { return }
+
+  // So a run that stays home only overwrites records that have been dealt.
+  prove if is_ready { (@owners.size + 1) * tray_size <= at + 1 }
+  prove if is_ready { @has_runs(home) }
   if Int(pile) < @staying { @keep_tray(pile, edit home) } else { @spill_tray(pile) }
 }
 
 // Deals one record, for a dealer that spills every pile.
 pub inline fn Dealer.deal<T: Copy + Owned>(edit self, pile: u16, take record: T) {
+  claim @piles.size == old @piles.size and identical(@dealt, old @dealt + [record])
+  claim if (old self).has_all([]) and @staying == 0 and pile < @piles.size { @has_all([]) }
+
   if @add(pile, record) { @spill_tray(pile) }
 }
 
 // Returns whether the pile's tray is now full.
 inline fn Dealer.add(edit self, pile: u16, take record: T) -> Bool {
+  claim @piles.size == old @piles.size and identical(@dealt, old @dealt + [record])
+  claim if (old self).has_trays(-1) and pile < @piles.size {
+    @has_trays(if result { Int(pile) } else { -1 })
+      and identical(@piles, (old @piles).with_item_at(pile, (old @piles)[pile] + [record]))
+      and if result { @piles[pile].size % tray_size == 0 }
+  }
+
+  proof if @has_trays(-1) and pile < @piles.size {
+    counting.push_to_one(@piles, @dealt, pile, record)
+  }
+
+  @piles = proof_only(
+    if pile < @piles.size { @piles.with_item_at(pile, @piles[pile] + [record]) } else { @piles }
+  )
+  @dealt = proof_only(@dealt + [record])
   top = @tops[pile]
 
   // A store that misses the cache holds up all later ones, unless its line is already on its way.
@@ -86,19 +209,44 @@ inline fn Dealer.add(edit self, pile: u16, take record: T) -> Bool {
 }
 
 inline fn Dealer.spill_tray<T: Copy + Owned>(edit self, pile: u16) {
+  claim if (old self).is_full(pile) {
+    @has_trays(-1) and identical(@spilled, old @spilled + @piles[pile].last_items(tray_size))
+  }
+
+  claim @owners == old @owners + [pile]
+
   @spilled.extend(@trays.chunk(pile, tray_size))
   @end_run(pile)
 }
 
 // Run number n goes in chunk n, which was read lately and is still in cache.
 inline fn Dealer.keep_tray<T: Copy + Owned>(edit self, pile: u16, edit home: [T]) {
+  spec start = old @owners.size * tray_size
+  claim if (old self).is_full(pile) {
+    @has_trays(-1)
+      and start + tray_size <= home.size
+      and identical(
+        home,
+        (old home)[..start] + @piles[pile].last_items(tray_size) + (old home)[start + tray_size..],
+      )
+  }
+
+  claim @owners == old @owners + [pile]
+
   tray = @trays.chunk(pile, tray_size)
   edit place = home.chunk(@owners.size, tray_size)
   for at in 0..tray_size { place[at] = tray[at] }
   @end_run(pile)
 }
 
+spec fn Dealer.is_full(self, pile: Int) -> Bool {
+  0 <= pile < @piles.size and @has_trays(pile) and @piles[pile].size % tray_size == 0
+}
+
 inline fn Dealer.end_run(edit self, pile: u16) {
+  claim if (old self).is_full(pile) { @has_trays(-1) }
+  claim @owners == old @owners + [pile]
+
   @owners.push(pile)
   @tops[pile] = u32(pile) * tray_size
 }
@@ -113,16 +261,93 @@ pub type Piles<T: Owned> {
   spilled: List<T>,
   trays: List<T>,
   tops: List<u32>,
+
+  pub readonly piles: ProofOnly<List<List<T>>>,
+  pub readonly dealt: ProofOnly<List<T>>,
 }
 
-pub fn Dealer.finish(take self) -> Piles<T> {
+// Whether every pile's records are in their places.
+pub spec fn Piles.has_all(self, home: [T]) -> Bool {
+  @staying <= @piles.size
+    and @spilled.size % tray_size == 0
+    and is_permutation(joined(@piles), @dealt)
+    and every pile in 0..@piles.size { @has_pile(pile, home) }
+}
+
+pub spec fn Piles.has_sizes(self, pile: Int) -> Bool {
+  @starts.size == @piles.size + 1
+    and @tops.size == @piles.size
+    and 0 <= pile < @piles.size
+    and @starts[pile + 1] - @starts[pile] == @piles[pile].size / tray_size
+    and @starts[pile + 1] <= @places.size
+    and is_tray(@trays, pile, @tops[pile], @piles[pile], @piles[pile].size / tray_size)
+}
+
+pub spec fn Piles.has_pile(self, pile: Int, home: [T]) -> Bool {
+  @has_sizes(pile) and every at in Int(@starts[pile])..Int(@starts[pile + 1]) {
+    is_run(
+      if pile < @staying { home } else { @spilled },
+      @places[at],
+      @piles[pile],
+      at - @starts[pile],
+    )
+  }
+}
+
+// Only the claims read `_home`.
+pub fn Dealer.finish(take self, _home: [T] = []) -> Piles<T> {
+  spec is_ready = old @has_all(_home)
+  claim identical(result.piles, @piles)
+    and identical(result.dealt, @dealt)
+    and result.staying == @staying
+  claim if is_ready { result.has_all(_home) }
+
   count = @trays.size / tray_size
   var starts = List<u32>.filled(count + 1, 0)
-  for pile in @owners { starts[Int(pile) + 1] += 1 }
-  for pile in 0..count { starts[pile + 1] += starts[pile] }
+  for number, pile in @owners {
+    invariant starts[0] == 0
+    invariant every other in 0..count { starts[other + 1] == runs_of(@owners[..number], other) }
+
+    starts[Int(pile) + 1] += 1
+  }
+
+  for pile in 0..count {
+    invariant every other in 0..pile {
+      starts[other + 1] == starts[other] + runs_of(@owners, other)
+    }
+
+    invariant every other in pile..count { starts[other + 1] == runs_of(@owners, other) }
+    invariant starts[pile] == @owners.count(owner => owner < pile)
+    invariant every other in 0..=pile { starts[other] <= starts[pile] }
+    invariant every later in 0..=pile {
+      every other in 0..later { starts[other + 1] <= starts[later] }
+    }
+
+    starts[pile + 1] += starts[pile]
+  }
 
   var places = List<u32>.filled(@owners.size, 0), next = copy starts, spills = 0
   for number, pile in @owners {
+    invariant spills == spills_in(@owners[..number], @staying)
+    invariant every other in 0..count {
+      next[other] == starts[other] + runs_of(@owners[..number], other)
+    }
+
+    invariant every other in 0..count { next[other] <= starts[other + 1] }
+    invariant if is_ready {
+      every other in 0..count {
+        every at in Int(starts[other])..Int(next[other]) {
+          is_run(
+            if other < @staying { _home } else { @spilled },
+            places[at],
+            @piles[other],
+            at - starts[other],
+          )
+        }
+      }
+    }
+
+    prove runs_of(@owners[..number], pile) < runs_of(@owners, pile)
     stays = Int(pile) < @staying
     places[next[pile]] = u32(if stays { number } else { spills })
     next[pile] += 1
@@ -130,19 +355,36 @@ pub fn Dealer.finish(take self) -> Piles<T> {
   }
 
   tops = @tops[..count].list()
-  Piles { places, starts, staying: @staying, spilled: take @spilled, trays: take @trays, tops }
+  Piles {
+    places,
+    starts,
+    staying: @staying,
+    spilled: take @spilled,
+    trays: take @trays,
+    tops,
+    piles: @piles,
+    dealt: @dealt,
+  }
 }
 
 pub fn Piles.size_of(self, pile: Int) -> Size {
+  claim if @has_sizes(pile) { result == @piles[pile].size }
+
   Int(@starts[pile + 1] - @starts[pile]) * tray_size + @tops[pile] % tray_size
 }
 
 // Adds a pile's runs to the list, in order. `home` is only read if the pile stayed there.
 pub fn Piles.list_runs(self, pile: Int, home: [T], edit runs: List<[T]>) {
   from self, home
+  claim if @has_pile(pile, home) { identical(joined(runs), joined(old runs) + @piles[pile]) }
 
   source = if pile < @staying { home } else { @spilled[..] }
-  for place in @places[@starts[pile]..@starts[pile + 1]] {
+  for rank, place in @places[@starts[pile]..@starts[pile + 1]] {
+    invariant if @has_pile(pile, home) {
+      identical(joined(runs), joined(old runs) + @piles[pile][..rank * tray_size])
+    }
+
+    prove if @has_pile(pile, home) { is_run(source, place, @piles[pile], rank) }
     runs.push(source.chunk(place, tray_size))
   }
 
@@ -151,7 +393,31 @@ pub fn Piles.list_runs(self, pile: Int, home: [T], edit runs: List<[T]>) {
 
 // Spills the piles that stayed home, so that it can be overwritten.
 pub fn Piles.leave_home<T: Copy + Owned>(edit self, home: [T]) {
-  for edit place in @places[..@starts[@staying]] {
+  spec is_ready = (old self).has_all(home)
+  claim identical(@piles, old @piles) and identical(@dealt, old @dealt) and @staying == 0
+  claim if is_ready { @has_all([]) }
+
+  prove if is_ready {
+    every later in 0..=@piles.size {
+      every pile in 0..later { @starts[pile + 1] <= @starts[later] }
+    }
+  }
+
+  for done, edit place in @places[..@starts[@staying]] {
+    invariant identical(@places[done..], (old @places)[done..])
+    invariant if is_ready {
+      @spilled.size % tray_size == 0 and every pile in 0..@piles.size {
+        every at in Int(@starts[pile])..Int(@starts[pile + 1]) {
+          is_run(
+            if pile < @staying and at >= done { home } else { @spilled },
+            @places[at],
+            @piles[pile],
+            at - @starts[pile],
+          )
+        }
+      }
+    }
+
     run = home.chunk(place, tray_size)
     place = u32(@spilled.size / tray_size)
     @spilled.extend(run)
