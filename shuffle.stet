@@ -42,11 +42,15 @@ SplitError is Shown {
 // Puts the records in a random order. While it works, it holds a copy of about half of a large
 // list.
 pub fn in_place<T: Copy + Owned>(edit records: [T], seed: u64) uses nothing {
+  claim is_permutation(records, old records)
+
   buckets.shuffle(edit records, Stream.new(seed, :shuffling), Layout.for_size(records.size))
 }
 
 // Returns a copy of the records, in the order that `in_place` would give.
 pub fn shuffled<T: Copy + Owned>(records: [T], seed: u64) -> List<T> uses nothing {
+  claim is_permutation(result, records)
+
   var result = parallel.map(records, record => record)
   in_place(edit result, seed)
   result
@@ -55,6 +59,8 @@ pub fn shuffled<T: Copy + Owned>(records: [T], seed: u64) -> List<T> uses nothin
 // Returns the indexes from 0 to `size - 1`, in the order that `in_place` would give. Use it for
 // records that are on disk, that borrow, or that are costly to copy.
 pub fn order(size: Size, seed: u64) -> List<Int> uses nothing {
+  claim is_permutation(result, range_list(0, size))
+
   var indexes = parallel.filled_by(size, index => index)
   in_place(edit indexes, seed)
   indexes

@@ -9,10 +9,13 @@
 
 import masks
 import parallel
+import ./counting { begins, joined }
 import ./fisher_yates
 import ./marks { each_mark }
 import ./narrow { Narrow }
-import ./piles { Dealer, PileCount, Piles, max_dealt, tray_size }
+import ./piles {
+  Dealer, PileCount, Piles, all_dealt, gathered, gathered_below, max_dealt, tray_size,
+}
 import ./placeholders { placeholders }
 import ./streams { Stream, row_size }
 
@@ -47,53 +50,203 @@ const piece_size = 1024
 const buckets_per_row = 4 * row_size
 
 pub fn shuffle<T: Copy + Owned>(edit records: [T], stream: Stream, layout: Layout) {
+  claim is_permutation(records, old records)
+
   if layout.bucket_bits == 0 {
     fisher_yates.shuffle(edit records, bucket_stream(stream, 0))
     return
   }
+
+  var stripes = deal_stripes(edit records, stream, layout)
+  bounds = piles.bounds(stripes, layout.bucket_count())
+  proof piles.gathers_all(stripes, layout.bucket_count())
+  spec dealt = stripes
+  for number, edit stripe in stripes {
+    invariant are_dealt(stripes, records, layout)
+    invariant every at, each in stripes { identical(each.piles, dealt[at].piles) }
+
+    // The guess can be wrong, though with the real layout it's over ten standard deviations out.
+    if bounds[stripe.staying] > number * layout.stripe_size {
+      stripe.leave_home(records.chunk_up_to(number, layout.stripe_size))
+    }
+  }
+
+  proof piles.gathers_same(stripes, dealt, layout.bucket_count())
+  prove is_permutation(gathered_below(stripes, layout.bucket_count()), old records)
+  prove every bucket, bound in bounds { bound == gathered_below(stripes, bucket).size }
+  prove bounds[layout.bucket_count()] == records.size
+  collect_buckets(edit records, stripes, bounds, stream, layout)
+}
+
+// Whether each stripe's piles are whole, when the list holds these records.
+spec fn are_dealt<T: Owned>(stripes: [Piles<T>], records: [T], layout: Layout) -> Bool {
+  every number, stripe in stripes {
+    start = number * layout.stripe_size
+    0 <= start <= records.size
+      and stripe.piles.size == layout.bucket_count()
+      and stripe.is_whole()
+      and identical(stripe.home, records[start..min(start + layout.stripe_size, records.size)])
+  }
+}
+
+fn deal_stripes<T: Copy + Owned>(
+  edit records: [T],
+  stream: Stream,
+  layout: Layout,
+) -> List<Piles<T>> {
+  claim are_dealt(result, records, layout) and identical(all_dealt(result), old records)
 
   size = records.size
   stripe_size = layout.stripe_size
   stripe_bounds = List.filled_by(size.ceil_div(stripe_size) + 1, at => min(at * stripe_size, size))
 
   // allow(slow-guard): it checks the bounds once, and there is only one for each stripe.
-  var stripes = parallel.map_parts(edit records, stripe_bounds, (number, edit stripe) => {
+  stripes = parallel.map_parts(edit records, stripe_bounds, (number, edit stripe) => {
     start = number * stripe_size
     deal_stripe(edit stripe, start, buckets_before(start, size, layout), stream, layout)
   })
 
-  bounds = piles.bounds(stripes, layout.bucket_count())
-  for number, edit stripe in stripes {
-    // The guess can be wrong, though with the real layout it's over ten standard deviations out.
-    if bounds[stripe.staying] > number * stripe_size {
-      stripe.leave_home(records.chunk_up_to(number, stripe_size))
-    }
+  prove every number, stripe in stripes {
+    identical(stripe.dealt, (old records)[stripe_bounds[number]..stripe_bounds[number + 1]])
+  }
+
+  prove every number, stripe in stripes {
+    identical(stripe.home, records[stripe_bounds[number]..stripe_bounds[number + 1]])
+  }
+
+  prove every number in 0..=stripes.size {
+    identical(all_dealt(stripes[..number]), (old records)[..stripe_bounds[number]])
+  }
+
+  stripes
+}
+
+fn collect_buckets<T: Copy + Owned>(
+  edit records: [T],
+  stripes: [Piles<T>],
+  bounds: [Int],
+  stream: Stream,
+  layout: Layout,
+) {
+  spec is_ready = are_dealt(stripes, old records, layout)
+    and bounds.size == layout.bucket_count() + 1
+    and (every bucket, bound in bounds { bound == gathered_below(stripes, bucket).size })
+    and bounds[layout.bucket_count()] == old records.size
+  claim if is_ready {
+    is_permutation(records, gathered_below(stripes, layout.bucket_count()))
   }
 
   for first in 0..layout.bucket_count() by layout.wave_size {
+    invariant if is_ready {
+      is_collected(records, old records, stripes, min(first, layout.bucket_count()))
+    }
+
     wave = bounds[first..=min(first + layout.wave_size, layout.bucket_count())]
     records.edit_split(wave[wave.size - 1], (front, back) => {
       back_start = front.size
+      prove if is_ready { gathered_below(stripes, first).size <= back_start } by {
+        piles.gathers_more(stripes, first, first + wave.size - 1)
+      }
 
-      // allow(slow-guard): it checks the bounds once, and there is only one for each bucket.
-      parallel.parts(edit front, wave, (offset, edit out) => {
-        bucket = first + offset
-        var runs = List<[T]>()
-        runs.reserve(out.size / tray_size + stripes.size)
-        for number, stripe in stripes {
-          home = if bucket < stripe.staying {
-            back[number * stripe_size - back_start..]
-          } else {
-            back[..0]
-          }
-
-          stripe.list_runs(bucket, home, edit runs)
-        }
-
-        fisher_yates.shuffle_runs(runs, bucket_stream(stream, bucket), edit out)
-      })
+      prove if is_ready { identical(back, (old records)[back_start..]) }
+      prove if is_ready { are_at_home(stripes, back, back_start, layout) }
+      collect_wave(edit front, back, stripes, first, wave, stream, layout)
     })
   }
+}
+
+// Whether each stripe that starts in `back` finds its home there.
+spec fn are_at_home<T: Owned>(
+  stripes: [Piles<T>],
+  back: [T],
+  back_start: Int,
+  layout: Layout,
+) -> Bool {
+  every number, stripe in stripes {
+    at = number * layout.stripe_size - back_start
+    stripe.is_whole()
+      and stripe.piles.size == layout.bucket_count()
+      and if 0 <= at <= back.size { begins(back[at..], stripe.home) }
+  }
+}
+
+// Fills the end of `front` with the buckets from `first` on, between these bounds.
+fn collect_wave<T: Copy + Owned>(
+  edit front: [T],
+  back: [T],
+  stripes: [Piles<T>],
+  first: Size,
+  bounds: [Int],
+  stream: Stream,
+  layout: Layout,
+) {
+  spec end = first + bounds.size - 1
+  spec is_ready = are_at_home(stripes, back, old front.size, layout)
+    and first < end <= layout.bucket_count()
+    and (every offset, bound in bounds { bound == gathered_below(stripes, first + offset).size })
+    and bounds[bounds.size - 1] == old front.size
+    and bounds[0] <= old front.size
+    and is_permutation((old front)[..bounds[0]], gathered_below(stripes, first))
+  claim if is_ready { is_permutation(front, gathered_below(stripes, end)) }
+
+  back_start = front.size
+  spec var filled = if is_ready { front[..bounds[0]] } else { front }
+
+  // allow(slow-guard): it checks the bounds once, and there is only one for each bucket.
+  parallel.parts(edit front, bounds, (offset, edit out) => {
+    invariant if is_ready { identical(front[..bounds[offset]], filled) }
+    invariant if is_ready {
+      is_permutation(filled, gathered_below(stripes, first + offset))
+    }
+
+    runs = bucket_runs(stripes, first + offset, out.size, back, back_start, layout)
+    fisher_yates.shuffle_runs(runs, bucket_stream(stream, first + offset), edit out)
+    prove if is_ready { is_permutation(out, gathered(stripes, first + offset)) }
+    prove if is_ready {
+      is_permutation(filled + out, gathered_below(stripes, first + offset + 1))
+    }
+
+    spec filled = filled + out
+  })
+}
+
+// Returns the runs that have a bucket's `size` records.
+fn bucket_runs<T: Owned>(
+  stripes: [Piles<T>],
+  bucket: Int,
+  size: Size,
+  back: [T],
+  back_start: Size,
+  layout: Layout,
+) -> List<[T]> {
+  spec is_ready =
+    are_at_home(stripes, back, back_start, layout) and 0 <= bucket < layout.bucket_count()
+  claim if is_ready { identical(joined(result), gathered(stripes, bucket)) }
+
+  var runs = List<[T]>()
+  runs.reserve(size / tray_size + stripes.size)
+  for number, stripe in stripes {
+    invariant if is_ready { identical(joined(runs), gathered(stripes[..number], bucket)) }
+
+    home = if bucket < stripe.staying {
+      back[number * layout.stripe_size - back_start..]
+    } else {
+      back[..0]
+    }
+
+    stripe.list_runs(bucket, home, edit runs)
+  }
+
+  runs
+}
+
+// Whether the list starts with this many buckets, and is as it was after them.
+spec fn is_collected<T: Owned>(records: [T], was: [T], stripes: [Piles<T>], buckets: Int) -> Bool {
+  end = gathered_below(stripes, buckets).size
+  end <= records.size
+    and records.size == was.size
+    and is_permutation(records[..end], gathered_below(stripes, buckets))
+    and identical(records[end..], was[end..])
 }
 
 // Guesses how many buckets will end before this position, in whole waves, with a bucket to spare.
@@ -111,13 +264,20 @@ fn deal_stripe<T: Copy + Owned>(
   stream: Stream,
   layout: Layout,
 ) -> Piles<T> {
+  claim result.is_whole() and result.piles.size == layout.bucket_count()
+  claim identical(result.dealt, old stripe) and identical(result.home, stripe)
+
   var dealer =
     Dealer<T>.new(layout.bucket_count(), staying, stripe.size, at => stripe[at % stripe.size])
+  spec empty = dealer
   each_piece(stream, layout, start, stripe.size, (offset, buckets) => {
+    invariant dealer.has_dealt(stripe, empty, old stripe, min(offset, stripe.size))
+
+    prove buckets.all(bucket => bucket < layout.bucket_count())
     dealer.deal_home(edit stripe, offset, buckets)
   })
 
-  dealer.finish()
+  dealer.finish(stripe)
 }
 
 // Passes `visit` the buckets of `size` records from position `start`, a piece at a time, along with
@@ -127,7 +287,7 @@ inline fn each_piece(
   layout: Layout,
   start: Size,
   size: Size,
-  visit: fn(Size, [u16]),
+  visit: fn(Int, [u16]),
 ) {
   var buckets = [u16(0); piece_size + buckets_per_row]
   skipped = start % 4
@@ -144,6 +304,8 @@ inline fn each_piece(
 }
 
 simd fn fill_buckets(stream: Stream, mask: u16, edit buckets: [u16]) {
+  claim every at in 0..buckets.size.round_down(buckets_per_row) { buckets[at] <= mask }
+
   var rows = stream.rows()
   for row in 0..buckets.size / buckets_per_row {
     words = rows.next()

@@ -2,6 +2,10 @@
 
 pub spec fn joined<T: Exact>(lists: [[T]]) -> [T] { lists.flat_map(list => list) }
 
+pub spec fn begins<T: Exact>(whole: [T], start: [T]) -> Bool {
+  start.size <= whole.size and identical(whole[..start.size], start)
+}
+
 pub proof fn counts_of_joined<T: Exact>(lists: [[T]], record: T) {
   claim joined(lists).count_of(record) == lists.sum(list => list.count_of(record))
 }

@@ -4,7 +4,7 @@
 // so memory is only written a few whole cache lines at a time. A run either goes to a list of
 // spilled runs, or stays home, over records that have already been dealt.
 
-import ./counting { joined }
+import ./counting { begins, joined }
 
 pub const tray_size = 32
 pub const max_piles = 4096
@@ -264,17 +264,21 @@ pub type Piles<T: Owned> {
 
   pub readonly piles: ProofOnly<List<List<T>>>,
   pub readonly dealt: ProofOnly<List<T>>,
+
+  // For proofs, what was at home when the dealing ended.
+  pub readonly home: ProofOnly<List<T>>,
 }
 
 // Whether every pile's records are in their places.
-pub spec fn Piles.has_all(self, home: [T]) -> Bool {
+pub spec fn Piles.is_whole(self) -> Bool {
+  opaque
   @staying <= @piles.size
     and @spilled.size % tray_size == 0
     and is_permutation(joined(@piles), @dealt)
-    and every pile in 0..@piles.size { @has_pile(pile, home) }
+    and every pile in 0..@piles.size { @has_pile(pile) }
 }
 
-pub spec fn Piles.has_sizes(self, pile: Int) -> Bool {
+spec fn Piles.has_sizes(self, pile: Int) -> Bool {
   @starts.size == @piles.size + 1
     and @tops.size == @piles.size
     and 0 <= pile < @piles.size
@@ -283,10 +287,10 @@ pub spec fn Piles.has_sizes(self, pile: Int) -> Bool {
     and is_tray(@trays, pile, @tops[pile], @piles[pile], @piles[pile].size / tray_size)
 }
 
-pub spec fn Piles.has_pile(self, pile: Int, home: [T]) -> Bool {
+spec fn Piles.has_pile(self, pile: Int) -> Bool {
   @has_sizes(pile) and every at in Int(@starts[pile])..Int(@starts[pile + 1]) {
     is_run(
-      if pile < @staying { home } else { @spilled },
+      if pile < @staying { @home } else { @spilled },
       @places[at],
       @piles[pile],
       at - @starts[pile],
@@ -297,10 +301,10 @@ pub spec fn Piles.has_pile(self, pile: Int, home: [T]) -> Bool {
 // Only the claims read `_home`.
 pub fn Dealer.finish(take self, _home: [T] = []) -> Piles<T> {
   spec is_ready = old @has_all(_home)
-  claim identical(result.piles, @piles)
-    and identical(result.dealt, @dealt)
-    and result.staying == @staying
-  claim if is_ready { result.has_all(_home) }
+  claim identical(result.piles, @piles) and identical(result.dealt, @dealt)
+
+  claim identical(result.home, _home) and result.staying == @staying
+  claim if is_ready { result.is_whole() }
 
   count = @trays.size / tray_size
   var starts = List<u32>.filled(count + 1, 0)
@@ -364,11 +368,12 @@ pub fn Dealer.finish(take self, _home: [T] = []) -> Piles<T> {
     tops,
     piles: @piles,
     dealt: @dealt,
+    home: proof_only(_home),
   }
 }
 
 pub fn Piles.size_of(self, pile: Int) -> Size {
-  claim if @has_sizes(pile) { result == @piles[pile].size }
+  claim if @is_whole() and 0 <= pile < @piles.size { result == @piles[pile].size }
 
   Int(@starts[pile + 1] - @starts[pile]) * tray_size + @tops[pile] % tray_size
 }
@@ -376,15 +381,19 @@ pub fn Piles.size_of(self, pile: Int) -> Size {
 // Adds a pile's runs to the list, in order. `home` is only read if the pile stayed there.
 pub fn Piles.list_runs(self, pile: Int, home: [T], edit runs: List<[T]>) {
   from self, home
-  claim if @has_pile(pile, home) { identical(joined(runs), joined(old runs) + @piles[pile]) }
 
+  spec is_ready =
+    @is_whole() and 0 <= pile < @piles.size and (pile >= @staying or begins(home, @home))
+  claim if is_ready { identical(joined(runs), joined(old runs) + @piles[pile]) }
+
+  prove if is_ready { @has_pile(pile) }
   source = if pile < @staying { home } else { @spilled[..] }
   for rank, place in @places[@starts[pile]..@starts[pile + 1]] {
-    invariant if @has_pile(pile, home) {
+    invariant if is_ready {
       identical(joined(runs), joined(old runs) + @piles[pile][..rank * tray_size])
     }
 
-    prove if @has_pile(pile, home) { is_run(source, place, @piles[pile], rank) }
+    prove if is_ready { is_run(source, place, @piles[pile], rank) }
     runs.push(source.chunk(place, tray_size))
   }
 
@@ -393,9 +402,9 @@ pub fn Piles.list_runs(self, pile: Int, home: [T], edit runs: List<[T]>) {
 
 // Spills the piles that stayed home, so that it can be overwritten.
 pub fn Piles.leave_home<T: Copy + Owned>(edit self, home: [T]) {
-  spec is_ready = (old self).has_all(home)
+  spec is_ready = (old self).is_whole() and identical(old @home, home)
   claim identical(@piles, old @piles) and identical(@dealt, old @dealt) and @staying == 0
-  claim if is_ready { @has_all([]) }
+  claim if is_ready { @is_whole() }
 
   prove if is_ready {
     every later in 0..=@piles.size {
@@ -426,21 +435,139 @@ pub fn Piles.leave_home<T: Copy + Owned>(edit self, home: [T]) {
   @staying = 0
 }
 
+pub spec fn Piles.pile(self, pile: Int) -> [T] {
+  if 0 <= pile < @piles.size { @piles[pile] } else { [] }
+}
+
+// The records of one pile from each dealer in turn.
+pub spec fn gathered<T: Owned>(dealt: [Piles<T>], pile: Int) -> [T] {
+  dealt.flat_map(piles => piles.pile(pile))
+}
+
+// The same for each of the first `count` piles in turn.
+pub spec fn gathered_below<T: Owned>(dealt: [Piles<T>], count: Int) -> [T] {
+  if count <= 0 {
+    []
+  } else {
+    gathered_below(dealt, count - 1) + gathered(dealt, count - 1)
+  }
+}
+
+pub spec fn all_dealt<T: Owned>(dealt: [Piles<T>]) -> [T] { dealt.flat_map(piles => piles.dealt) }
+
+pub proof fn gathers_more<T: Owned>(dealt: [Piles<T>], fewer: Int, more: Int) {
+  require fewer <= more
+  claim begins(gathered_below(dealt, more), gathered_below(dealt, fewer))
+}
+
+pub proof fn gathers_same<T: Owned>(one: [Piles<T>], other: [Piles<T>], count: Int) {
+  require one.size == other.size, every at, piles in one { identical(piles.piles, other[at].piles) }
+  claim every pile in 0..=count {
+    identical(gathered_below(one, pile), gathered_below(other, pile))
+  }
+
+  prove every pile in 0..count { identical(gathered(one, pile), gathered(other, pile)) } by {
+    flat_map_same(one, piles => piles.pile(pile), other, piles => piles.pile(pile))
+  }
+}
+
+// Going by pile finds the same records as going by dealer.
+pub proof fn gathers_all<T: Owned>(dealt: [Piles<T>], count: Int) {
+  require count >= 0
+  require every piles in dealt { piles.piles.size == count and piles.is_whole() }
+
+  claim is_permutation(gathered_below(dealt, count), all_dealt(dealt))
+
+  if dealt.size > 0 {
+    earlier = dealt[..dealt.size - 1]
+    last = dealt[dealt.size - 1]
+    prove is_permutation(joined(last.piles), last.dealt) by { unfold last.is_whole() }
+    gathers_all(earlier, count)
+    gathers_last(dealt, count)
+    prove identical(last.piles[..count], last.piles)
+    prove identical(all_dealt(dealt), all_dealt(earlier) + last.dealt)
+  } else {
+    prove every pile in 0..=count { gathered_below(dealt, pile).size == 0 }
+  }
+}
+
+proof fn gathers_last<T: Owned>(dealt: [Piles<T>], count: Int) {
+  require dealt.size > 0, 0 <= count <= dealt[dealt.size - 1].piles.size
+  claim is_permutation(
+    gathered_below(dealt, count),
+    gathered_below(dealt[..dealt.size - 1], count) + joined(dealt[dealt.size - 1].piles[..count]),
+  )
+
+  if count > 0 {
+    last = dealt[dealt.size - 1]
+    gathers_last(dealt, count - 1)
+    prove identical(
+      gathered(dealt, count - 1),
+      gathered(dealt[..dealt.size - 1], count - 1) + last.piles[count - 1],
+    )
+    prove identical(
+      joined(last.piles[..count]),
+      joined(last.piles[..count - 1]) + last.piles[count - 1],
+    )
+  }
+}
+
 // Joins the dealers' piles that have the same number, and returns where each of the first `count`
 // would start in a list of them all, and then their end.
 pub fn bounds<T: Owned>(dealt: [Piles<T>], count: Size) -> List<Int> {
-  var totals = List.filled(count + 1, 0)
-  for piles in dealt {
-    for pile in 0..count { totals[pile + 1] += piles.size_of(pile) }
+  spec is_ready = every piles in dealt { piles.is_whole() and count <= piles.piles.size }
+  claim result.size == count + 1
+  claim if is_ready {
+    every pile, bound in result { bound == gathered_below(dealt, pile).size }
   }
 
-  for pile in 0..count { totals[pile + 1] += totals[pile] }
+  var totals = List.filled(count + 1, 0)
+  for number, piles in dealt {
+    invariant totals[0] == 0
+    invariant if is_ready {
+      every pile in 0..count { totals[pile + 1] == gathered(dealt[..number], pile).size }
+    }
+
+    for pile in 0..count {
+      invariant totals[0] == 0
+      invariant if is_ready {
+        every other in 0..count {
+          totals[other + 1]
+            == gathered(dealt[..number], other).size
+              + if other < pile { piles.piles[other].size } else { 0 }
+        }
+      }
+
+      totals[pile + 1] += piles.size_of(pile)
+    }
+  }
+
+  for pile in 0..count {
+    invariant if is_ready {
+      (every other in 0..=pile { totals[other] == gathered_below(dealt, other).size })
+        and every other in pile..count { totals[other + 1] == gathered(dealt, other).size }
+    }
+
+    totals[pile + 1] += totals[pile]
+  }
+
   totals
 }
 
 // Returns the runs of one pile from each dealer in turn. None of them can have stayed home.
 pub fn spilled_runs<T: Owned>(dealt: [Piles<T>], pile: Int) -> List<[T]> {
+  spec is_ready = every piles in dealt {
+    piles.is_whole() and piles.staying <= pile < piles.piles.size
+  }
+
+  claim if is_ready { identical(joined(result), gathered(dealt, pile)) }
+
   var runs = List<[T]>()
-  for piles in dealt { piles.list_runs(pile, [], edit runs) }
+  for number, piles in dealt {
+    invariant if is_ready { identical(joined(runs), gathered(dealt[..number], pile)) }
+
+    piles.list_runs(pile, [], edit runs)
+  }
+
   runs
 }
