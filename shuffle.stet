@@ -8,6 +8,7 @@ pub module
 import parallel
 import ./core/buckets { Layout }
 import ./core/census { stripe_size_for }
+import ./core/counting { is_drawn_from }
 import ./core/heats { is_bad }
 import ./core/quotas { Shares }
 import ./core/race
@@ -71,12 +72,15 @@ pub fn order(size: Size, seed: u64) -> List<Int> uses nothing {
 pub fn sample<T: Copy + Owned>(records: [T], count: Size, seed: u64) -> List<T> fails SampleError
     uses nothing {
   claim fails == (count > records.size)
-  claim if succeeds { result.size == count }
+  claim if succeeds { result.size == count and is_drawn_from(result, records) }
 
   // Whole buckets are dealt, so for less than one, dealing indexes saves copying the rest.
   layout = Layout.for_size(records.size)
   if count < layout.bucket_size(records.size) {
-    return pick(records, sample_indexes(records.size, count, seed))
+    indexes = sample_indexes(records.size, count, seed)
+    picked = parallel.map(indexes, index => records[index])
+    proof counting.drawn_by_index(indexes, records, picked)
+    return picked
   }
 
   if count > records.size { fail :too_few_records(records.size) }
@@ -88,11 +92,19 @@ pub fn sample<T: Copy + Owned>(records: [T], count: Size, seed: u64) -> List<T> 
 pub fn sample_indexes(size: Size, count: Size, seed: u64) -> List<Int> fails SampleError
     uses nothing {
   claim fails == (count > size)
-  claim if succeeds { result.size == count }
+  claim if succeeds {
+    result.size == count and is_drawn_from(result, range_list(0, size))
+  }
+
+  claim if succeeds {
+    result.all_distinct(index => index) and result.all(index => 0 <= index < size)
+  }
 
   if count > size { fail :too_few_records(size) }
   stream = Stream.new(seed, :shuffling)
-  buckets.first_shuffled(size, count, stream, Layout.for_size(size), index => index)
+  indexes = buckets.first_shuffled(size, count, stream, Layout.for_size(size), index => index)
+  proof counting.drawn_indexes_differ(indexes, size)
+  indexes
 }
 
 // Draws `count` records without replacement, and returns them in the order drawn. In each draw, a
@@ -188,8 +200,4 @@ fn draw_split<T: Copy + Owned, K: Key + Copy>(
   valid_shares = Shares.of(shares) else fail :bad_shares
   stream = Stream.new(seed, :splitting)
   strata.split(categories, valid_shares, stream, stripe_size_for(categories), record_at)
-}
-
-fn pick<T: Copy + Owned>(records: [T], indexes: [Int]) -> List<T> {
-  parallel.map(indexes, index => records[index])
 }

@@ -9,9 +9,9 @@
 
 import masks
 import parallel
-import ./counting { begins, joined }
+import ./counting { begins, is_drawn_from, joined }
 import ./fisher_yates
-import ./marks { each_mark }
+import ./marks { each_mark, is_marked }
 import ./narrow { Narrow }
 import ./piles {
   Dealer, PileCount, Piles, all_dealt, gathered, gathered_below, max_dealt, tray_size,
@@ -394,11 +394,18 @@ pub fn first_shuffled<T: Copy + Owned>(
 ) -> List<T> {
   require count <= size
 
+  spec records = range_list(0, size).map(position => record_at(position))
+  claim result.size == count and is_drawn_from(result, records)
+
   if count == 0 { return [] }
   if layout.bucket_bits == 0 {
     var positions = List.filled_by(size, position => position)
     fisher_yates.shuffle(edit positions, bucket_stream(stream, 0))
-    return positions[..count].map(position => record_at(position))
+    first = positions[..count].map(position => record_at(position))
+    proof counting.drawn_start(positions, range_list(0, size), count)
+    proof counting.drawn_indexes_differ(positions[..count], size)
+    proof counting.drawn_by_index(positions[..count], records, first)
+    return first
   }
 
   // With a spare bucket, the first try nearly always has enough. All the buckets always do.
@@ -406,36 +413,27 @@ pub fn first_shuffled<T: Copy + Owned>(
   for kept in min(fewest + 1, layout.bucket_count())..=layout.bucket_count() {
     stripes = parallel.filled_by(size.ceil_div(layout.stripe_size), number => {
       start = number * layout.stripe_size
-      stripe_size = min(layout.stripe_size, size - start)
-      var dealer = Dealer<T>.new(
-        kept,
-        0,
-        layout.bucket_size(stripe_size) * kept,
-        at => record_at(start + at % stripe_size),
-      )
-      each_piece(stream, layout, start, stripe_size, (offset, buckets) => {
-        each_below(
-          buckets,
-          u16(kept),
-          at => dealer.deal(buckets[at], record_at(start + offset + at)),
-        )
-      })
-
-      dealer.finish()
+      deal_kept(start, min(start + layout.stripe_size, size), kept, stream, layout, record_at)
     })
 
+    prove every number, stripe in stripes {
+      start = number * layout.stripe_size
+      is_drawn_from(stripe.dealt, records[start..min(start + layout.stripe_size, size)])
+    }
+
+    proof piles.drawn_by_stripes(stripes, records, layout.stripe_size)
+    proof piles.gathers_all(stripes, kept)
     bounds = piles.bounds(stripes, kept)
     needed = bounds.find_where(bound => bound >= count) else continue
     var first = placeholders(bounds[needed], record_at)
-
-    // allow(slow-guard): it checks the bounds once, and there is only one for each bucket.
-    parallel.parts(edit first, bounds[..=needed], (bucket, edit out) => {
-      fisher_yates.shuffle_runs(
-        piles.spilled_runs(stripes, bucket),
-        bucket_stream(stream, bucket),
-        edit out,
-      )
-    })
+    collect_kept(edit first, stripes, bounds[..=needed], stream)
+    proof {
+      piles.gathers_more(stripes, needed, kept)
+      counting.drawn_start(first, gathered_below(stripes, needed), count)
+      counting.drawn_start(gathered_below(stripes, kept), all_dealt(stripes), first.size)
+      counting.drawn_in_turn(first[..count], gathered_below(stripes, needed), all_dealt(stripes))
+      counting.drawn_in_turn(first[..count], all_dealt(stripes), records)
+    }
 
     first.truncate(count)
     return first
@@ -444,21 +442,106 @@ pub fn first_shuffled<T: Copy + Owned>(
   panic("every record is in some bucket")
 }
 
-// Passes `visit` the index of each bucket that's below the limit, in order.
-inline fn each_below(buckets: [u16], limit: u16, visit: fn(Size)) {
-  var found = [u64(0); piece_size / 64]
-  mark_below(buckets, limit, edit found)
-  each_mark(found, visit)
+// Deals the records from `start` to `end` whose buckets are below `kept`.
+fn deal_kept<T: Copy + Owned>(
+  start: Size,
+  end: Size,
+  kept: PileCount,
+  stream: Stream,
+  layout: Layout,
+  record_at: pure fn(Int) -> T,
+) -> Piles<T> {
+  require start < end
+
+  spec records = range_list(start, end).map(position => record_at(position))
+  claim result.is_spilled(kept) and is_drawn_from(result.dealt, records)
+
+  size = end - start
+  var dealer =
+    Dealer<T>.new(kept, 0, layout.bucket_size(size) * kept, at => record_at(start + at % size))
+  spec var passed = 0
+  each_piece(stream, layout, start, size, (offset, buckets) => {
+    invariant 0 <= passed <= min(offset, size) and dealer.spills(kept)
+    invariant is_drawn_from(dealer.dealt, records[..passed])
+
+    var found = [u64(0); piece_size / 64]
+    mark_below(buckets, u16(kept), edit found)
+    each_mark(found, at => {
+      invariant 0 <= passed <= offset + min(at, buckets.size) and dealer.spills(kept)
+      invariant is_drawn_from(dealer.dealt, records[..passed])
+
+      prove is_marked(found, at)
+      proof counting.draw_next(dealer.dealt, records, passed, offset + at)
+      dealer.deal(buckets[at], record_at(start + offset + at))
+      spec passed = offset + at + 1
+    })
+  })
+
+  proof counting.drawn_start(records, records, passed)
+  proof counting.drawn_in_turn(dealer.dealt, records[..passed], records)
+  dealer.finish()
+}
+
+// Fills `out` with the first buckets, between these bounds.
+fn collect_kept<T: Copy + Owned>(
+  edit out: [T],
+  stripes: [Piles<T>],
+  bounds: [Int],
+  stream: Stream,
+) {
+  spec count = bounds.size - 1
+  spec is_ready = count >= 0
+    and (every stripe in stripes {
+      stripe.is_whole() and stripe.staying == 0 and count <= stripe.piles.size
+    })
+    and (every bucket, bound in bounds { bound == gathered_below(stripes, bucket).size })
+    and bounds[count] == old out.size
+  claim if is_ready { is_permutation(out, gathered_below(stripes, count)) }
+
+  spec var filled = out[..0]
+
+  // allow(slow-guard): it checks the bounds once, and there is only one for each bucket.
+  parallel.parts(edit out, bounds, (bucket, edit records) => {
+    invariant if is_ready { identical(out[..bounds[bucket]], filled) }
+    invariant if is_ready { is_permutation(filled, gathered_below(stripes, bucket)) }
+
+    runs = piles.spilled_runs(stripes, bucket)
+    fisher_yates.shuffle_runs(runs, bucket_stream(stream, bucket), edit records)
+    prove if is_ready { is_permutation(records, gathered(stripes, bucket)) }
+    prove if is_ready {
+      is_permutation(filled + records, gathered_below(stripes, bucket + 1))
+    }
+
+    spec filled = filled + records
+  })
+}
+
+spec fn are_marked_below(marks: [u64], buckets: [u16], limit: u16, end: Int) -> Bool {
+  end <= buckets.size and every number, word in marks {
+    every bit in 0..64 {
+      at = 64 * number + bit
+      has_bit(word, bit) == (at < end and buckets[at] < limit)
+    }
+  }
 }
 
 simd fn mark_below(buckets: [u16], limit: u16, edit marks: [u64]) {
+  spec was_clear = (old marks).all(word => word == 0)
+  claim if was_clear { are_marked_below(marks, buckets, limit, buckets.size) }
+
   whole = buckets.size / 64
   for number in 0..whole {
+    invariant if was_clear { are_marked_below(marks, buckets, limit, 64 * number) }
+
     row = buckets.chunk(number, 64)
     marks[number] = masks.bitmask_x64(lane => row[lane] < limit)
   }
 
-  for lane, bucket in buckets[64 * whole..] { marks[whole] |= u64(Int(bucket < limit)) << lane }
+  for lane, bucket in buckets[64 * whole..] {
+    invariant if was_clear { are_marked_below(marks, buckets, limit, 64 * whole + lane) }
+
+    marks[whole] |= u64(Int(bucket < limit)) << lane
+  }
 }
 
 fn dealing_stream(stream: Stream) -> Stream { stream.child(0) }

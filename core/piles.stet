@@ -4,7 +4,7 @@
 // so memory is only written a few whole cache lines at a time. A run either goes to a list of
 // spilled runs, or stays home, over records that have already been dealt.
 
-import ./counting { begins, joined }
+import ./counting { begins, is_drawn_from, joined }
 
 pub const tray_size = 32
 pub const max_piles = 4096
@@ -34,6 +34,12 @@ pub type Dealer<T: Owned> {
 
 // Whether every record that was dealt is still in its place, in a tray, in `spilled` or at home.
 pub spec fn Dealer.has_all(self, home: [T]) -> Bool { @has_trays(-1) and @has_runs(home) }
+
+// The same, for a dealer that has this many piles and spills them all.
+pub spec fn Dealer.spills(self, count: Int) -> Bool {
+  opaque
+  @has_all([]) and @staying == 0 and @piles.size == count
+}
 
 // One pile may be `full`, which means that its tray hasn't been emptied yet.
 spec fn Dealer.has_trays(self, full: Int) -> Bool {
@@ -176,8 +182,9 @@ inline fn Dealer.deal_from<T: Copy + Owned>(edit self, edit home: [T], at: Int, 
 
 // Deals one record, for a dealer that spills every pile.
 pub inline fn Dealer.deal<T: Copy + Owned>(edit self, pile: u16, take record: T) {
-  claim @piles.size == old @piles.size and identical(@dealt, old @dealt + [record])
-  claim if (old self).has_all([]) and @staying == 0 and pile < @piles.size { @has_all([]) }
+  spec count = old @piles.size
+  claim identical(@dealt, old @dealt + [record])
+  claim if (old self).spills(count) and pile < count { @spills(count) }
 
   if @add(pile, record) { @spill_tray(pile) }
 }
@@ -276,6 +283,10 @@ pub spec fn Piles.is_whole(self) -> Bool {
     and @spilled.size % tray_size == 0
     and is_permutation(joined(@piles), @dealt)
     and every pile in 0..@piles.size { @has_pile(pile) }
+}
+
+pub spec fn Piles.is_spilled(self, count: Int) -> Bool {
+  @is_whole() and @staying == 0 and @piles.size == count
 }
 
 spec fn Piles.has_sizes(self, pile: Int) -> Bool {
@@ -454,6 +465,29 @@ pub spec fn gathered_below<T: Owned>(dealt: [Piles<T>], count: Int) -> [T] {
 }
 
 pub spec fn all_dealt<T: Owned>(dealt: [Piles<T>]) -> [T] { dealt.flat_map(piles => piles.dealt) }
+
+// If each dealer drew from its own stripe of the records, then together they drew from the records.
+pub proof fn drawn_by_stripes<T: Owned>(dealt: [Piles<T>], records: [T], stripe_size: Int) {
+  require stripe_size > 0,
+    every number, piles in dealt {
+      start = number * stripe_size
+      start <= records.size
+        and is_drawn_from(piles.dealt, records[start..min(start + stripe_size, records.size)])
+    }
+
+  claim is_drawn_from(all_dealt(dealt), records[..min(dealt.size * stripe_size, records.size)])
+
+  if dealt.size > 0 {
+    earlier = dealt[..dealt.size - 1]
+    last = dealt[dealt.size - 1]
+    start = earlier.size * stripe_size
+    end = min(start + stripe_size, records.size)
+    drawn_by_stripes(earlier, records, stripe_size)
+    counting.drawn_together(all_dealt(earlier), records[..start], last.dealt, records[start..end])
+    prove identical(all_dealt(dealt), all_dealt(earlier) + last.dealt)
+    prove identical(records[..end], records[..start] + records[start..end])
+  }
+}
 
 pub proof fn gathers_more<T: Owned>(dealt: [Piles<T>], fewer: Int, more: Int) {
   require fewer <= more
