@@ -6,6 +6,17 @@ pub spec fn begins<T: Exact>(whole: [T], start: [T]) -> Bool {
   start.size <= whole.size and identical(whole[..start.size], start)
 }
 
+pub proof fn run_in_joined<T: Exact>(lists: [[T]], number: Int) {
+  require 0 <= number < lists.size
+
+  spec start = joined(lists[..number]).size
+  spec end = start + lists[number].size
+  claim end == joined(lists[..number + 1]).size
+  claim end <= joined(lists).size and identical(joined(lists)[start..end], lists[number])
+
+  flat_map_join(lists[..number + 1], lists[number + 1..], list => list)
+}
+
 pub proof fn counts_of_joined<T: Exact>(lists: [[T]], record: T) {
   claim joined(lists).count_of(record) == lists.sum(list => list.count_of(record))
 }

@@ -1,7 +1,14 @@
 // Sorts one pile of a race's finishers. Their times are random, so within a pile's narrow range
 // they're spread almost evenly, and a finisher's time nearly gives its place.
 
+import ./counting { is_drawn_from, joined }
+import ./counting_sorts { are_placed, start_of }
+
 pub data Finisher<T: Owned> { time: Int, record: T }
+
+pub spec fn records_of<T: Owned>(finishers: [Finisher<T>]) -> [T] {
+  finishers.map(finisher => finisher.record)
+}
 
 // Divides a range of times into cells of one size.
 pub type Cells { shift: Int where 1 <= it < 64, first: Int, pub readonly count: Size }
@@ -17,6 +24,13 @@ pub fn Cells.new(earliest: Int, latest: Int, most: Size) -> Cells {
 
 // A time that's outside the range belongs to the nearest cell.
 pub inline fn Cells.cell_of(self, time: Int) -> Int {
+  claim result == @exact_cell(time)
+
+  min(max((time >> @shift) - @first, 0), @count - 1)
+}
+
+// Proofs use this, since it can't overflow.
+spec fn Cells.exact_cell(self, time: Int) -> Int {
   min(max((time >> @shift) - @first, 0), @count - 1)
 }
 
@@ -31,24 +45,39 @@ const most_for_cells = 1 << 22
 // Fills `out` with the records of the first finishers, by time. Ties keep their order. It's fastest
 // if the times are spread from `earliest` to `latest`.
 pub fn rank<T: Copy + Owned>(runs: [[Finisher<T>]], earliest: Int, latest: Int, edit out: [T]) {
+  claim is_drawn_from(out, records_of(joined(runs)))
+
   if out.is_empty() { return }
 
   size = runs.sum(run => run.size)
   var finishers = if few < size <= most_for_cells {
     nearly_sorted(runs, size, Cells.new(earliest, latest, 2 * size))
   } else {
-    joined(runs, size).sorted_by(finisher => finisher.time)
+    copy_of(runs, size).sorted_by(finisher => finisher.time)
   }
 
   for next in 1..finishers.size {
+    invariant is_permutation(finishers, joined(runs))
+
     var at = next
     while at > 0 and finishers[at - 1].time > finishers[at].time {
+      invariant is_permutation(finishers, joined(runs))
+
       finishers.swap(at - 1, at)
       at -= 1
     }
   }
 
-  for place, edit record in out { swap(edit record, edit finishers[place].record) }
+  spec ranked = finishers
+  for place, edit record in out {
+    invariant place <= ranked.size and identical(finishers[place..], ranked[place..])
+    invariant identical(out[..place], records_of(ranked)[..place])
+
+    swap(edit record, edit finishers[place].record)
+  }
+
+  prove is_permutation(records_of(ranked), records_of(joined(runs)))
+  proof counting.drawn_start(records_of(ranked), records_of(joined(runs)), out.size)
 }
 
 // Returns the finishers in order of time, apart from groups of a few neighbors.
@@ -57,38 +86,79 @@ fn nearly_sorted<T: Copy + Owned>(
   size: Size,
   cells: Cells,
 ) -> List<Finisher<T>> {
+  claim is_permutation(result, joined(runs))
+
+  spec all = joined(runs)
+  spec keys = all.map(finisher => cells.exact_cell(finisher.time))
+  spec var done = 0
   var tops = List<u32>.filled(cells.count, 0)
   for number, run in runs {
+    invariant done == joined(runs[..number]).size and done <= all.size
+    invariant every cell, top in tops { top == keys[..done].count_of(cell) }
+    invariant every key in keys[..done] { 0 <= key < tops.size }
+
+    proof counting.run_in_joined(runs, number)
     later = runs[min(number + 4, runs.size - 1)]
     for at, finisher in run {
+      invariant every cell, top in tops { top == keys[..done + at].count_of(cell) }
+      invariant every key in keys[..done + at] { 0 <= key < tops.size }
+
+      prove keys[done + at] == cells.exact_cell(finisher.time)
       later.prefetch(at)
       tops[cells.cell_of(finisher.time)] += 1
     }
+
+    spec done += run.size
   }
 
   // Weights that are far apart can leave most of the range empty, and the rest crowded.
   var total: u32 = 0, crowded = List<(u32, u32)>()
-  for edit top in tops {
+  for cell, edit top in tops {
+    invariant total == start_of(keys, cell)
+    invariant every other in 0..cell { tops[other] == start_of(keys, other) }
+    invariant every other in cell..tops.size { tops[other] == keys.count_of(other) }
+
+    proof counting_sorts.next_start(keys, cell)
     if top > few { crowded.push((total, total + top)) }
     (top, total) = (total, total + top)
   }
 
   // The list starts with placeholders, which are all overwritten.
-  var finishers = joined(runs, size)
-  for run in runs {
-    for finisher in run {
+  var finishers = copy_of(runs, size)
+  spec done = 0
+  for number, run in runs {
+    invariant done == joined(runs[..number]).size and finishers.size == all.size
+    invariant are_placed(finishers, tops, all, keys, done)
+
+    proof counting.run_in_joined(runs, number)
+    for at, finisher in run {
+      invariant are_placed(finishers, tops, all, keys, done + at)
+
+      prove identical(all[done + at], finisher)
+        and keys[done + at] == cells.exact_cell(finisher.time)
+      proof counting_sorts.place_next(finishers, tops, all, keys, done + at)
       edit top = tops[cells.cell_of(finisher.time)]
       finishers.prefetch(top)
       finishers[top] = finisher
       top += 1
     }
+
+    spec done += run.size
   }
 
-  for (start, end) in crowded { finishers[start..end].sort_by_int(finisher => finisher.time) }
+  proof counting_sorts.all_placed(finishers, tops, all, keys)
+  for (start, end) in crowded {
+    invariant is_permutation(finishers, all)
+
+    finishers[start..end].sort_by_int(finisher => finisher.time)
+  }
+
   finishers
 }
 
-fn joined<T: Copy + Owned>(runs: [[Finisher<T>]], size: Size) -> List<Finisher<T>> {
+fn copy_of<T: Copy + Owned>(runs: [[Finisher<T>]], size: Size) -> List<Finisher<T>> {
+  claim identical(result, joined(runs))
+
   var finishers = List<Finisher<T>>()
   finishers.reserve_exact(size)
   for run in runs { finishers.extend(run) }
