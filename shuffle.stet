@@ -9,7 +9,7 @@ import parallel
 import ./core/buckets { Layout }
 import ./core/census { stripe_size_for }
 import ./core/counting { is_drawn_from }
-import ./core/heats { is_bad }
+import ./core/heats { is_bad, with_weight }
 import ./core/quotas { Shares }
 import ./core/race
 import ./core/strata
@@ -116,7 +116,11 @@ pub fn weighted_sample<T: Copy + Owned>(
   seed: u64,
 ) -> List<T> fails SampleError uses nothing {
   claim if succeeds { result.size == count }
-  tested claim if succeeds {
+  claim if succeeds {
+    is_drawn_from(result, with_weight(records, weights, 0, records.size))
+  }
+
+  claim if succeeds {
     every drawn in result {
       any index in 0..records.size { identical(drawn, records[index]) and weights[index] > 0.0 }
     }
@@ -129,14 +133,19 @@ pub fn weighted_sample<T: Copy + Owned>(
   claim if fails :bad_weight(index) { is_bad(weights, index) }
 
   if weights.size != records.size { fail :sizes_differ }
-  draw_weighted(weights, count, seed, index => records.prefetch(index), index => records[index])
+  sampled =
+    draw_weighted(weights, count, seed, index => records.prefetch(index), index => records[index])
+  prove identical(range_list(0, records.size).map(index => records[index]), records)
+  proof heats.drawn_with_weight(sampled, records, weights)
+  sampled
 }
 
 // Returns the indexes of the records that `weighted_sample` would draw.
 pub fn weighted_indexes(weights: [F64], count: Size, seed: u64) -> List<Int> fails SampleError
     uses nothing {
   claim if succeeds { result.size == count }
-  tested claim if succeeds {
+  claim if succeeds { result.all_distinct(index => index) }
+  claim if succeeds {
     every index in result { 0 <= index < weights.size and weights[index] > 0.0 }
   }
 
@@ -146,7 +155,15 @@ pub fn weighted_indexes(weights: [F64], count: Size, seed: u64) -> List<Int> fai
 
   claim if fails :bad_weight(index) { is_bad(weights, index) }
 
-  draw_weighted(weights, count, seed, _ => {}, index => index)
+  indexes = draw_weighted(weights, count, seed, _ => {}, index => index)
+  proof {
+    all = range_list(0, weights.size)
+    prove identical(all.map(index => index), all)
+    heats.drawn_with_weight(indexes, all, weights)
+    counting.drawn_indexes_differ(indexes, weights.size)
+  }
+
+  indexes
 }
 
 fn draw_weighted<T: Copy + Owned>(

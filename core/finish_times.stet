@@ -13,10 +13,16 @@ const ln_of_2: F64 = 0.6931471805599453
 const root_of_2: F64 = 1.4142135623730951
 
 // Returns a uniform random number that's strictly between 0 and 1.
-pub inline fn chance_at(stream: Stream, index: Int) -> F64 { chance_of(stream.word_at(index)) }
+pub inline fn chance_at(stream: Stream, index: Int) -> F64 {
+  claim result > 0.0
+
+  chance_of(stream.word_at(index))
+}
 
 // Returns exactly `((word >> 12) + 0.5) / 2^52`, without converting an integer, as AVX2 can't.
 pub inline fn chance_of(word: u64) -> F64 {
+  claim result > 0.0
+
   F64.from_bits((word >> 12) | bits_of_one) - (1.0 - 0.5 / two_to_the_52)
 }
 
@@ -67,6 +73,8 @@ pub fn Deadline.new(key: Int) -> Deadline {
 // a zero weight. It needs no logarithm or division. The factors are both large or both small, so a
 // product that overflows or underflows is beyond any chance anyway.
 pub inline fn Deadline.may_be_met(self, chance: F64, weight: F64) -> Bool {
+  claim if result and chance > 0.0 { weight != 0.0 }
+
   chance <= weight * @first * @second
 }
 

@@ -1,12 +1,15 @@
 // Finds the records of one stripe that finish a weighted race by a cutoff. A cheap test rules out
 // most of the others, and the rest are packed into heats, whose times vectors work out together.
 
+import ./counting { is_drawn_from }
 import ./finish_times { Deadline, chance_at, chance_of, exponential, time_key }
-import ./marks { each_mark }
+import ./marks { each_mark, is_marked }
+import ./piles { Dealer }
+import ./ranking { Finisher, records_of }
 import ./streams { Stream, row_size }
 
 // The first weight that's negative, infinite or not a number.
-pub data BadWeight { offset: Size }
+pub data BadWeight { index: Size }
 
 pub inline fn is_valid(weight: F64) -> Bool {
   claim result == (weight >= 0.0 and weight.is_finite())
@@ -26,47 +29,224 @@ pub spec fn is_bad(weights: [F64], at: Int) -> Bool {
 const piece_size = 256
 
 type Heat {
-  offsets: [Int; 2 * piece_size] = [0; 2 * piece_size],
+  indexes: [Int; 2 * piece_size] = [0; 2 * piece_size],
   weights: [F64; 2 * piece_size] = [1.0; 2 * piece_size],
   waits: [F64; 2 * piece_size] = [0.0; 2 * piece_size],
   times: [Int; 2 * piece_size] = [0; 2 * piece_size],
 }
 
-// Passes `visit` the time and offset of each record that finishes by the cutoff, in order of
-// offset. Each of those offsets, and a few others, is first passed to `foresee`.
-pub inline fn each_finisher(
+// Deals each record from `start` to `end` that finishes by the cutoff, in order, to the pile for
+// its time. Each of their indexes, and a few others, is first passed to `prefetch`.
+pub inline fn deal_finishers<T: Copy + Owned>(
+  edit dealer: Dealer<Finisher<T>>,
   weights: [F64],
+  start: Size,
+  end: Size,
   chances: Stream,
   cutoff: Int,
-  foresee: fn(Int),
-  visit: fn(Int, Int),
+  pile_of: pure fn(Int) -> u16,
+  prefetch: pure fn(Int),
+  record_at: pure fn(Int) -> T,
 ) fails BadWeight {
-  claim if succeeds { are_valid(weights, 0, weights.size) }
-  claim if fails BadWeight(bad) { is_bad(weights, bad.offset) }
+  require start <= end <= weights.size
+
+  spec piles = old dealer.piles.size
+  spec is_ready = (old dealer).spills(piles)
+    and old dealer.dealt.is_empty()
+    and every time: Int { pile_of(time) < piles }
+  spec records = range_list(0, weights.size).map(index => record_at(index))
+  claim if succeeds { are_valid(weights, start, end) }
+  claim if fails BadWeight(bad) { is_bad(weights, bad.index) }
+  claim if succeeds and is_ready {
+    dealer.spills(piles)
+      and is_drawn_from(records_of(dealer.dealt), with_weight(records, weights, start, end))
+  }
 
   deadline = Deadline.new(cutoff)
   var heat = Heat {}, size = 0
-  for start in 0..weights.size by piece_size {
-    invariant are_valid(weights, 0, min(start, weights.size))
+  spec var passed: Int = start
+  for first in start..end by piece_size {
+    invariant are_valid(weights, start, min(first, end))
+    invariant start <= passed and are_entered(heat.indexes, size, weights, passed, min(first, end))
+    invariant if is_ready {
+      dealer.spills(piles)
+        and is_drawn_from(records_of(dealer.dealt), with_weight(records, weights, start, passed))
+    }
 
     var hopeful = [u64(0); piece_size / 64]
-    piece = weights[start..min(start + piece_size, weights.size)]
-    if not mark_hopeful(piece, chances.after(start), deadline, edit hopeful) {
+    piece = weights[first..min(first + piece_size, end)]
+    if not mark_hopeful(piece, chances.after(first), deadline, edit hopeful) {
       at = piece.find_where(weight => not is_valid(weight)) else panic("the piece has a bad weight")
-      fail BadWeight { offset: start + at }
+      fail BadWeight { index: first + at }
     }
 
     each_mark(hopeful, at => {
-      (heat.offsets[size], heat.weights[size]) = (start + at, piece[at])
-      foresee(start + at)
+      invariant are_entered(heat.indexes, size, weights, passed, first + min(at, piece.size))
+
+      prove is_marked(hopeful, at)
+      prove at < piece.size and piece[at] > 0.0
+      (heat.indexes[size], heat.weights[size]) = (first + at, piece[at])
+      prefetch(first + at)
       size += 1
     })
 
-    if size >= piece_size or start + piece.size == weights.size {
+    if size >= piece_size or first + piece.size == end {
       var in_time = [u64(0); 2 * piece_size / 64]
       heat.run(size, chances, cutoff, edit in_time)
-      each_mark(in_time, at => visit(heat.times[at], heat.offsets[at]))
+      each_mark(in_time, at => {
+        invariant start <= passed <= first + piece.size
+        invariant every later in at..size { passed <= heat.indexes[later] }
+        invariant if is_ready {
+          dealer.spills(piles)
+            and is_drawn_from(
+              records_of(dealer.dealt),
+              with_weight(records, weights, start, passed),
+            )
+        }
+
+        prove is_marked(in_time, at)
+        prove at < size
+        (time, index) = (heat.times[at], heat.indexes[at])
+        proof if is_ready {
+          draw_next(records_of(dealer.dealt), records, weights, start, passed, index)
+        }
+
+        dealer.deal(pile_of(time), Finisher { time, record: record_at(index) })
+        spec passed = index + 1
+      })
+
       size = 0
+    }
+  }
+
+  proof if is_ready {
+    draw_later(records_of(dealer.dealt), records, weights, start, passed, end)
+  }
+}
+
+// Whether a heat's indexes rise, stay between `start` and `end`, and all have some weight.
+spec fn are_entered(indexes: [Int], size: Int, weights: [F64], start: Int, end: Int) -> Bool {
+  0 <= size <= indexes.size and 0 <= start <= end <= weights.size and every at in 0..size {
+    start <= indexes[at] < end
+      and weights[indexes[at]] > 0.0
+      and every earlier in 0..at { indexes[earlier] < indexes[at] }
+  }
+}
+
+// The records from `start` to `end` whose weights are positive.
+pub spec fn with_weight<T: Exact>(records: [T], weights: [F64], start: Int, end: Int) -> [T] {
+  require 0 <= start <= end <= weights.size, records.size == weights.size
+
+  range_list(start, end).filter(index => weights[index] > 0.0).map(index => records[index])
+}
+
+pub proof fn with_weight_join<T: Exact>(
+  records: [T],
+  weights: [F64],
+  start: Int,
+  middle: Int,
+  end: Int,
+) {
+  require 0 <= start <= middle <= end <= weights.size, records.size == weights.size
+  claim identical(
+    with_weight(records, weights, start, end),
+    with_weight(records, weights, start, middle) + with_weight(records, weights, middle, end),
+  )
+
+  range_list_join(start, middle, end)
+}
+
+pub proof fn drawn_with_weight<T: Exact>(drawn: [T], records: [T], weights: [F64]) {
+  require records.size == weights.size
+
+  spec drawable = with_weight(records, weights, 0, weights.size)
+
+  require is_drawn_from(drawn, drawable)
+
+  claim is_drawn_from(drawn, records)
+  claim every record in drawn {
+    any index in 0..records.size { identical(record, records[index]) and weights[index] > 0.0 }
+  }
+
+  prove every record in drawn {
+    drawn.count_of(record) <= records.count_of(record) and any index in 0..records.size {
+      identical(record, records[index]) and weights[index] > 0.0
+    }
+  } by {
+    counting.drawn_count(drawn, drawable, record)
+    count_with_weight(records, weights, weights.size, record)
+  }
+}
+
+proof fn count_with_weight<T: Exact>(records: [T], weights: [F64], end: Int, record: T) {
+  require 0 <= end <= weights.size, records.size == weights.size
+
+  spec count = with_weight(records, weights, 0, end).count_of(record)
+  claim count <= records[..end].count_of(record)
+  claim count == 0
+    or any index in 0..end { identical(record, records[index]) and weights[index] > 0.0 }
+
+  if end > 0 {
+    count_with_weight(records, weights, end - 1, record)
+    with_weight_join(records, weights, 0, end - 1, end)
+  }
+}
+
+proof fn draw_later<T: Exact>(
+  drawn: [T],
+  records: [T],
+  weights: [F64],
+  start: Int,
+  passed: Int,
+  end: Int,
+) {
+  require 0 <= start <= passed <= end <= weights.size, records.size == weights.size
+  require is_drawn_from(drawn, with_weight(records, weights, start, passed))
+  claim is_drawn_from(drawn, with_weight(records, weights, start, end))
+
+  with_weight_join(records, weights, start, passed, end)
+  counting.drawn_together(
+    drawn,
+    with_weight(records, weights, start, passed),
+    [],
+    with_weight(records, weights, passed, end),
+  )
+}
+
+proof fn draw_next<T: Exact>(
+  drawn: [T],
+  records: [T],
+  weights: [F64],
+  start: Int,
+  passed: Int,
+  index: Int,
+) {
+  require 0 <= start <= passed <= index < weights.size, records.size == weights.size
+  require is_drawn_from(drawn, with_weight(records, weights, start, passed)), weights[index] > 0.0
+  claim is_drawn_from(drawn + [records[index]], with_weight(records, weights, start, index + 1))
+
+  draw_later(drawn, records, weights, start, passed, index)
+  prove identical(
+    with_weight(records, weights, start, index + 1),
+    with_weight(records, weights, start, index) + [records[index]],
+  )
+  counting.drawn_together(
+    drawn,
+    with_weight(records, weights, start, index),
+    [records[index]],
+    [records[index]],
+  )
+}
+
+// Whether no zero weight is marked, and nothing past the last weight.
+spec fn marks_no_zero(marks: [u64], weights: [F64]) -> Bool {
+  every number, word in marks { marks_no_zero_from(word, weights, 64 * number) }
+}
+
+spec fn marks_no_zero_from(word: u64, weights: [F64], start: Int) -> Bool {
+  every bit in 0..64 {
+    if has_bit(word, bit) {
+      0 <= start + bit < weights.size and weights[start + bit] != 0.0
     }
   }
 }
@@ -78,21 +258,27 @@ simd fn mark_hopeful(
   deadline: Deadline,
   edit marks: [u64],
 ) -> Bool {
+  spec was_clear = (old marks).all(word => word == 0)
   claim result == are_valid(weights, 0, weights.size)
+  claim if was_clear { marks_no_zero(marks, weights) }
 
   var rows = chances.rows(), invalid = [u64(0); row_size]
   for number in 0..weights.size / 64 {
     invariant (invalid == [0; row_size]) == are_valid(weights, 0, 64 * number)
+    invariant if was_clear { marks_no_zero(marks, weights) }
 
     group = weights.chunk(number, 64)
     var group_marks: u64 = 0
     for row in 0..64 / row_size {
       invariant (invalid == [0; row_size]) == are_valid(weights, 0, 64 * number + row_size * row)
+      invariant marks_no_zero_from(group_marks, weights, 64 * number)
 
       weights.prefetch(64 * number + row_size * row + 256)
       words = rows.next()
       var row_marks: u8 = 0
       for lane in 0..row_size {
+        invariant marks_no_zero_from(u64(row_marks), weights, 64 * number + row_size * row)
+
         is_hopeful = deadline.may_be_met(chance_of(words[lane]), group[row_size * row + lane])
         row_marks |= if is_hopeful { u8(1) << lane } else { 0 }
       }
@@ -109,6 +295,7 @@ simd fn mark_hopeful(
 
   for at in weights.size.round_down(64)..weights.size {
     invariant (invalid == [0; row_size]) == are_valid(weights, 0, at)
+    invariant if was_clear { marks_no_zero(marks, weights) }
 
     if not is_valid(weights[at]) { return false }
     if deadline.may_be_met(chance_at(chances, at), weights[at]) {
@@ -121,17 +308,26 @@ simd fn mark_hopeful(
 
 // Works out the times of the first `size` records, and marks those that are by the cutoff.
 simd fn Heat.run(edit self, size: Size, chances: Stream, cutoff: Int, edit marks: [u64]) {
+  spec was_clear = (old marks).all(word => word == 0)
+  claim if was_clear {
+    every at in size..64 * marks.size { not is_marked(marks, at) }
+  }
+
   // A time is a long chain of steps. In three shorter loops, the processor can overlap more of
   // them.
   rows = size.ceil_div(row_size)
   for row in 0..rows {
-    offsets = @offsets.chunk(row, row_size)
+    indexes = @indexes.chunk(row, row_size)
     edit waits = @waits.chunk(row, row_size)
-    for lane in 0..row_size { waits[lane] = chance_at(chances, offsets[lane]) }
+    for lane in 0..row_size { waits[lane] = chance_at(chances, indexes[lane]) }
   }
 
   for edit wait in @waits[..rows * row_size] { wait = exponential(wait) }
   for row in 0..rows {
+    invariant if was_clear {
+      every number in size.ceil_div(64)..marks.size { marks[number] == 0 }
+    }
+
     weights = @weights.chunk(row, row_size)
     waits = @waits.chunk(row, row_size)
     var times = [0; row_size], in_time: u8 = 0

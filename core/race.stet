@@ -6,11 +6,14 @@
 // deals those that finish by that cutoff onto piles, by time, and each pile is sorted in cache.
 
 import parallel
+import ./counting { is_drawn_from }
 import ./finish_times { chance_at, exponential, time_key }
-import ./heats { are_valid, each_finisher, is_bad, is_valid }
-import ./piles { Dealer, PileCount, Piles, max_dealt, max_piles }
+import ./heats { are_valid, deal_finishers, is_bad, is_valid, with_weight }
+import ./piles {
+  Dealer, PileCount, Piles, all_dealt, gathered, gathered_below, max_dealt, max_piles,
+}
 import ./placeholders { placeholders }
-import ./ranking { Cells, Finisher }
+import ./ranking { Cells, Finisher, records_of }
 import ./streams { Stream }
 
 // At most one record in this many is probed.
@@ -43,6 +46,18 @@ pub fn winners<T: Copy + Owned>(
 ) -> List<T> fails Refusal {
   claim if succeeds { are_valid(weights, 0, weights.size) }
   claim if fails :bad_weight(index) { is_bad(weights, index) }
+  claim if succeeds {
+    result.size == count
+      and is_drawn_from(
+        result,
+        with_weight(
+          range_list(0, weights.size).map(index => record_at(index)),
+          weights,
+          0,
+          weights.size,
+        ),
+      )
+  }
 
   // A plan that lets too few finish only costs time.
   probes = probe(weights, stream)
@@ -52,7 +67,21 @@ pub fn winners<T: Copy + Owned>(
     stripes = finish_by(weights, stream, plan, pieces, prefetch, record_at)
     bounds = piles.bounds(stripes, plan.pile_count)
     finished = bounds[plan.pile_count]
-    if finished >= count { return first_ranked(stripes, bounds, plan, count, record_at) }
+    if finished >= count {
+      first = first_ranked(stripes, bounds, plan, count, record_at)
+      proof counting.drawn_in_turn(
+        first,
+        records_of(all_dealt(stripes)),
+        with_weight(
+          range_list(0, weights.size).map(index => record_at(index)),
+          weights,
+          0,
+          weights.size,
+        ),
+      )
+      return first
+    }
+
     if plan.cutoff == no_cutoff { fail :too_few_records(finished) }
     rank *= 2
   }
@@ -97,6 +126,7 @@ type Plan {
   pile_of_cell: List<u16>,
   pile_count: PileCount,
 }
+  claim @pile_count > 0 and every pile in @pile_of_cell { pile < @pile_count }
 
 // Cuts off at the probe that has this rank, if any does, and gives each pile about the same number
 // of the probes up to it.
@@ -133,6 +163,15 @@ fn finish_by<T: Copy + Owned>(
   prefetch: pure fn(Int),
   record_at: pure fn(Int) -> T,
 ) -> List<Piles<Finisher<T>>> fails Refusal {
+  spec records = range_list(0, weights.size).map(index => record_at(index))
+  claim if succeeds {
+    (every stripe in result { stripe.is_spilled(plan.pile_count) })
+      and is_drawn_from(
+        records_of(all_dealt(result)),
+        with_weight(records, weights, 0, weights.size),
+      )
+  }
+
   claim if succeeds { are_valid(weights, 0, weights.size) }
   claim if fails refusal { refusal is :bad_weight(index) and is_bad(weights, index) }
 
@@ -160,11 +199,73 @@ fn finish_by<T: Copy + Owned>(
     )
   }
 
-  prove every number in 0..=stripe_count {
-    are_valid(weights, 0, min(number * pieces.stripe_size, weights.size))
+  proof valid_by_stripes(weights, stripe_count, pieces.stripe_size)
+
+  prove every number, stripe in stripes {
+    start = number * pieces.stripe_size
+    start <= weights.size
+      and is_drawn_from(
+        records_of(stripe.dealt),
+        with_weight(records, weights, start, min(start + pieces.stripe_size, weights.size)),
+      )
   }
 
+  proof drawn_by_stripes(stripes, records, weights, pieces.stripe_size)
   stripes
+}
+
+proof fn valid_by_stripes(weights: [F64], count: Int, stripe_size: Int) {
+  require count >= 0,
+    stripe_size > 0,
+    every number in 0..count {
+      are_valid(weights, number * stripe_size, min((number + 1) * stripe_size, weights.size))
+    }
+
+  claim are_valid(weights, 0, min(count * stripe_size, weights.size))
+
+  if count > 0 { valid_by_stripes(weights, count - 1, stripe_size) }
+}
+
+proof fn drawn_by_stripes<T: Owned>(
+  stripes: [Piles<Finisher<T>>],
+  records: [T],
+  weights: [F64],
+  stripe_size: Int,
+) {
+  require stripe_size > 0,
+    records.size == weights.size,
+    every number, stripe in stripes {
+      start = number * stripe_size
+      start <= weights.size
+        and is_drawn_from(
+          records_of(stripe.dealt),
+          with_weight(records, weights, start, min(start + stripe_size, weights.size)),
+        )
+    }
+
+  claim is_drawn_from(
+    records_of(all_dealt(stripes)),
+    with_weight(records, weights, 0, min(stripes.size * stripe_size, weights.size)),
+  )
+
+  if stripes.size > 0 {
+    earlier = stripes[..stripes.size - 1]
+    last = stripes[stripes.size - 1]
+    start = earlier.size * stripe_size
+    end = min(start + stripe_size, weights.size)
+    drawn_by_stripes(earlier, records, weights, stripe_size)
+    counting.drawn_together(
+      records_of(all_dealt(earlier)),
+      with_weight(records, weights, 0, start),
+      records_of(last.dealt),
+      with_weight(records, weights, start, end),
+    )
+    heats.with_weight_join(records, weights, 0, start, end)
+    prove identical(
+      records_of(all_dealt(stripes)),
+      records_of(all_dealt(earlier)) + records_of(last.dealt),
+    )
+  }
 }
 
 fn finish_stripe<T: Copy + Owned>(
@@ -177,6 +278,14 @@ fn finish_stripe<T: Copy + Owned>(
   prefetch: pure fn(Int),
   record_at: pure fn(Int) -> T,
 ) -> Piles<Finisher<T>> fails Refusal {
+  require start <= end <= weights.size
+
+  spec records = range_list(0, weights.size).map(index => record_at(index))
+  claim if succeeds {
+    result.is_spilled(plan.pile_count)
+      and is_drawn_from(records_of(result.dealt), with_weight(records, weights, start, end))
+  }
+
   claim if succeeds { are_valid(weights, start, end) }
   claim if fails refusal { refusal is :bad_weight(index) and is_bad(weights, index) }
 
@@ -185,17 +294,18 @@ fn finish_stripe<T: Copy + Owned>(
     record: record_at((start + at) % weights.size),
   })
 
-  each_finisher(
-    weights[start..end],
-    stream.child(0).after(start),
+  deal_finishers(
+    edit dealer,
+    weights,
+    start,
+    end,
+    stream.child(0),
     plan.cutoff,
-    offset => prefetch(start + offset),
-    (time, offset) => dealer.deal(plan.pile_of(time), Finisher {
-      time,
-      record: record_at(start + offset),
-    }),
+    time => plan.pile_of(time),
+    prefetch,
+    record_at,
   ) catch bad {
-    fail Refusal.bad_weight(start + bad.offset)
+    fail Refusal.bad_weight(bad.index)
   }
 
   dealer.finish()
@@ -208,13 +318,44 @@ fn first_ranked<T: Copy + Owned>(
   count: Size,
   record_at: pure fn(Int) -> T,
 ) -> List<T> {
+  spec is_ready = (every stripe in stripes { stripe.is_spilled(plan.pile_count) })
+    and bounds.size == plan.pile_count + 1
+    and bounds[0] == 0
+    and bounds[plan.pile_count] >= count
+  claim result.size == count
+  claim if is_ready { is_drawn_from(result, records_of(all_dealt(stripes))) }
+
   var records = placeholders(count, record_at)
+  ends = bounds.map(bound => min(bound, count))
+  spec var filled = records[..0]
 
   // allow(slow-guard): it checks the bounds once, and there is only one for each pile.
-  parallel.parts(edit records, bounds.map(bound => min(bound, count)), (pile, edit out) => {
+  parallel.parts(edit records, ends, (pile, edit out) => {
+    invariant if is_ready { identical(records[..ends[pile]], filled) }
+    invariant if is_ready {
+      is_drawn_from(filled, records_of(gathered_below(stripes, pile)))
+    }
+
     (earliest, latest) = plan.range_of(pile)
     ranking.rank(piles.spilled_runs(stripes, pile), earliest, latest, edit out)
+    proof if is_ready {
+      counting.drawn_together(
+        filled,
+        records_of(gathered_below(stripes, pile)),
+        out,
+        records_of(gathered(stripes, pile)),
+      )
+    }
+
+    spec filled = filled + out
   })
+
+  proof if is_ready {
+    ranked = records_of(gathered_below(stripes, plan.pile_count))
+    piles.gathers_all(stripes, plan.pile_count)
+    counting.drawn_start(ranked, records_of(all_dealt(stripes)), ranked.size)
+    counting.drawn_in_turn(records, ranked, records_of(all_dealt(stripes)))
+  }
 
   records
 }
