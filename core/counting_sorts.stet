@@ -10,6 +10,16 @@ pub spec fn having<T: Exact>(items: [T], keys: [Int], key: Int) -> [T] {
   having(items[..last], keys[..last], key) + if keys[last] == key { [items[last]] } else { [] }
 }
 
+pub proof fn having_join<T: Exact>(items: [T], keys: [Int], key: Int, start: Int, end: Int) {
+  require items.size == keys.size, 0 <= start <= end <= keys.size
+  claim identical(
+    having(items[..end], keys[..end], key),
+    having(items[..start], keys[..start], key) + having(items[start..end], keys[start..end], key),
+  )
+
+  if start < end { having_join(items, keys, key, start, end - 1) }
+}
+
 // Where the items that have this key start, once they're sorted.
 pub spec fn start_of(keys: [Int], key: Int) -> Int { keys.count(other => other < key) }
 

@@ -2,8 +2,13 @@
 
 pub trait Narrow: Plain + Equal {
   const limit: Int
+
   narrowed(number: Int) -> Self uses nothing
+    claim result.widened() == number
+
   widened(self) -> Int uses nothing
+    claim result >= 0
+    claim every other: Self { (other == self) == (other.widened() == result) }
 }
 
 u8 is Narrow {
@@ -22,4 +27,8 @@ u32 is Narrow {
   limit = 1 << 32
   fn narrowed(number: Int) -> u32 { u32(number) }
   fn widened(self) -> Int { self }
+}
+
+pub spec fn widened<Number: Narrow>(numbers: [Number]) -> [Int] {
+  numbers.map(number => number.widened())
 }

@@ -6,7 +6,8 @@
 
 import masks
 import parallel
-import ./narrow { Narrow }
+import ./counting_sorts { are_placed, having, start_of }
+import ./narrow { Narrow, widened }
 import ./placeholders { placeholders }
 
 // How the work is shared out, which doesn't affect the outcome.
@@ -22,6 +23,28 @@ type Block<T: Owned> { records: List<T>, starts: List<u32> }
 
 inline fn Block.run(self, part: Int) -> [T] { @records[@starts[part]..@starts[part + 1]] }
 
+// The same for proofs, which need an answer for any block.
+spec fn run_in<T: Exact>(records: [T], starts: [u32], part: Int) -> [T] {
+  if 0 <= part < starts.size - 1 and starts[part] <= starts[part + 1] <= records.size {
+    records[starts[part]..starts[part + 1]]
+  } else {
+    []
+  }
+}
+
+spec fn Block.run_of(self, part: Int) -> [T] { run_in(@records, @starts, part) }
+
+spec fn runs_of<T: Owned>(blocks: [Block<T>], part: Int) -> [T] {
+  blocks.flat_map(block => block.run_of(part))
+}
+
+// Whether each of a block's runs is the items that have its key.
+spec fn is_grouped<T: Exact>(records: [T], starts: [u32], items: [T], keys: [Int]) -> Bool {
+  items.size == keys.size and every part in 0..starts.size - 1 {
+    identical(run_in(records, starts, part), having(items, keys, part))
+  }
+}
+
 // Puts record i in part `parts[i]`. `sizes` has the number of records in each part.
 pub fn partition<T: Copy + Owned, Part: Narrow>(
   parts: [Part],
@@ -29,10 +52,21 @@ pub fn partition<T: Copy + Owned, Part: Narrow>(
   rounds: Rounds,
   record_at: pure fn(Int) -> T,
 ) -> List<List<T>> {
+  spec records = range_list(0, parts.size).map(index => record_at(index))
+  spec keys = widened(parts)
+  spec is_ready = (every key in keys { 0 <= key < sizes.size })
+    and every part, size in sizes { size == keys.count_of(part) }
+  claim result.size == sizes.size
+  claim if is_ready {
+    every part, list in result { identical(list, having(records, keys, part)) }
+  }
+
   var lists = List.filled_by(sizes.size, _ => Growing { records: List<T>(), filled: 0 })
   if parts.is_empty() { return lists.map(_ => List<T>()) }
 
   for part, edit list in lists {
+    invariant every at, each in lists { holds(each.records, each.filled, [], sizes[at]) }
+
     if sizes[part] > parts.size / 8 and sizes[part] > rounds.block_size {
       list.records = placeholders(sizes[part], record_at)
     } else {
@@ -47,18 +81,135 @@ pub fn partition<T: Copy + Owned, Part: Narrow>(
     Block { records, starts: List.filled(sizes.size + 1, u32(0)) }
   })
 
-  for first in 0..parts.size by blocks.size * block_size {
-    blocks.parallel_each((number, edit block) => {
-      start = min(first + number * block_size, parts.size)
-      block.group(parts[start..].first_items(block_size), at => record_at(start + at))
-    })
+  round_size = blocks.size * block_size
+  for first in 0..parts.size by round_size {
+    spec done = min(first, parts.size)
 
-    lists.parallel_each((part, edit list) => list.collect(blocks, part))
+    invariant blocks.size * block_size == round_size and lists.size == sizes.size
+    invariant every block in blocks { block.fits(block_size, sizes.size) }
+    invariant if is_ready {
+      every part, list in lists {
+        holds(list.records, list.filled, having(records[..done], keys[..done], part), sizes[part])
+      }
+    }
+
+    group_round(edit blocks, parts, first, block_size, sizes.size, record_at)
+    spec end = min(first + round_size, parts.size)
+    prove every part in 0..sizes.size {
+      identical(
+        having(records[..end], keys[..end], part),
+        having(records[..first], keys[..first], part)
+          + having(records[first..end], keys[first..end], part),
+      )
+    } by {
+      counting_sorts.having_join(records, keys, part, first, end)
+    }
+
+    collect_round(edit lists, blocks)
   }
 
+  spec full = lists
   var result = List<List<T>>()
-  for list in take lists { result.push(list.records) }
+  for part, list in take lists {
+    invariant result.size == part
+      and every at in 0..part { identical(result[at], full[at].records) }
+
+    result.push(list.records)
+  }
+
   result
+}
+
+spec fn Block.fits(self, size: Int, part_count: Int) -> Bool {
+  @records.size == size and @starts.size == part_count + 1
+}
+
+// Groups a block of records in each block, from record `first` on.
+inline fn group_round<T: Copy + Owned, Part: Narrow>(
+  edit blocks: [Block<T>],
+  parts: [Part],
+  first: Size,
+  block_size: Size,
+  _part_count: Size,
+  record_at: pure fn(Int) -> T,
+) {
+  require first <= parts.size
+
+  spec records = range_list(0, parts.size).map(index => record_at(index))
+  spec keys = widened(parts)
+  spec end = min(first + old blocks.size * block_size, parts.size)
+  spec do_fit = every block in old blocks { block.fits(block_size, _part_count) }
+  claim if do_fit {
+    every block in blocks { block.fits(block_size, _part_count) }
+  }
+
+  claim if do_fit {
+    every part in 0.._part_count {
+      identical(runs_of(blocks, part), having(records[first..end], keys[first..end], part))
+    }
+  }
+
+  blocks.parallel_each((number, edit block) => {
+    invariant if do_fit {
+      every each in blocks { each.fits(block_size, _part_count) }
+    }
+
+    invariant if do_fit {
+      every at in 0..number {
+        from = min(first + at * block_size, parts.size)
+        to = min(from + block_size, parts.size)
+        is_grouped(blocks[at].records, blocks[at].starts, records[from..to], keys[from..to])
+      }
+    }
+
+    start = min(first + number * block_size, parts.size)
+    stop = min(start + block_size, parts.size)
+    block.group(parts[start..stop], at => record_at(start + at))
+    prove identical(
+      range_list(0, stop - start).map(at => record_at(start + at)),
+      records[start..stop],
+    )
+    prove widened(parts[start..stop]) == keys[start..stop]
+  })
+
+  proof if do_fit {
+    prove every part in 0.._part_count {
+      identical(runs_of(blocks, part), having(records[first..end], keys[first..end], part))
+    } by {
+      runs_by_blocks(blocks, records, keys, first, block_size, part)
+    }
+  }
+}
+
+proof fn runs_by_blocks<T: Owned>(
+  blocks: [Block<T>],
+  records: [T],
+  keys: [Int],
+  first: Int,
+  block_size: Int,
+  part: Int,
+) {
+  require records.size == keys.size, 0 <= first <= keys.size, block_size >= 0, part >= 0
+  require every at, block in blocks {
+    from = min(first + at * block_size, keys.size)
+    to = min(from + block_size, keys.size)
+    part < block.starts.size - 1
+      and is_grouped(block.records, block.starts, records[from..to], keys[from..to])
+  }
+
+  spec end = min(first + blocks.size * block_size, keys.size)
+  claim identical(runs_of(blocks, part), having(records[first..end], keys[first..end], part))
+
+  if blocks.size > 0 {
+    last = blocks.size - 1
+    middle = min(first + last * block_size, keys.size)
+    runs_by_blocks(blocks[..last], records, keys, first, block_size, part)
+    counting_sorts.having_join(records[first..], keys[first..], part, middle - first, end - first)
+    prove identical(
+      blocks[last].run_of(part),
+      having(records[middle..end], keys[middle..end], part),
+    )
+  }
 }
 
 // A stable counting sort.
@@ -67,18 +218,52 @@ inline fn Block.group<T: Copy + Owned, Part: Narrow>(
   parts: [Part],
   record_at: fn(Int) -> T,
 ) {
+  spec items = range_list(0, parts.size).map(at => record_at(at))
+  spec keys = widened(parts)
+  claim @records.size == old @records.size and @starts.size == old @starts.size
+  claim if parts.size <= @records.size { is_grouped(@records, @starts, items, keys) }
+
+  prove every key in keys { key >= 0 }
   @starts.fill(0)
   edit tops = @starts[1..]
   count_parts(parts, edit tops)
   var total: u32 = 0
-  for edit top in tops { (top, total) = (total, total + top) }
+  for part, edit top in tops {
+    invariant total == start_of(keys, part)
+    invariant every other in 0..part { tops[other] == start_of(keys, other) }
+    invariant every other in part..tops.size { tops[other] == keys.count_of(other) }
+
+    proof counting_sorts.next_start(keys, part)
+    (top, total) = (total, total + top)
+  }
 
   // Each part's top ends at the next part's start.
   edit records = @records[..]
   for at, part in parts {
+    invariant if parts.size <= records.size { are_placed(records, tops, items, keys, at) }
+
     top = tops[part.widened()]
+    proof if parts.size <= records.size {
+      counting_sorts.place_next(records, tops, items, keys, at)
+    }
+
     records[top] = record_at(at)
     tops[part.widened()] = top + 1
+  }
+
+  prove every part in 0..tops.size {
+    start_of(keys, part + 1) == start_of(keys, part) + keys.count_of(part)
+  } by {
+    counting_sorts.next_start(keys, part)
+  }
+
+  prove start_of(keys, 0) == 0
+  prove if parts.size <= @records.size {
+    every part in 0..@starts.size - 1 { @starts[part + 1] == start_of(keys, part + 1) }
+  }
+
+  prove if parts.size <= @records.size {
+    every part, start in @starts { start == start_of(keys, part) }
   }
 }
 
@@ -86,43 +271,117 @@ inline fn Block.group<T: Copy + Owned, Part: Narrow>(
 const few_parts = 16
 
 simd fn count_parts<Part: Narrow>(parts: [Part], edit counts: [u32]) {
+  spec keys = widened(parts)
+  claim every number, count in counts { count == (old counts)[number] + keys.count_of(number) }
+
   if counts.size > few_parts {
-    for part in parts { counts[part.widened()] += 1 }
+    for at, part in parts {
+      invariant every number, count in counts {
+        count == (old counts)[number] + keys[..at].count_of(number)
+      }
+
+      counts[part.widened()] += 1
+    }
+
     return
   }
 
   for number, edit count in counts {
-    wanted = Part.narrowed(number)
-    for group in parts.chunks(64) {
-      if group.size == 64 {
-        count += u32(masks.bitmask_x64(lane => group[lane] == wanted).count_ones())
-      } else {
-        count += u32(group.count(part => part == wanted))
-      }
+    invariant every other in 0..number {
+      counts[other] == (old counts)[other] + keys.count_of(other)
+    }
+
+    invariant every other in number..counts.size { counts[other] == (old counts)[other] }
+
+    count += count_equal(parts, Part.narrowed(number))
+  }
+}
+
+inline fn count_equal<Part: Narrow>(parts: [Part], wanted: Part) -> u32 {
+  claim result == widened(parts).count_of(wanted.widened())
+
+  var count: u32 = 0
+  for start in 0..parts.size by 64 {
+    invariant count == widened(parts[..min(start, parts.size)]).count_of(wanted.widened())
+
+    group = parts[start..].first_items(64)
+    prove widened(group).count_of(wanted.widened()) == group.count(part => part == wanted)
+    if group.size == 64 {
+      matches = masks.bitmask_x64(lane => group[lane] == wanted)
+      prove matches.count_ones() == range_list(0, 64).count(lane => has_bit(matches, lane))
+      prove matches.count_ones() == group.count(part => part == wanted)
+      count += u32(matches.count_ones())
+    } else {
+      count += u32(group.count(part => part == wanted))
     }
   }
+
+  count
 }
 
 // A large part's list is made at its full size, so that several threads can fill it. One thread
 // extends a small part's, which saves writing it twice.
 type Growing<T: Owned> { records: List<T>, filled: Size }
 
+// Whether a list has collected these records so far, on its way to this size.
+spec fn holds<T: Exact>(records: [T], filled: Size, collected: [T], size: Int) -> Bool {
+  filled <= records.size
+    and identical(records[..filled], collected)
+    and (records.size == filled or records.size == size)
+}
+
+spec fn Growing.has_added(self, earlier: Growing<T>, blocks: [Block<T>], part: Int) -> Bool {
+  if earlier.filled <= earlier.records.size {
+    holds(
+      @records,
+      @filled,
+      earlier.records[..earlier.filled] + runs_of(blocks, part),
+      earlier.records.size,
+    ) and if earlier.filled == earlier.records.size { @filled == @records.size }
+  }
+}
+
+fn collect_round<T: Copy + Owned>(edit lists: [Growing<T>], blocks: [Block<T>]) {
+  claim every part, list in lists { list.has_added((old lists)[part], blocks, part) }
+
+  lists.parallel_each((part, edit list) => list.collect(blocks, part))
+}
+
 fn Growing.collect<T: Copy + Owned>(edit self, blocks: [Block<T>], part: Int) {
+  claim @has_added(old self, blocks, part)
+
   if @filled == @records.size {
-    for block in blocks { @records.extend(block.run(part)) }
+    for number, block in blocks {
+      invariant identical(@records, old @records + runs_of(blocks[..number], part))
+
+      @records.extend(block.run(part))
+    }
+
     @filled = @records.size
     return
   }
 
   var bounds: List<Int> = [@filled]
-  for block in blocks {
+  for number, block in blocks {
+    invariant bounds.size == number + 1 and @filled == bounds[number]
+    invariant every at, bound in bounds { bound == old @filled + runs_of(blocks[..at], part).size }
+
     @filled += block.run(part).size
     bounds.push(@filled)
   }
 
   // allow(slow-guard): it checks the bounds once, and there is only one for each block.
   parallel.parts(edit @records, bounds, (number, edit place) => {
+    invariant if old @filled <= old @records.size {
+      bounds[number] <= @records.size
+        and identical(
+          @records[..bounds[number]],
+          (old @records)[..old @filled] + runs_of(blocks[..number], part),
+        )
+    }
+
     run = blocks[number].run(part)[..place.size]
     for at in 0..place.size { place[at] = run[at] }
+    prove identical(place, blocks[number].run_of(part))
   })
 }
