@@ -8,11 +8,11 @@ pub module
 import parallel
 import ./core/buckets { Layout }
 import ./core/census { stripe_size_for }
-import ./core/counting { is_drawn_from }
+import ./core/counting { is_drawn_from, joined }
 import ./core/heats { is_bad, with_weight }
 import ./core/quotas { Shares }
 import ./core/race
-import ./core/strata
+import ./core/strata { Split, are_parts, is_stratified, keep_proportions }
 import ./core/streams { Stream }
 
 // Why a sample was refused. Records with zero weight don't count as available.
@@ -192,18 +192,54 @@ pub fn split<T: Copy + Owned, K: Key + Copy>(
   shares: [Int],
   seed: u64,
 ) -> List<List<T>> fails SplitError uses nothing {
-  claim if succeeds { result.size == shares.size }
+  claim fails == (categories.size != records.size or not are_valid_shares(shares))
+  claim if succeeds {
+    result.size == shares.size and is_permutation(joined(result), records)
+  }
+
+  claim if succeeds {
+    any part_of: List<Int> {
+      are_parts(result, records, part_of) and is_stratified(part_of, categories, shares)
+    }
+  }
 
   if categories.size != records.size { fail :sizes_differ }
-  draw_split(categories, shares, seed, index => records[index])
+  drawn = draw_split(categories, shares, seed, index => records[index])
+  prove identical(range_list(0, records.size).map(index => records[index]), records)
+  prove are_parts(drawn.parts, records, drawn.part_of)
+  proof strata.parts_keep_all(drawn.parts, records, drawn.part_of)
+  drawn.parts
 }
 
 // Returns the indexes of the records that `split` would put in each part.
 pub fn split_indexes<K: Key + Copy>(categories: [K], shares: [Int], seed: u64) -> List<List<Int>>
     fails SplitError uses nothing {
+  claim fails == not are_valid_shares(shares)
   claim if succeeds { result.size == shares.size }
+  claim if succeeds {
+    is_permutation(joined(result), range_list(0, categories.size))
+  }
 
-  draw_split(categories, shares, seed, index => index)
+  claim if succeeds { keep_proportions(result, categories, shares) }
+  claim if succeeds {
+    every part in result {
+      every at in 1..part.size { part[at - 1] < part[at] }
+    }
+  }
+
+  drawn = draw_split(categories, shares, seed, index => index)
+  proof {
+    all = range_list(0, categories.size)
+    prove identical(all.map(index => index), all)
+    strata.parts_keep_all(drawn.parts, all, drawn.part_of)
+    strata.indexes_keep_proportions(drawn.parts, categories, shares, drawn.part_of)
+  }
+
+  drawn.parts
+}
+
+spec fn are_valid_shares(shares: [Int]) -> Bool {
+  (every share in shares { share >= 0 }) and 0 < shares.sum() <= Int.max_value()
 }
 
 fn draw_split<T: Copy + Owned, K: Key + Copy>(
@@ -211,9 +247,7 @@ fn draw_split<T: Copy + Owned, K: Key + Copy>(
   shares: [Int],
   seed: u64,
   record_at: pure fn(Int) -> T,
-) -> List<List<T>> fails SplitError {
-  claim if succeeds { result.size == shares.size }
-
+) -> Split<T> fails SplitError {
   valid_shares = Shares.of(shares) else fail :bad_shares
   stream = Stream.new(seed, :splitting)
   strata.split(categories, valid_shares, stream, stripe_size_for(categories), record_at)

@@ -17,13 +17,16 @@ pub data Labels { narrow: List<u16> = [], wide: List<u32> = [] }
 // Where a stripe's records of one category come among all of that category's.
 pub data Rank { category: Size, earlier: Size }
 
+// In a record, a proof's names keep the limits that code's have.
+pub data Names<K: Key + Copy> { all: List<K> }
+
 // `ranks` has one for each label of each stripe, and `sizes` one for each category.
 // Proofs also have each category's name.
 pub data Census<K: Key + Copy> {
   labels: List<Labels>,
   ranks: List<List<Rank>>,
   sizes: List<Size>,
-  names: ProofOnly<List<K>>,
+  names: ProofOnly<Names<K>>,
 }
 
 pub spec fn Labels.all(self) -> [Int] {
@@ -36,10 +39,10 @@ pub spec fn count_in<K: Key>(categories: [K], name: K) -> Int {
 
 // Whether each category is named once, with its true size.
 pub spec fn Census.has_sizes(self, categories: [K]) -> Bool {
-  @sizes.size == @names.size
-    and @names.all_distinct(name => name)
-    and (every category in categories { @names.has(category) })
-    and every number, name in @names { @sizes[number] == count_in(categories, name) }
+  @sizes.size == @names.all.size
+    and @names.all.all_distinct(name => name)
+    and (every category in categories { @names.all.has(category) })
+    and every number, name in @names.all { @sizes[number] == count_in(categories, name) }
 }
 
 // Whether each record from `start` to `end` has a label that leads to its category, and to how many
@@ -70,7 +73,7 @@ pub spec fn Census.has_ranks(self, categories: [K], stripe_size: Int) -> Bool {
     are_ranked(
       labels.all(),
       @ranks[stripe],
-      @names,
+      @names.all,
       categories,
       start,
       min(start + stripe_size, categories.size),
@@ -106,7 +109,7 @@ pub fn Census.of(categories: [K], stripe_size: StripeSize) -> Census<K> {
   })
 
   merged = merge(counts)
-  spec (ranks, names) = (merged.ranks, merged.names)
+  spec (ranks, names) = (merged.ranks, merged.names.all)
   prove every name in names { total_in(counts, name) == count_in(categories, name) } by {
     totals_are_counts(counts, labels, categories, stripe_size, stripe_count, name)
   }
@@ -423,31 +426,31 @@ spec fn are_looked_up<K: Key>(
 
 // Returns a census that lacks only its labels.
 fn merge<K: Key + Copy>(stripes: [Map<K, u32>]) -> Census<K> {
-  claim result.sizes.size == result.names.size and result.names.all_distinct(name => name)
-  claim every number, name in result.names { result.sizes[number] == total_in(stripes, name) }
+  claim result.sizes.size == result.names.all.size and result.names.all.all_distinct(name => name)
+  claim every number, name in result.names.all { result.sizes[number] == total_in(stripes, name) }
   claim result.ranks.size == stripes.size and every stripe, own in result.ranks {
-    are_merged(own, own.size, stripes, stripe, result.names)
+    are_merged(own, own.size, stripes, stripe, result.names.all)
   }
 
   first = stripes.first()
-    else return Census { labels: [], ranks: [], sizes: [], names: proof_only([]) }
+    else return Census { labels: [], ranks: [], sizes: [], names: proof_only(Names { all: [] }) }
 
   // The first stripe has usually seen most categories, and all threads can look those up at once.
   var ranks = parallel.map(stripes, counts => looked_up(counts, first))
   var roll: Roll<K> = Roll {
     sizes: List.filled(first.size, 0),
     later: Map(),
-    names: proof_only(names_in(first)),
+    names: proof_only(Names { all: names_in(first) }),
   }
 
   for stripe, counts in stripes {
     invariant ranks.size == stripes.size and roll.has_names(first)
-    invariant every number, name in roll.names {
+    invariant every number, name in roll.names.all {
       roll.sizes[number] == total_in(stripes[..stripe], name)
     }
 
     invariant every earlier in 0..stripe {
-      are_merged(ranks[earlier], ranks[earlier].size, stripes, earlier, roll.names)
+      are_merged(ranks[earlier], ranks[earlier].size, stripes, earlier, roll.names.all)
     }
 
     invariant every later in stripe..stripes.size {
@@ -455,18 +458,18 @@ fn merge<K: Key + Copy>(stripes: [Map<K, u32>]) -> Census<K> {
     }
 
     invariant every earlier in stripes[..stripe] {
-      every entry in earlier.entry_list() { roll.names.has(entry.key) }
+      every entry in earlier.entry_list() { roll.names.all.has(entry.key) }
     }
 
-    spec known = roll.names
+    spec known = roll.names.all
     roll.add(counts, first, edit ranks[stripe])
-    prove every number in known.size..roll.names.size {
-      total_in(stripes[..stripe], roll.names[number]) == 0
+    prove every number in known.size..roll.names.all.size {
+      total_in(stripes[..stripe], roll.names.all[number]) == 0
     } by {
-      prove every earlier in stripes[..stripe] { not earlier.has(roll.names[number]) }
+      prove every earlier in stripes[..stripe] { not earlier.has(roll.names.all[number]) }
     }
 
-    prove every entry in counts.entry_list() { roll.names.has(entry.key) }
+    prove every entry in counts.entry_list() { roll.names.all.has(entry.key) }
   }
 
   Census { labels: [], ranks, sizes: take roll.sizes, names: roll.names }
@@ -482,14 +485,16 @@ fn looked_up<K: Key + Copy>(counts: Map<K, u32>, first: Map<K, u32>) -> List<Ran
 }
 
 // The categories so far. `later` has those that the first stripe didn't.
-type Roll<K: Key + Copy> { sizes: List<Size>, later: Map<K, ()>, names: ProofOnly<List<K>> }
+type Roll<K: Key + Copy> { sizes: List<Size>, later: Map<K, ()>, names: ProofOnly<Names<K>> }
 
 spec fn Roll.has_names(self, first: Map<K, u32>) -> Bool {
-  @sizes.size == @names.size
-    and @names.size == first.size + @later.size
-    and (every at, entry in first.entry_list() { identical(@names[at], entry.key) })
-    and (every at, entry in @later.entry_list() { identical(@names[first.size + at], entry.key) })
-    and @names.all_distinct(name => name)
+  @sizes.size == @names.all.size
+    and @names.all.size == first.size + @later.size
+    and (every at, entry in first.entry_list() { identical(@names.all[at], entry.key) })
+    and (every at, entry in @later.entry_list() {
+      identical(@names.all[first.size + at], entry.key)
+    })
+    and @names.all.all_distinct(name => name)
 }
 
 spec fn Roll.size_of(self, category: Int) -> Int { @sizes.get(category) else 0 }
@@ -516,11 +521,11 @@ fn Roll.add(edit self, counts: Map<K, u32>, first: Map<K, u32>, edit ranks: [Ran
 
     if rank.category == @sizes.size {
       @sizes.push(0)
-      @names = proof_only(@names + names_in(@later).last_items(1))
+      @names = proof_only(Names { all: names_in(first) + names_in(@later) })
     }
 
     prove if is_ready {
-      rank.category < @names.size and @names[rank.category] == counts.key_at(label)
+      rank.category < @names.all.size and @names.all[rank.category] == counts.key_at(label)
     }
 
     prove if is_ready { @has_names(first) }
@@ -537,16 +542,16 @@ spec fn Roll.has_added(
   ranks: [Rank],
   done: Int,
 ) -> Bool {
-  begins(@names, earlier.names)
-    and @sizes.size == @names.size
+  begins(@names.all, earlier.names.all)
+    and @sizes.size == @names.all.size
     and done <= ranks.size
     and ranks.size == counts.size
     and (every label in 0..done {
-      ranks[label].category < @names.size
-        and @names[ranks[label].category] == counts.entry_list()[label].key
+      ranks[label].category < @names.all.size
+        and @names.all[ranks[label].category] == counts.entry_list()[label].key
         and ranks[label].earlier == earlier.size_of(ranks[label].category)
     })
-    and every number, name in @names {
+    and every number, name in @names.all {
       @sizes[number]
         == earlier.size_of(number)
           + if counts.position(name) is some(label) and label < done {

@@ -1,6 +1,6 @@
 // A split keeps a small number or two for each record, and stores them as narrowly as they allow.
 
-pub trait Narrow: Plain + Equal {
+pub trait Narrow: Plain {
   const limit: Int
 
   narrowed(number: Int) -> Self uses nothing
@@ -8,25 +8,31 @@ pub trait Narrow: Plain + Equal {
 
   widened(self) -> Int uses nothing
     claim result >= 0
-    claim every other: Self { (other == self) == (other.widened() == result) }
+
+  // It's `==`, with a claim that generic code can use.
+  is_same(self, other: Self) -> Bool uses nothing
+    claim result == (@widened() == other.widened())
 }
 
 u8 is Narrow {
   limit = 1 << 8
   fn narrowed(number: Int) -> u8 { u8(number) }
   fn widened(self) -> Int { self }
+  fn is_same(self, other: u8) -> Bool { self == other }
 }
 
 u16 is Narrow {
   limit = 1 << 16
   fn narrowed(number: Int) -> u16 { u16(number) }
   fn widened(self) -> Int { self }
+  fn is_same(self, other: u16) -> Bool { self == other }
 }
 
 u32 is Narrow {
   limit = 1 << 32
   fn narrowed(number: Int) -> u32 { u32(number) }
   fn widened(self) -> Int { self }
+  fn is_same(self, other: u32) -> Bool { self == other }
 }
 
 pub spec fn widened<Number: Narrow>(numbers: [Number]) -> [Int] {

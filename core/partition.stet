@@ -305,14 +305,14 @@ inline fn count_equal<Part: Narrow>(parts: [Part], wanted: Part) -> u32 {
     invariant count == widened(parts[..min(start, parts.size)]).count_of(wanted.widened())
 
     group = parts[start..].first_items(64)
-    prove widened(group).count_of(wanted.widened()) == group.count(part => part == wanted)
     if group.size == 64 {
-      matches = masks.bitmask_x64(lane => group[lane] == wanted)
+      matches = masks.bitmask_x64(lane => group[lane].is_same(wanted))
       prove matches.count_ones() == range_list(0, 64).count(lane => has_bit(matches, lane))
-      prove matches.count_ones() == group.count(part => part == wanted)
+      prove matches.count_ones() == widened(group).count_of(wanted.widened())
       count += u32(matches.count_ones())
     } else {
-      count += u32(group.count(part => part == wanted))
+      prove group.count(part => part.is_same(wanted)) == widened(group).count_of(wanted.widened())
+      count += u32(group.count(part => part.is_same(wanted)))
     }
   }
 

@@ -3,32 +3,148 @@
 // takes the next card from its category's deck.
 
 import parallel
-import ./buckets { Layout }
-import ./census { Census, StripeSize }
-import ./narrow { Narrow }
+import ./buckets { Layout, are_quotas, is_deck }
+import ./census { Census, Labels, Rank, StripeSize, are_ranked, count_in }
+import ./counting { joined }
+import ./counting_sorts { by_keys, having }
+import ./narrow { Narrow, widened }
 import ./partition { Rounds, partition }
-import ./quotas { Shares, allot }
+import ./quotas { Shares, allot, is_within_one }
 import ./streams { Stream }
 
 const batch_size = 256
 
-// Returns each part's records, in their original order.
+pub data Split<T: Owned> { parts: List<List<T>>, part_of: ProofOnly<List<Int>> }
+
+// How many of the first `end` records are of this category, and go to this part.
+pub spec fn count_going<K: Key>(
+  categories: [K],
+  part_of: [Int],
+  name: K,
+  part: Int,
+  end: Int,
+) -> Int {
+  require 0 <= end <= categories.size, categories.size == part_of.size
+
+  range_list(0, end).count(index => categories[index] == name and part_of[index] == part)
+}
+
+// Whether `part_of` gives each record a part, and each category's count in each part is less than
+// one from its exact share.
+pub spec fn is_stratified<K: Key>(part_of: [Int], categories: [K], shares: [Int]) -> Bool {
+  part_of.size == categories.size
+    and (every part in part_of { 0 <= part < shares.size })
+    and every name in categories {
+      every part, share in shares {
+        is_within_one(
+          count_going(categories, part_of, name, part, categories.size),
+          count_in(categories, name),
+          share,
+          shares.sum(),
+        )
+      }
+    }
+}
+
+// Whether each list has just the records that `part_of` gives it, in their original order.
+pub spec fn are_parts<T: Exact>(lists: [[T]], records: [T], part_of: [Int]) -> Bool {
+  records.size == part_of.size
+    and every part, list in lists { identical(list, having(records, part_of, part)) }
+}
+
+pub proof fn parts_keep_all<T: Exact>(lists: [[T]], records: [T], part_of: [Int]) {
+  require are_parts(lists, records, part_of), every part in part_of { 0 <= part < lists.size }
+  claim is_permutation(joined(lists), records)
+
+  prove every count in 0..=lists.size {
+    identical(joined(lists[..count]), by_keys(records, part_of, count))
+  }
+
+  counting_sorts.keeps_all(records, part_of, lists.size)
+}
+
+// Whether each list's count of each category's indexes is less than one from its exact share.
+pub spec fn keep_proportions<K: Key>(lists: [[Int]], categories: [K], shares: [Int]) -> Bool {
+  lists.size == shares.size and every name in categories {
+    every part, indexes in lists {
+      is_within_one(
+        indexes.count(index => categories.get(index) == name),
+        count_in(categories, name),
+        shares[part],
+        shares.sum(),
+      )
+    }
+  }
+}
+
+pub proof fn indexes_keep_proportions<K: Key>(
+  lists: [[Int]],
+  categories: [K],
+  shares: [Int],
+  part_of: [Int],
+) {
+  require lists.size == shares.size, are_parts(lists, range_list(0, categories.size), part_of)
+  require is_stratified(part_of, categories, shares)
+  claim keep_proportions(lists, categories, shares)
+  claim every indexes in lists {
+    every at in 1..indexes.size { indexes[at - 1] < indexes[at] }
+  }
+
+  prove every name in categories {
+    every part, indexes in lists {
+      indexes.count(index => categories.get(index) == name)
+        == count_going(categories, part_of, name, part, categories.size)
+    }
+  } by {
+    indexes_going(categories, part_of, name, part, categories.size)
+  }
+
+  prove every part, indexes in lists {
+    every at in 1..indexes.size { indexes[at - 1] < indexes[at] }
+  } by {
+    indexes_rise(part_of, part, categories.size)
+  }
+}
+
+proof fn indexes_going<K: Key>(categories: [K], part_of: [Int], name: K, part: Int, end: Int) {
+  require 0 <= end <= categories.size, categories.size == part_of.size
+  claim having(range_list(0, end), part_of[..end], part)
+      .count(index => categories.get(index) == name)
+    == count_going(categories, part_of, name, part, end)
+
+  if end > 0 { indexes_going(categories, part_of, name, part, end - 1) }
+}
+
+proof fn indexes_rise(part_of: [Int], part: Int, end: Int) {
+  require 0 <= end <= part_of.size
+
+  spec indexes = having(range_list(0, end), part_of[..end], part)
+  claim every index in indexes { index < end }
+  claim every at in 1..indexes.size { indexes[at - 1] < indexes[at] }
+
+  if end > 0 { indexes_rise(part_of, part, end - 1) }
+}
+
+// Returns each part's records, in their original order. Proofs also get each record's part.
 pub fn split<T: Copy + Owned, K: Key + Copy>(
   categories: [K],
   shares: Shares,
   stream: Stream,
   stripe_size: StripeSize,
   record_at: pure fn(Int) -> T,
-) -> List<List<T>> {
-  claim result.size == shares.amounts.size
+) -> Split<T> {
+  spec records = range_list(0, categories.size).map(index => record_at(index))
+  claim result.parts.size == shares.amounts.size
+    and are_parts(result.parts, records, result.part_of)
+  claim is_stratified(result.part_of, categories, shares.amounts)
 
   rounds = Rounds.for_parts(shares.amounts.size)
   if shares.amounts.size <= 256 {
     (parts, sizes) = draw_parts<K, u8>(categories, shares, stream, stripe_size)
-    partition(parts, sizes, rounds, record_at)
+    Split { parts: partition(parts, sizes, rounds, record_at), part_of: proof_only(widened(parts)) }
   } else {
     (parts, sizes) = draw_parts<K, u32>(categories, shares, stream, stripe_size)
-    partition(parts, sizes, rounds, record_at)
+    Split { parts: partition(parts, sizes, rounds, record_at), part_of: proof_only(widened(parts)) }
   }
 }
 
@@ -39,25 +155,373 @@ fn draw_parts<K: Key + Copy, Card: Narrow>(
   stream: Stream,
   stripe_size: StripeSize,
 ) -> (List<Card>, List<Int>) {
+  claim is_stratified(widened(result.0), categories, shares.amounts)
+  claim result.1.size == shares.amounts.size
+    and every part, size in result.1 { size == widened(result.0).count_of(part) }
+
   census = Census.of(categories, stripe_size)
   deck_bounds = running_totals(census.sizes)
   quotas = allot(census.sizes, shares, stream.child(0))
-  cards = shuffled_decks<Card>(quotas, deck_bounds, stream.child(1))
-  var parts = List.filled(categories.size, Card.narrowed(0))
-  parts.parallel_chunks(stripe_size, (start, edit drawn) => {
-    labels = census.labels[start / stripe_size]
-    var next_card =
-      census.ranks[start / stripe_size].map(rank => deck_bounds[rank.category] + rank.earlier)
-    draw_cards(labels.narrow, edit next_card, cards, edit drawn[..labels.narrow.size])
-    draw_cards(labels.wide, edit next_card, cards, edit drawn[labels.narrow.size..])
-  })
-
-  var part_sizes = List.filled(shares.amounts.size, 0)
-  for counts in quotas {
-    for part, count in counts { part_sizes[part] += count }
+  prove every category, counts in quotas {
+    every part, count in counts { count >= 0 }
+  } by {
+    never_negative(count, census.sizes[category], shares.amounts[part], shares.total)
   }
 
-  (parts, part_sizes)
+  cards = shuffled_decks<Card>(quotas, deck_bounds, stream.child(1))
+  parts = deal_cards(census, categories, stripe_size, cards, deck_bounds)
+  proof quotas_are_met(
+    categories,
+    census.names.all,
+    widened(parts),
+    widened(cards),
+    deck_bounds,
+    quotas,
+    shares.amounts.size,
+  )
+  proof stratifies(categories, census.names.all, widened(parts), quotas, shares.amounts)
+  prove every part in 0..shares.amounts.size {
+    widened(parts).count_of(part) == column_sum(quotas, part)
+  } by {
+    sizes_add_up(categories, census.names.all, widened(parts), quotas, shares.amounts.size, part)
+  }
+
+  (parts, column_sums(quotas, shares.amounts.size))
+}
+
+proof fn never_negative(count: Int, size: Int, amount: Int, total: Int) {
+  require size >= 0, amount >= 0, total > 0, is_within_one(count, size, amount, total)
+  claim count >= 0
+}
+
+// Whether the records from `start` on have drawn these cards, each the next in its category's deck.
+spec fn have_drawn<K: Key>(
+  drawn: [Int],
+  start: Int,
+  categories: [K],
+  names: [K],
+  cards: [Int],
+  bounds: [Int],
+) -> Bool {
+  0 <= start <= categories.size - drawn.size
+    and names.size < bounds.size
+    and every at, card in drawn {
+      every category, name in names {
+        if name == categories[start + at] {
+          cards.get(bounds[category] + count_in(categories[..start + at], name)) == card
+        }
+      }
+    }
+}
+
+// Whether each category's count in each part is its quota.
+spec fn meets_quotas<K: Key>(
+  categories: [K],
+  names: [K],
+  part_of: [Int],
+  quotas: [[Int]],
+  part_count: Int,
+) -> Bool {
+  part_of.size == categories.size
+    and quotas.size == names.size
+    and names.all_distinct(name => name)
+    and (every category in categories { names.has(category) })
+    and (every part in part_of { 0 <= part < part_count })
+    and every category, counts in quotas {
+      counts.size == part_count and every part, count in counts {
+        count_going(categories, part_of, names[category], part, categories.size) == count
+      }
+    }
+}
+
+proof fn quotas_are_met<K: Key>(
+  categories: [K],
+  names: [K],
+  part_of: [Int],
+  cards: [Int],
+  bounds: [Int],
+  quotas: [[Int]],
+  part_count: Int,
+) {
+  require part_of.size == categories.size, have_drawn(part_of, 0, categories, names, cards, bounds)
+  require names.all_distinct(name => name), every category in categories { names.has(category) }
+  require quotas.size == names.size, are_decks(cards, bounds, quotas, quotas.size)
+  require every category, name in names {
+    bounds[category + 1] - bounds[category] == count_in(categories, name)
+      and quotas[category].size == part_count
+  }
+
+  claim meets_quotas(categories, names, part_of, quotas, part_count)
+
+  prove every category, counts in quotas {
+    every part, count in counts {
+      count_going(categories, part_of, names[category], part, categories.size) == count
+    }
+  } by {
+    takes_its_deck(categories, names, part_of, cards, bounds, category, part, categories.size)
+  }
+
+  prove every index, part in part_of { 0 <= part < part_count } by {
+    if names.find(categories[index]) is some(category) {
+      name = names[category]
+      rank = count_in(categories[..index], name)
+      count_join(categories[..index + 1], categories[index + 1..], other => other == name)
+      prove 0 <= rank < count_in(categories, name)
+      prove cards[bounds[category]..bounds[category + 1]][rank] == part
+    }
+  }
+}
+
+// A category's first records have the first cards of its deck.
+proof fn takes_its_deck<K: Key>(
+  categories: [K],
+  names: [K],
+  part_of: [Int],
+  cards: [Int],
+  bounds: [Int],
+  category: Int,
+  part: Int,
+  end: Int,
+) {
+  require part_of.size == categories.size, have_drawn(part_of, 0, categories, names, cards, bounds)
+  require 0 <= category < names.size,
+    0 <= end <= categories.size,
+    0 <= bounds[category] <= cards.size
+
+  spec top = bounds[category] + count_in(categories[..end], names[category])
+  claim top <= cards.size
+    and count_going(categories, part_of, names[category], part, end)
+      == cards[bounds[category]..top].count_of(part)
+
+  if end > 0 {
+    takes_its_deck(categories, names, part_of, cards, bounds, category, part, end - 1)
+  }
+}
+
+proof fn stratifies<K: Key>(
+  categories: [K],
+  names: [K],
+  part_of: [Int],
+  quotas: [[Int]],
+  shares: [Int],
+) {
+  require meets_quotas(categories, names, part_of, quotas, shares.size)
+  require every category, counts in quotas {
+    every part, count in counts {
+      is_within_one(count, count_in(categories, names[category]), shares[part], shares.sum())
+    }
+  }
+
+  claim is_stratified(part_of, categories, shares)
+}
+
+// How many of the first `end` records have any of these names, and go to this part.
+spec fn count_named<K: Key>(
+  categories: [K],
+  part_of: [Int],
+  names: [K],
+  part: Int,
+  end: Int,
+) -> Int {
+  require 0 <= end <= categories.size, categories.size == part_of.size
+
+  range_list(0, end).count(index => names.has(categories[index]) and part_of[index] == part)
+}
+
+proof fn one_more_name<K: Key>(
+  categories: [K],
+  part_of: [Int],
+  names: [K],
+  name: K,
+  part: Int,
+  end: Int,
+) {
+  require 0 <= end <= categories.size, categories.size == part_of.size, not names.has(name)
+  claim count_named(categories, part_of, names + [name], part, end)
+    == count_named(categories, part_of, names, part, end)
+      + count_going(categories, part_of, name, part, end)
+
+  if end > 0 {
+    one_more_name(categories, part_of, names, name, part, end - 1)
+  }
+}
+
+proof fn sizes_add_up<K: Key>(
+  categories: [K],
+  names: [K],
+  part_of: [Int],
+  quotas: [[Int]],
+  part_count: Int,
+  part: Int,
+) {
+  require meets_quotas(categories, names, part_of, quotas, part_count), 0 <= part < part_count
+  claim part_of.count_of(part) == column_sum(quotas, part)
+
+  prove every done in 0..=names.size {
+    count_named(categories, part_of, names[..done], part, categories.size)
+      == column_sum(quotas[..done], part)
+  } by {
+    if done > 0 {
+      one_more_name(categories, part_of, names[..done - 1], names[done - 1], part, categories.size)
+    }
+  }
+
+  prove every end in 0..=categories.size {
+    count_named(categories, part_of, names, part, end) == part_of[..end].count_of(part)
+  }
+}
+
+spec fn column_sum(rows: [[Int]], column: Int) -> Int {
+  rows.sum(row => if 0 <= column < row.size { row[column] } else { 0 })
+}
+
+fn column_sums(rows: [List<Int>], columns: Size) -> List<Int> {
+  claim result.size == columns and every column, sum in result { sum == column_sum(rows, column) }
+
+  var sums = List.filled(columns, 0)
+  for number, row in rows {
+    invariant every column, sum in sums { sum == column_sum(rows[..number], column) }
+
+    for at, count in row {
+      invariant every column, sum in sums {
+        sum == column_sum(rows[..number], column) + if column < at { row[column] } else { 0 }
+      }
+
+      sums[at] += count
+    }
+  }
+
+  sums
+}
+
+// Returns the card that each record draws.
+fn deal_cards<K: Key + Copy, Card: Narrow>(
+  census: Census<K>,
+  categories: [K],
+  stripe_size: StripeSize,
+  cards: [Card],
+  bounds: [Int],
+) -> List<Card> {
+  spec is_ready = census.has_ranks(categories, stripe_size)
+    and census.names.all.all_distinct(name => name)
+    and census.names.all.size < bounds.size
+  claim result.size == categories.size
+  claim if is_ready {
+    have_drawn(widened(result), 0, categories, census.names.all, widened(cards), bounds)
+  }
+
+  var parts = List.filled(categories.size, Card.narrowed(0))
+  parallel.each_index(categories.size.ceil_div(stripe_size), stripe => {
+    invariant if is_ready {
+      have_drawn(
+        widened(parts[..min(stripe * stripe_size, parts.size)]),
+        0,
+        categories,
+        census.names.all,
+        widened(cards),
+        bounds,
+      )
+    }
+
+    spec start = stripe * stripe_size
+    spec earlier = widened(parts[..start])
+    edit drawn = parts.chunk_up_to(stripe, stripe_size)
+    deal_stripe(census.labels[stripe], census.ranks[stripe], cards, bounds, edit drawn)
+    proof if is_ready {
+      stripe_has_drawn(
+        census.labels[stripe].all(),
+        census.ranks[stripe],
+        widened(drawn),
+        earlier,
+        categories,
+        census.names.all,
+        widened(cards),
+        bounds,
+      )
+    }
+  })
+
+  parts
+}
+
+// Whether each record has the card that's next for its label, where labels start at these places.
+spec fn are_next_cards(drawn: [Int], labels: [Int], first_card: [Int], cards: [Int]) -> Bool {
+  drawn.size == labels.size and every at, label in labels {
+    0 <= label < first_card.size
+      and cards.get(first_card[label] + labels[..at].count_of(label)) == drawn[at]
+  }
+}
+
+spec fn first_cards(ranks: [Rank], bounds: [Int]) -> [Int] {
+  ranks.map(rank => if rank.category < bounds.size {
+    bounds[rank.category] + rank.earlier
+  } else {
+    0
+  })
+}
+
+proof fn stripe_has_drawn<K: Key>(
+  labels: [Int],
+  ranks: [Rank],
+  drawn: [Int],
+  earlier: [Int],
+  categories: [K],
+  names: [K],
+  cards: [Int],
+  bounds: [Int],
+) {
+  require have_drawn(earlier, 0, categories, names, cards, bounds), names.all_distinct(name => name)
+  require are_ranked(labels, ranks, names, categories, earlier.size, earlier.size + drawn.size)
+  require are_next_cards(drawn, labels, first_cards(ranks, bounds), cards)
+  claim have_drawn(earlier + drawn, 0, categories, names, cards, bounds)
+
+  prove have_drawn(drawn, earlier.size, categories, names, cards, bounds)
+}
+
+fn deal_stripe<Card: Narrow>(
+  labels: Labels,
+  ranks: [Rank],
+  cards: [Card],
+  bounds: [Int],
+  edit drawn: [Card],
+) {
+  claim are_next_cards(widened(drawn), labels.all(), first_cards(ranks, bounds), widened(cards))
+
+  var next_card = ranks.map(rank => bounds[rank.category] + rank.earlier)
+  prove next_card == first_cards(ranks, bounds)
+  draw_cards(labels.narrow, edit next_card, cards, edit drawn[..labels.narrow.size])
+  spec after_narrow = next_card
+  draw_cards(labels.wide, edit next_card, cards, edit drawn[labels.narrow.size..])
+  proof next_cards_join(
+    widened(drawn[..labels.narrow.size]),
+    widened(labels.narrow),
+    widened(drawn[labels.narrow.size..]),
+    widened(labels.wide),
+    first_cards(ranks, bounds),
+    after_narrow,
+    widened(cards),
+  )
+  prove labels.all() == widened(labels.narrow) + widened(labels.wide)
+}
+
+spec fn has_moved_on(next_card: [Int], first_card: [Int], labels: [Int]) -> Bool {
+  next_card.size == first_card.size
+    and every label, next in next_card { next == first_card[label] + labels.count_of(label) }
+}
+
+proof fn next_cards_join(
+  drawn: [Int],
+  labels: [Int],
+  more_drawn: [Int],
+  more_labels: [Int],
+  first_card: [Int],
+  next_card: [Int],
+  cards: [Int],
+) {
+  require are_next_cards(drawn, labels, first_card, cards),
+    has_moved_on(next_card, first_card, labels)
+  require are_next_cards(more_drawn, more_labels, next_card, cards)
+  claim are_next_cards(drawn + more_drawn, labels + more_labels, first_card, cards)
 }
 
 // Gives each record the next card for its label. A rare category's cards are seldom still in cache,
@@ -69,33 +533,102 @@ fn draw_cards<Label: Narrow, Card: Narrow>(
   edit drawn: [Card],
 ) {
   require drawn.size == labels.size
+  claim are_next_cards(widened(drawn), widened(labels), old next_card, widened(cards))
+  claim has_moved_on(next_card, old next_card, widened(labels))
 
   var places = [0; batch_size]
   for start in 0..labels.size by batch_size {
+    spec done = min(start, labels.size)
+
+    invariant are_next_cards(
+      widened(drawn[..done]),
+      widened(labels[..done]),
+      old next_card,
+      widened(cards),
+    )
+    invariant has_moved_on(next_card, old next_card, widened(labels[..done]))
+
     batch = labels[start..].first_items(batch_size)
     for at, label in batch {
+      invariant has_moved_on(next_card, old next_card, widened(labels[..start + at]))
+      invariant every earlier in 0..at {
+        own = labels[start + earlier].widened()
+        0 <= own < next_card.size
+          and places[earlier]
+            == (old next_card)[own] + widened(labels[..start + earlier]).count_of(own)
+      }
+
       place = next_card[label.widened()]
       next_card[label.widened()] = place + 1
       cards.prefetch(place)
       places[at] = place
     }
 
-    for at, edit card in drawn[start..start + batch.size] { card = copy cards[places[at]] }
+    for at, edit card in drawn[start..start + batch.size] {
+      invariant are_next_cards(
+        widened(drawn[..start + at]),
+        widened(labels[..start + at]),
+        old next_card,
+        widened(cards),
+      )
+
+      card = copy cards[places[at]]
+    }
   }
+}
+
+// Whether the first `count` decks lie between these bounds, and have their quotas.
+spec fn are_decks(cards: [Int], bounds: [Int], quotas: [[Int]], count: Int) -> Bool {
+  count <= quotas.size < bounds.size and every category in 0..count {
+    0 <= bounds[category] <= bounds[category + 1] <= cards.size
+      and is_deck(cards[bounds[category]..bounds[category + 1]], quotas[category])
+  }
+}
+
+proof fn next_deck(cards: [Int], deck: [Int], bounds: [Int], quotas: [[Int]], category: Int) {
+  require 0 <= category < quotas.size,
+    are_decks(cards, bounds, quotas, category),
+    is_deck(deck, quotas[category])
+  require bounds[category] == cards.size, bounds[category + 1] == cards.size + deck.size
+  claim are_decks(cards + deck, bounds, quotas, category + 1)
+
+  prove every earlier in 0..category {
+    (cards + deck)[bounds[earlier]..bounds[earlier + 1]]
+      == cards[bounds[earlier]..bounds[earlier + 1]]
+  }
+
+  prove (cards + deck)[bounds[category]..bounds[category + 1]] == deck
 }
 
 // Returns the categories' decks, one after another.
 fn shuffled_decks<Card: Narrow>(quotas: [List<Int>], bounds: [Int], stream: Stream) -> List<Card> {
+  spec is_ready = bounds.size == quotas.size + 1
+    and bounds[0] == 0
+    and every category, counts in quotas {
+      are_quotas(counts, bounds[category + 1] - bounds[category])
+    }
+
+  claim if is_ready { are_decks(widened(result), bounds, quotas, quotas.size) }
+
   var cards = List.filled(bounds[quotas.size], Card.narrowed(0))
+  spec var filled = widened(cards[..0])
 
   // allow(slow-guard): it checks the bounds once, and there is only one for each category.
   parallel.parts(edit cards, bounds, (category, edit deck) => {
+    invariant if is_ready {
+      bounds[category] <= cards.size and widened(cards[..bounds[category]]) == filled
+    }
+
+    invariant if is_ready { are_decks(filled, bounds, quotas, category) }
+
     buckets.shuffle_deck(
       edit deck,
       quotas[category],
       stream.child(category),
       Layout.for_size(deck.size),
     )
+    proof if is_ready { next_deck(filled, widened(deck), bounds, quotas, category) }
+    spec filled = filled + widened(deck)
   })
 
   cards
@@ -103,6 +636,10 @@ fn shuffled_decks<Card: Narrow>(quotas: [List<Int>], bounds: [Int], stream: Stre
 
 // Returns 0, and then the total after each size.
 fn running_totals(sizes: [Size]) -> List<Int> {
+  claim result.size == sizes.size + 1
+    and result[0] == 0
+    and every at, size in sizes { result[at + 1] == result[at] + size }
+
   var totals = List.filled(sizes.size + 1, 0)
   for at, size in sizes { totals[at + 1] = totals[at] + size }
   totals

@@ -26,7 +26,7 @@ test "stripes of any size give the plain version's split" (
   categories = numbers.map(number => number % 4)
   shares = Shares.of(amounts.map(amount => Int(amount)) + [1]) else panic("the shares are valid")
   stream = Stream.new(seed, :splitting)
-  expect split(categories, shares, stream, stripe_size, at => at)
+  expect split(categories, shares, stream, stripe_size, at => at).parts
     == plain_split(categories, shares, stream)
 }
 
@@ -34,7 +34,7 @@ test "the real stripes and blocks give the plain version's split" {
   categories = List.filled_by(140_000, at => u8(if at % 3 > 0 { 9 } else { at / 20_000 }))
   shares = Shares.of([7, 2, 1]) else panic("the shares are valid")
   stream = Stream.new(4, :splitting)
-  expect split(categories, shares, stream, stripe_size_for(categories), at => at)
+  expect split(categories, shares, stream, stripe_size_for(categories), at => at).parts
     == plain_split(categories, shares, stream)
 }
 
@@ -42,13 +42,14 @@ test "a split with more parts than a byte can number is the plain version's" {
   categories = List.filled_by(2000, at => u8(at % 3))
   shares = Shares.of(List.filled(each(255, 256, 257, 3000), 1)) else panic("the shares are valid")
   stream = Stream.new(4, :splitting)
-  expect split(categories, shares, stream, 700, at => at) == plain_split(categories, shares, stream)
+  expect split(categories, shares, stream, 700, at => at).parts
+    == plain_split(categories, shares, stream)
 }
 
 test "a split whose labels change from narrow to wide is the plain version's" {
   categories = List.filled_by(100_000, at => at * 7919 % 70_000)
   shares = Shares.of([2, 1]) else panic("the shares are valid")
   stream = Stream.new(4, :splitting)
-  expect split(categories, shares, stream, 90_000, at => at)
+  expect split(categories, shares, stream, 90_000, at => at).parts
     == plain_split(categories, shares, stream)
 }
