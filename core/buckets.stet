@@ -63,7 +63,7 @@ pub fn shuffle<T: Copy + Owned>(edit records: [T], stream: Stream, layout: Layou
   spec dealt = stripes
   for number, edit stripe in stripes {
     invariant are_dealt(stripes, records, layout)
-    invariant every at, each in stripes { identical(each.piles, dealt[at].piles) }
+    invariant every at, each in stripes { identical(each.ledger.piles, dealt[at].ledger.piles) }
 
     // The guess can be wrong, though with the real layout it's over ten standard deviations out.
     if bounds[stripe.staying] > number * layout.stripe_size {
@@ -83,9 +83,12 @@ spec fn are_dealt<T: Owned>(stripes: [Piles<T>], records: [T], layout: Layout) -
   every number, stripe in stripes {
     start = number * layout.stripe_size
     0 <= start <= records.size
-      and stripe.piles.size == layout.bucket_count()
+      and stripe.ledger.piles.size == layout.bucket_count()
       and stripe.is_whole()
-      and identical(stripe.home, records[start..min(start + layout.stripe_size, records.size)])
+      and identical(
+        stripe.ledger.home,
+        records[start..min(start + layout.stripe_size, records.size)],
+      )
   }
 }
 
@@ -107,11 +110,11 @@ fn deal_stripes<T: Copy + Owned>(
   })
 
   prove every number, stripe in stripes {
-    identical(stripe.dealt, (old records)[stripe_bounds[number]..stripe_bounds[number + 1]])
+    identical(stripe.ledger.dealt, (old records)[stripe_bounds[number]..stripe_bounds[number + 1]])
   }
 
   prove every number, stripe in stripes {
-    identical(stripe.home, records[stripe_bounds[number]..stripe_bounds[number + 1]])
+    identical(stripe.ledger.home, records[stripe_bounds[number]..stripe_bounds[number + 1]])
   }
 
   prove every number in 0..=stripes.size {
@@ -165,8 +168,8 @@ spec fn are_at_home<T: Owned>(
   every number, stripe in stripes {
     at = number * layout.stripe_size - back_start
     stripe.is_whole()
-      and stripe.piles.size == layout.bucket_count()
-      and if 0 <= at <= back.size { begins(back[at..], stripe.home) }
+      and stripe.ledger.piles.size == layout.bucket_count()
+      and if 0 <= at <= back.size { begins(back[at..], stripe.ledger.home) }
   }
 }
 
@@ -264,8 +267,8 @@ fn deal_stripe<T: Copy + Owned>(
   stream: Stream,
   layout: Layout,
 ) -> Piles<T> {
-  claim result.is_whole() and result.piles.size == layout.bucket_count()
-  claim identical(result.dealt, old stripe) and identical(result.home, stripe)
+  claim result.is_whole() and result.ledger.piles.size == layout.bucket_count()
+  claim identical(result.ledger.dealt, old stripe) and identical(result.ledger.home, stripe)
 
   var dealer =
     Dealer<T>.new(layout.bucket_count(), staying, stripe.size, at => stripe[at % stripe.size])
@@ -591,7 +594,7 @@ pub fn first_shuffled<T: Copy + Owned>(
 
     prove every number, stripe in stripes {
       start = number * layout.stripe_size
-      is_drawn_from(stripe.dealt, records[start..min(start + layout.stripe_size, size)])
+      is_drawn_from(stripe.ledger.dealt, records[start..min(start + layout.stripe_size, size)])
     }
 
     proof piles.drawn_by_stripes(stripes, records, layout.stripe_size)
@@ -627,7 +630,7 @@ fn deal_kept<T: Copy + Owned>(
   require start < end
 
   spec records = range_list(start, end).map(position => record_at(position))
-  claim result.is_spilled(kept) and is_drawn_from(result.dealt, records)
+  claim result.is_spilled(kept) and is_drawn_from(result.ledger.dealt, records)
 
   size = end - start
   var dealer =
@@ -635,23 +638,23 @@ fn deal_kept<T: Copy + Owned>(
   spec var passed = 0
   each_piece(stream, layout, start, size, (offset, buckets) => {
     invariant 0 <= passed <= min(offset, size) and dealer.spills(kept)
-    invariant is_drawn_from(dealer.dealt, records[..passed])
+    invariant is_drawn_from(dealer.ledger.dealt, records[..passed])
 
     var found = [u64(0); piece_size / 64]
     mark_below(buckets, u16(kept), edit found)
     each_mark(found, at => {
       invariant 0 <= passed <= offset + min(at, buckets.size) and dealer.spills(kept)
-      invariant is_drawn_from(dealer.dealt, records[..passed])
+      invariant is_drawn_from(dealer.ledger.dealt, records[..passed])
 
       prove is_marked(found, at)
-      proof counting.draw_next(dealer.dealt, records, passed, offset + at)
+      proof counting.draw_next(dealer.ledger.dealt, records, passed, offset + at)
       dealer.deal(buckets[at], record_at(start + offset + at))
       spec passed = offset + at + 1
     })
   })
 
   proof counting.drawn_start(records, records, passed)
-  proof counting.drawn_in_turn(dealer.dealt, records[..passed], records)
+  proof counting.drawn_in_turn(dealer.ledger.dealt, records[..passed], records)
   dealer.finish()
 }
 
@@ -665,7 +668,7 @@ fn collect_kept<T: Copy + Owned>(
   spec count = bounds.size - 1
   spec is_ready = count >= 0
     and (every stripe in stripes {
-      stripe.is_whole() and stripe.staying == 0 and count <= stripe.piles.size
+      stripe.is_whole() and stripe.staying == 0 and count <= stripe.ledger.piles.size
     })
     and (every bucket, bound in bounds { bound == gathered_below(stripes, bucket).size })
     and bounds[count] == old out.size

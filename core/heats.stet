@@ -50,16 +50,16 @@ pub inline fn deal_finishers<T: Copy + Owned>(
 ) fails BadWeight {
   require start <= end <= weights.size
 
-  spec piles = old dealer.piles.size
+  spec piles = old dealer.ledger.piles.size
   spec is_ready = (old dealer).spills(piles)
-    and old dealer.dealt.is_empty()
+    and old dealer.ledger.dealt.is_empty()
     and every time: Int { pile_of(time) < piles }
   spec records = range_list(0, weights.size).map(index => record_at(index))
   claim if succeeds { are_valid(weights, start, end) }
   claim if fails BadWeight(bad) { is_bad(weights, bad.index) }
   claim if succeeds and is_ready {
     dealer.spills(piles)
-      and is_drawn_from(records_of(dealer.dealt), with_weight(records, weights, start, end))
+      and is_drawn_from(records_of(dealer.ledger.dealt), with_weight(records, weights, start, end))
   }
 
   deadline = Deadline.new(cutoff)
@@ -70,7 +70,10 @@ pub inline fn deal_finishers<T: Copy + Owned>(
     invariant start <= passed and are_entered(heat.indexes, size, weights, passed, min(first, end))
     invariant if is_ready {
       dealer.spills(piles)
-        and is_drawn_from(records_of(dealer.dealt), with_weight(records, weights, start, passed))
+        and is_drawn_from(
+          records_of(dealer.ledger.dealt),
+          with_weight(records, weights, start, passed),
+        )
     }
 
     var hopeful = [u64(0); piece_size / 64]
@@ -99,7 +102,7 @@ pub inline fn deal_finishers<T: Copy + Owned>(
         invariant if is_ready {
           dealer.spills(piles)
             and is_drawn_from(
-              records_of(dealer.dealt),
+              records_of(dealer.ledger.dealt),
               with_weight(records, weights, start, passed),
             )
         }
@@ -108,7 +111,7 @@ pub inline fn deal_finishers<T: Copy + Owned>(
         prove at < size
         (time, index) = (heat.times[at], heat.indexes[at])
         proof if is_ready {
-          draw_next(records_of(dealer.dealt), records, weights, start, passed, index)
+          draw_next(records_of(dealer.ledger.dealt), records, weights, start, passed, index)
         }
 
         dealer.deal(pile_of(time), Finisher { time, record: record_at(index) })
@@ -120,7 +123,7 @@ pub inline fn deal_finishers<T: Copy + Owned>(
   }
 
   proof if is_ready {
-    draw_later(records_of(dealer.dealt), records, weights, start, passed, end)
+    draw_later(records_of(dealer.ledger.dealt), records, weights, start, passed, end)
   }
 }
 

@@ -14,6 +14,10 @@ pub type PileCount = Int where 0 <= it <= max_piles
 // Runs are numbered with a u32, so a larger job needs several dealers.
 pub const max_dealt = 1 << 32
 
+// What proofs know of a dealing: the records that belong on each pile, all of them in the order
+// dealt, and once it has ended, what was left at home.
+pub spec data Ledger<T> { piles: List<List<T>>, dealt: List<T>, home: List<T> }
+
 pub type Dealer<T: Owned> {
   trays: List<T>,
 
@@ -26,10 +30,7 @@ pub type Dealer<T: Owned> {
   // The piles below this number stay home.
   pub readonly staying: PileCount,
   spilled: List<T> = [],
-
-  // For proofs, the records that belong on each pile, and all of them in the order dealt.
-  pub readonly piles: ProofOnly<List<List<T>>>,
-  pub readonly dealt: ProofOnly<List<T>> = proof_only([]),
+  pub readonly ledger: ProofOnly<Ledger<T>>,
 }
 
 // Whether every record that was dealt is still in its place, in a tray, in `spilled` or at home.
@@ -38,19 +39,19 @@ pub spec fn Dealer.has_all(self, home: [T]) -> Bool { @has_trays(-1) and @has_ru
 // The same, for a dealer that has this many piles and spills them all.
 pub spec fn Dealer.spills(self, count: Int) -> Bool {
   opaque
-  @has_all([]) and @staying == 0 and @piles.size == count
+  @has_all([]) and @staying == 0 and @ledger.piles.size == count
 }
 
 // One pile may be `full`, which means that its tray hasn't been emptied yet.
 spec fn Dealer.has_trays(self, full: Int) -> Bool {
-  @piles.size <= max_piles
-    and @trays.size == @piles.size * tray_size
-    and @staying <= @piles.size
-    and is_permutation(joined(@piles), @dealt)
+  @ledger.piles.size <= max_piles
+    and @trays.size == @ledger.piles.size * tray_size
+    and @staying <= @ledger.piles.size
+    and is_permutation(joined(@ledger.piles), @ledger.dealt)
     and (@owners.size + Int(full >= 0)) * tray_size
-        + @piles.sum(records => records.size % tray_size)
-      == @dealt.size
-    and every pile, records in @piles {
+        + @ledger.piles.sum(records => records.size % tray_size)
+      == @ledger.dealt.size
+    and every pile, records in @ledger.piles {
       runs = runs_of(@owners, pile)
       runs == records.size / tray_size - Int(pile == full)
         and is_tray(@trays, pile, @tops[pile], records, runs)
@@ -59,14 +60,14 @@ spec fn Dealer.has_trays(self, full: Int) -> Bool {
 
 spec fn Dealer.has_runs(self, home: [T]) -> Bool {
   every number, pile in @owners {
-    pile < @piles.size
+    pile < @ledger.piles.size
       and if pile < @staying {
-        is_run(home, number, @piles[pile], rank_of(@owners, number))
+        is_run(home, number, @ledger.piles[pile], rank_of(@owners, number))
       } else {
         is_run(
           @spilled,
           spills_in(@owners[..number], @staying),
-          @piles[pile],
+          @ledger.piles[pile],
           rank_of(@owners, number),
         )
       }
@@ -109,14 +110,16 @@ pub inline fn Dealer.new<T: Copy + Owned>(
   placeholder_at: fn(Int) -> T,
 ) -> Dealer<T> {
   require 0 < count, staying <= count
-  claim result.piles.size == count and result.dealt.is_empty() and result.staying == staying
+  claim result.ledger.piles.size == count
+    and result.ledger.dealt.is_empty()
+    and result.staying == staying
   claim result.has_trays(-1) and result.owners.is_empty() and result.spilled.is_empty()
 
   var dealer = Dealer {
     trays: List.filled_by(count * tray_size, placeholder_at),
     tops: [0; max_piles],
     staying,
-    piles: proof_only(range_list(0, count).map(_ => [])),
+    ledger: proof_only(Ledger { piles: range_list(0, count).map(_ => []), dealt: [], home: [] }),
   }
 
   for pile in 0..count { dealer.tops[pile] = u32(pile * tray_size) }
@@ -131,8 +134,8 @@ pub fn Dealer.deal_home<T: Copy + Owned>(edit self, edit home: [T], start: Size,
   require start + piles.size <= home.size
 
   spec is_ready = (old self).has_all(old home)
-    and old @dealt.size == start
-    and piles.all(pile => pile < old @piles.size)
+    and old @ledger.dealt.size == start
+    and piles.all(pile => pile < old @ledger.piles.size)
   claim if is_ready { @has_dealt(home, old self, old home, start + piles.size) }
 
   for group in 0..piles.size / 8 {
@@ -159,19 +162,21 @@ pub fn Dealer.deal_home<T: Copy + Owned>(edit self, edit home: [T], start: Size,
 // left the rest of them alone.
 pub spec fn Dealer.has_dealt(self, home: [T], earlier: Dealer<T>, original: [T], end: Int) -> Bool {
   @has_all(home)
-    and @piles.size == earlier.piles.size
-    and earlier.dealt.size <= end <= home.size
+    and @ledger.piles.size == earlier.ledger.piles.size
+    and earlier.ledger.dealt.size <= end <= home.size
     and home.size == original.size
-    and identical(@dealt, earlier.dealt + original[earlier.dealt.size..end])
+    and identical(@ledger.dealt, earlier.ledger.dealt + original[earlier.ledger.dealt.size..end])
     and identical(home[end..], original[end..])
 }
 
 inline fn Dealer.deal_from<T: Copy + Owned>(edit self, edit home: [T], at: Int, pile: u16) {
-  claim if (old self).has_all(old home) and old @dealt.size == at and pile < old @piles.size {
+  claim if (old self).has_all(old home)
+      and old @ledger.dealt.size == at
+      and pile < old @ledger.piles.size {
     @has_dealt(home, old self, old home, at + 1)
   }
 
-  spec is_ready = @has_all(home) and @dealt.size == at and pile < @piles.size
+  spec is_ready = @has_all(home) and @ledger.dealt.size == at and pile < @ledger.piles.size
   if not @add(pile, home[at]) { return }
 
   // So a run that stays home only overwrites records that have been dealt.
@@ -182,8 +187,8 @@ inline fn Dealer.deal_from<T: Copy + Owned>(edit self, edit home: [T], at: Int, 
 
 // Deals one record, for a dealer that spills every pile.
 pub inline fn Dealer.deal<T: Copy + Owned>(edit self, pile: u16, take record: T) {
-  spec count = old @piles.size
-  claim identical(@dealt, old @dealt + [record])
+  spec count = old @ledger.piles.size
+  claim identical(@ledger.dealt, old @ledger.dealt + [record])
   claim if (old self).spills(count) and pile < count { @spills(count) }
 
   if @add(pile, record) { @spill_tray(pile) }
@@ -191,21 +196,33 @@ pub inline fn Dealer.deal<T: Copy + Owned>(edit self, pile: u16, take record: T)
 
 // Returns whether the pile's tray is now full.
 inline fn Dealer.add(edit self, pile: u16, take record: T) -> Bool {
-  claim @piles.size == old @piles.size and identical(@dealt, old @dealt + [record])
-  claim if (old self).has_trays(-1) and pile < @piles.size {
+  claim @ledger.piles.size == old @ledger.piles.size
+    and identical(@ledger.dealt, old @ledger.dealt + [record])
+  claim if (old self).has_trays(-1) and pile < @ledger.piles.size {
     @has_trays(if result { Int(pile) } else { -1 })
-      and identical(@piles, (old @piles).with_item_at(pile, (old @piles)[pile] + [record]))
-      and if result { @piles[pile].size % tray_size == 0 }
+      and identical(
+        @ledger.piles,
+        (old @ledger.piles).with_item_at(pile, (old @ledger.piles)[pile] + [record]),
+      )
+      and if result { @ledger.piles[pile].size % tray_size == 0 }
   }
 
-  proof if @has_trays(-1) and pile < @piles.size {
-    counting.push_to_one(@piles, @dealt, pile, record)
+  proof if @has_trays(-1) and pile < @ledger.piles.size {
+    counting.push_to_one(@ledger.piles, @ledger.dealt, pile, record)
   }
 
-  @piles = proof_only(
-    if pile < @piles.size { @piles.with_item_at(pile, @piles[pile] + [record]) } else { @piles }
+  @ledger = proof_only(
+    Ledger {
+      ..@ledger,
+      piles: if pile < @ledger.piles.size {
+        @ledger.piles.with_item_at(pile, @ledger.piles[pile] + [record])
+      } else {
+        @ledger.piles
+      },
+      dealt: @ledger.dealt + [record],
+    }
   )
-  @dealt = proof_only(@dealt + [record])
+
   top = @tops[pile]
 
   // A store that misses the cache holds up all later ones, unless its line is already on its way.
@@ -217,7 +234,7 @@ inline fn Dealer.add(edit self, pile: u16, take record: T) -> Bool {
 
 inline fn Dealer.spill_tray<T: Copy + Owned>(edit self, pile: u16) {
   claim if (old self).is_full(pile) {
-    @has_trays(-1) and identical(@spilled, old @spilled + @piles[pile].last_items(tray_size))
+    @has_trays(-1) and identical(@spilled, old @spilled + @ledger.piles[pile].last_items(tray_size))
   }
 
   claim @owners == old @owners + [pile]
@@ -234,7 +251,9 @@ inline fn Dealer.keep_tray<T: Copy + Owned>(edit self, pile: u16, edit home: [T]
       and start + tray_size <= home.size
       and identical(
         home,
-        (old home)[..start] + @piles[pile].last_items(tray_size) + (old home)[start + tray_size..],
+        (old home)[..start]
+          + @ledger.piles[pile].last_items(tray_size)
+          + (old home)[start + tray_size..],
       )
   }
 
@@ -247,7 +266,7 @@ inline fn Dealer.keep_tray<T: Copy + Owned>(edit self, pile: u16, edit home: [T]
 }
 
 spec fn Dealer.is_full(self, pile: Int) -> Bool {
-  0 <= pile < @piles.size and @has_trays(pile) and @piles[pile].size % tray_size == 0
+  0 <= pile < @ledger.piles.size and @has_trays(pile) and @ledger.piles[pile].size % tray_size == 0
 }
 
 inline fn Dealer.end_run(edit self, pile: u16) {
@@ -269,41 +288,43 @@ pub type Piles<T: Owned> {
   trays: List<T>,
   tops: List<u32>,
 
-  pub readonly piles: ProofOnly<List<List<T>>>,
-  pub readonly dealt: ProofOnly<List<T>>,
-
-  // For proofs, what was at home when the dealing ended.
-  pub readonly home: ProofOnly<List<T>>,
+  pub readonly ledger: ProofOnly<Ledger<T>>,
 }
 
 // Whether every pile's records are in their places.
 pub spec fn Piles.is_whole(self) -> Bool {
   opaque
-  @staying <= @piles.size
+  @staying <= @ledger.piles.size
     and @spilled.size % tray_size == 0
-    and is_permutation(joined(@piles), @dealt)
-    and every pile in 0..@piles.size { @has_pile(pile) }
+    and is_permutation(joined(@ledger.piles), @ledger.dealt)
+    and every pile in 0..@ledger.piles.size { @has_pile(pile) }
 }
 
 pub spec fn Piles.is_spilled(self, count: Int) -> Bool {
-  @is_whole() and @staying == 0 and @piles.size == count
+  @is_whole() and @staying == 0 and @ledger.piles.size == count
 }
 
 spec fn Piles.has_sizes(self, pile: Int) -> Bool {
-  @starts.size == @piles.size + 1
-    and @tops.size == @piles.size
-    and 0 <= pile < @piles.size
-    and @starts[pile + 1] - @starts[pile] == @piles[pile].size / tray_size
+  @starts.size == @ledger.piles.size + 1
+    and @tops.size == @ledger.piles.size
+    and 0 <= pile < @ledger.piles.size
+    and @starts[pile + 1] - @starts[pile] == @ledger.piles[pile].size / tray_size
     and @starts[pile + 1] <= @places.size
-    and is_tray(@trays, pile, @tops[pile], @piles[pile], @piles[pile].size / tray_size)
+    and is_tray(
+      @trays,
+      pile,
+      @tops[pile],
+      @ledger.piles[pile],
+      @ledger.piles[pile].size / tray_size,
+    )
 }
 
 spec fn Piles.has_pile(self, pile: Int) -> Bool {
   @has_sizes(pile) and every at in Int(@starts[pile])..Int(@starts[pile + 1]) {
     is_run(
-      if pile < @staying { @home } else { @spilled },
+      if pile < @staying { @ledger.home } else { @spilled },
       @places[at],
-      @piles[pile],
+      @ledger.piles[pile],
       at - @starts[pile],
     )
   }
@@ -312,9 +333,10 @@ spec fn Piles.has_pile(self, pile: Int) -> Bool {
 // Only the claims read `_home`.
 pub fn Dealer.finish(take self, _home: [T] = []) -> Piles<T> {
   spec is_ready = old @has_all(_home)
-  claim identical(result.piles, @piles) and identical(result.dealt, @dealt)
+  claim identical(result.ledger.piles, @ledger.piles)
+    and identical(result.ledger.dealt, @ledger.dealt)
 
-  claim identical(result.home, _home) and result.staying == @staying
+  claim identical(result.ledger.home, _home) and result.staying == @staying
   claim if is_ready { result.is_whole() }
 
   count = @trays.size / tray_size
@@ -355,7 +377,7 @@ pub fn Dealer.finish(take self, _home: [T] = []) -> Piles<T> {
           is_run(
             if other < @staying { _home } else { @spilled },
             places[at],
-            @piles[other],
+            @ledger.piles[other],
             at - starts[other],
           )
         }
@@ -377,14 +399,12 @@ pub fn Dealer.finish(take self, _home: [T] = []) -> Piles<T> {
     spilled: take @spilled,
     trays: take @trays,
     tops,
-    piles: @piles,
-    dealt: @dealt,
-    home: proof_only(_home),
+    ledger: proof_only(Ledger { ..@ledger, home: _home }),
   }
 }
 
 pub fn Piles.size_of(self, pile: Int) -> Size {
-  claim if @is_whole() and 0 <= pile < @piles.size { result == @piles[pile].size }
+  claim if @is_whole() and 0 <= pile < @ledger.piles.size { result == @ledger.piles[pile].size }
 
   Int(@starts[pile + 1] - @starts[pile]) * tray_size + @tops[pile] % tray_size
 }
@@ -393,18 +413,21 @@ pub fn Piles.size_of(self, pile: Int) -> Size {
 pub fn Piles.list_runs(self, pile: Int, home: [T], edit runs: List<[T]>) {
   from self, home
 
-  spec is_ready =
-    @is_whole() and 0 <= pile < @piles.size and (pile >= @staying or begins(home, @home))
-  claim if is_ready { identical(joined(runs), joined(old runs) + @piles[pile]) }
+  spec is_ready = @is_whole()
+    and 0 <= pile < @ledger.piles.size
+    and (pile >= @staying or begins(home, @ledger.home))
+  claim if is_ready {
+    identical(joined(runs), joined(old runs) + @ledger.piles[pile])
+  }
 
   prove if is_ready { @has_pile(pile) }
   source = if pile < @staying { home } else { @spilled[..] }
   for rank, place in @places[@starts[pile]..@starts[pile + 1]] {
     invariant if is_ready {
-      identical(joined(runs), joined(old runs) + @piles[pile][..rank * tray_size])
+      identical(joined(runs), joined(old runs) + @ledger.piles[pile][..rank * tray_size])
     }
 
-    prove if is_ready { is_run(source, place, @piles[pile], rank) }
+    prove if is_ready { is_run(source, place, @ledger.piles[pile], rank) }
     runs.push(source.chunk(place, tray_size))
   }
 
@@ -413,12 +436,14 @@ pub fn Piles.list_runs(self, pile: Int, home: [T], edit runs: List<[T]>) {
 
 // Spills the piles that stayed home, so that it can be overwritten.
 pub fn Piles.leave_home<T: Copy + Owned>(edit self, home: [T]) {
-  spec is_ready = (old self).is_whole() and identical(old @home, home)
-  claim identical(@piles, old @piles) and identical(@dealt, old @dealt) and @staying == 0
+  spec is_ready = (old self).is_whole() and identical(old @ledger.home, home)
+  claim identical(@ledger.piles, old @ledger.piles)
+    and identical(@ledger.dealt, old @ledger.dealt)
+    and @staying == 0
   claim if is_ready { @is_whole() }
 
   prove if is_ready {
-    every later in 0..=@piles.size {
+    every later in 0..=@ledger.piles.size {
       every pile in 0..later { @starts[pile + 1] <= @starts[later] }
     }
   }
@@ -426,12 +451,12 @@ pub fn Piles.leave_home<T: Copy + Owned>(edit self, home: [T]) {
   for done, edit place in @places[..@starts[@staying]] {
     invariant identical(@places[done..], (old @places)[done..])
     invariant if is_ready {
-      @spilled.size % tray_size == 0 and every pile in 0..@piles.size {
+      @spilled.size % tray_size == 0 and every pile in 0..@ledger.piles.size {
         every at in Int(@starts[pile])..Int(@starts[pile + 1]) {
           is_run(
             if pile < @staying and at >= done { home } else { @spilled },
             @places[at],
-            @piles[pile],
+            @ledger.piles[pile],
             at - @starts[pile],
           )
         }
@@ -447,7 +472,7 @@ pub fn Piles.leave_home<T: Copy + Owned>(edit self, home: [T]) {
 }
 
 pub spec fn Piles.pile(self, pile: Int) -> [T] {
-  if 0 <= pile < @piles.size { @piles[pile] } else { [] }
+  if 0 <= pile < @ledger.piles.size { @ledger.piles[pile] } else { [] }
 }
 
 // The records of one pile from each dealer in turn.
@@ -464,7 +489,9 @@ pub spec fn gathered_below<T: Owned>(dealt: [Piles<T>], count: Int) -> [T] {
   }
 }
 
-pub spec fn all_dealt<T: Owned>(dealt: [Piles<T>]) -> [T] { dealt.flat_map(piles => piles.dealt) }
+pub spec fn all_dealt<T: Owned>(dealt: [Piles<T>]) -> [T] {
+  dealt.flat_map(piles => piles.ledger.dealt)
+}
 
 // If each dealer drew from its own stripe of the records, then together they drew from the records.
 pub proof fn drawn_by_stripes<T: Owned>(dealt: [Piles<T>], records: [T], stripe_size: Int) {
@@ -472,7 +499,10 @@ pub proof fn drawn_by_stripes<T: Owned>(dealt: [Piles<T>], records: [T], stripe_
     every number, piles in dealt {
       start = number * stripe_size
       start <= records.size
-        and is_drawn_from(piles.dealt, records[start..min(start + stripe_size, records.size)])
+        and is_drawn_from(
+          piles.ledger.dealt,
+          records[start..min(start + stripe_size, records.size)],
+        )
     }
 
   claim is_drawn_from(all_dealt(dealt), records[..min(dealt.size * stripe_size, records.size)])
@@ -483,8 +513,13 @@ pub proof fn drawn_by_stripes<T: Owned>(dealt: [Piles<T>], records: [T], stripe_
     start = earlier.size * stripe_size
     end = min(start + stripe_size, records.size)
     drawn_by_stripes(earlier, records, stripe_size)
-    counting.drawn_together(all_dealt(earlier), records[..start], last.dealt, records[start..end])
-    prove identical(all_dealt(dealt), all_dealt(earlier) + last.dealt)
+    counting.drawn_together(
+      all_dealt(earlier),
+      records[..start],
+      last.ledger.dealt,
+      records[start..end],
+    )
+    prove identical(all_dealt(dealt), all_dealt(earlier) + last.ledger.dealt)
     prove identical(records[..end], records[..start] + records[start..end])
   }
 }
@@ -495,7 +530,8 @@ pub proof fn gathers_more<T: Owned>(dealt: [Piles<T>], fewer: Int, more: Int) {
 }
 
 pub proof fn gathers_same<T: Owned>(one: [Piles<T>], other: [Piles<T>], count: Int) {
-  require one.size == other.size, every at, piles in one { identical(piles.piles, other[at].piles) }
+  require one.size == other.size,
+    every at, piles in one { identical(piles.ledger.piles, other[at].ledger.piles) }
   claim every pile in 0..=count {
     identical(gathered_below(one, pile), gathered_below(other, pile))
   }
@@ -508,28 +544,29 @@ pub proof fn gathers_same<T: Owned>(one: [Piles<T>], other: [Piles<T>], count: I
 // Going by pile finds the same records as going by dealer.
 pub proof fn gathers_all<T: Owned>(dealt: [Piles<T>], count: Int) {
   require count >= 0
-  require every piles in dealt { piles.piles.size == count and piles.is_whole() }
+  require every piles in dealt { piles.ledger.piles.size == count and piles.is_whole() }
 
   claim is_permutation(gathered_below(dealt, count), all_dealt(dealt))
 
   if dealt.size > 0 {
     earlier = dealt[..dealt.size - 1]
     last = dealt[dealt.size - 1]
-    prove is_permutation(joined(last.piles), last.dealt) by { unfold last.is_whole() }
+    prove is_permutation(joined(last.ledger.piles), last.ledger.dealt) by { unfold last.is_whole() }
     gathers_all(earlier, count)
     gathers_last(dealt, count)
-    prove identical(last.piles[..count], last.piles)
-    prove identical(all_dealt(dealt), all_dealt(earlier) + last.dealt)
+    prove identical(last.ledger.piles[..count], last.ledger.piles)
+    prove identical(all_dealt(dealt), all_dealt(earlier) + last.ledger.dealt)
   } else {
     prove every pile in 0..=count { gathered_below(dealt, pile).size == 0 }
   }
 }
 
 proof fn gathers_last<T: Owned>(dealt: [Piles<T>], count: Int) {
-  require dealt.size > 0, 0 <= count <= dealt[dealt.size - 1].piles.size
+  require dealt.size > 0, 0 <= count <= dealt[dealt.size - 1].ledger.piles.size
   claim is_permutation(
     gathered_below(dealt, count),
-    gathered_below(dealt[..dealt.size - 1], count) + joined(dealt[dealt.size - 1].piles[..count]),
+    gathered_below(dealt[..dealt.size - 1], count)
+      + joined(dealt[dealt.size - 1].ledger.piles[..count]),
   )
 
   if count > 0 {
@@ -537,11 +574,11 @@ proof fn gathers_last<T: Owned>(dealt: [Piles<T>], count: Int) {
     gathers_last(dealt, count - 1)
     prove identical(
       gathered(dealt, count - 1),
-      gathered(dealt[..dealt.size - 1], count - 1) + last.piles[count - 1],
+      gathered(dealt[..dealt.size - 1], count - 1) + last.ledger.piles[count - 1],
     )
     prove identical(
-      joined(last.piles[..count]),
-      joined(last.piles[..count - 1]) + last.piles[count - 1],
+      joined(last.ledger.piles[..count]),
+      joined(last.ledger.piles[..count - 1]) + last.ledger.piles[count - 1],
     )
   }
 }
@@ -549,7 +586,7 @@ proof fn gathers_last<T: Owned>(dealt: [Piles<T>], count: Int) {
 // Joins the dealers' piles that have the same number, and returns where each of the first `count`
 // would start in a list of them all, and then their end.
 pub fn bounds<T: Owned>(dealt: [Piles<T>], count: Size) -> List<Int> {
-  spec is_ready = every piles in dealt { piles.is_whole() and count <= piles.piles.size }
+  spec is_ready = every piles in dealt { piles.is_whole() and count <= piles.ledger.piles.size }
   claim result.size == count + 1
   claim if is_ready {
     every pile, bound in result { bound == gathered_below(dealt, pile).size }
@@ -568,7 +605,7 @@ pub fn bounds<T: Owned>(dealt: [Piles<T>], count: Size) -> List<Int> {
         every other in 0..count {
           totals[other + 1]
             == gathered(dealt[..number], other).size
-              + if other < pile { piles.piles[other].size } else { 0 }
+              + if other < pile { piles.ledger.piles[other].size } else { 0 }
         }
       }
 
@@ -591,7 +628,7 @@ pub fn bounds<T: Owned>(dealt: [Piles<T>], count: Size) -> List<Int> {
 // Returns the runs of one pile from each dealer in turn. None of them can have stayed home.
 pub fn spilled_runs<T: Owned>(dealt: [Piles<T>], pile: Int) -> List<[T]> {
   spec is_ready = every piles in dealt {
-    piles.is_whole() and piles.staying <= pile < piles.piles.size
+    piles.is_whole() and piles.staying <= pile < piles.ledger.piles.size
   }
 
   claim if is_ready { identical(joined(result), gathered(dealt, pile)) }

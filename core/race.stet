@@ -205,7 +205,7 @@ fn finish_by<T: Copy + Owned>(
     start = number * pieces.stripe_size
     start <= weights.size
       and is_drawn_from(
-        records_of(stripe.dealt),
+        records_of(stripe.ledger.dealt),
         with_weight(records, weights, start, min(start + pieces.stripe_size, weights.size)),
       )
   }
@@ -238,7 +238,7 @@ proof fn drawn_by_stripes<T: Owned>(
       start = number * stripe_size
       start <= weights.size
         and is_drawn_from(
-          records_of(stripe.dealt),
+          records_of(stripe.ledger.dealt),
           with_weight(records, weights, start, min(start + stripe_size, weights.size)),
         )
     }
@@ -257,13 +257,13 @@ proof fn drawn_by_stripes<T: Owned>(
     counting.drawn_together(
       records_of(all_dealt(earlier)),
       with_weight(records, weights, 0, start),
-      records_of(last.dealt),
+      records_of(last.ledger.dealt),
       with_weight(records, weights, start, end),
     )
     heats.with_weight_join(records, weights, 0, start, end)
     prove identical(
       records_of(all_dealt(stripes)),
-      records_of(all_dealt(earlier)) + records_of(last.dealt),
+      records_of(all_dealt(earlier)) + records_of(last.ledger.dealt),
     )
   }
 }
@@ -283,7 +283,7 @@ fn finish_stripe<T: Copy + Owned>(
   spec records = range_list(0, weights.size).map(index => record_at(index))
   claim if succeeds {
     result.is_spilled(plan.pile_count)
-      and is_drawn_from(records_of(result.dealt), with_weight(records, weights, start, end))
+      and is_drawn_from(records_of(result.ledger.dealt), with_weight(records, weights, start, end))
   }
 
   claim if succeeds { are_valid(weights, start, end) }
