@@ -126,6 +126,7 @@ type Plan {
   pile_of_cell: List<u16>,
   pile_count: PileCount,
 }
+  claim @pile_of_cell.size == @cells.count
   claim @pile_count > 0 and every pile in @pile_of_cell { pile < @pile_count }
 
 // Cuts off at the probe that has this rank, if any does, and gives each pile about the same number
@@ -145,7 +146,11 @@ fn Plan.new(all_probes: [Int], rank: Size, size: Size, pieces: Pieces) -> Plan {
   Plan { cutoff, expected, cells, pile_of_cell, pile_count }
 }
 
-inline fn Plan.pile_of(self, time: Int) -> u16 { @pile_of_cell[@cells.cell_of(time)] }
+inline fn Plan.pile_of(self, time: Int) -> u16 {
+  claim never panics
+
+  @pile_of_cell[@cells.cell_of(time)]
+}
 
 // Returns the times of a pile's cells. The first and last piles also have any that are beyond them.
 fn Plan.range_of(self, pile: Int) -> (Int, Int) {

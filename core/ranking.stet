@@ -12,6 +12,7 @@ pub spec fn records_of<T: Owned>(finishers: [Finisher<T>]) -> [T] {
 
 // Divides a range of times into cells of one size.
 pub type Cells { shift: Int where 1 <= it < 64, first: Int, pub readonly count: Size }
+  claim -(1 << 62) <= @first < 1 << 62 and @count > 0
 
 // Returns from about half of `most` to about `most` cells, or fewer if the range is narrower.
 pub fn Cells.new(earliest: Int, latest: Int, most: Size) -> Cells {
