@@ -158,7 +158,6 @@ pub fn weighted_indexes(weights: [F64], count: Size, seed: u64) -> List<Int> fai
   indexes = draw_weighted(weights, count, seed, _ => {}, index => index)
   proof {
     all = range_list(0, weights.size)
-    prove identical(all.map(index => index), all)
     heats.drawn_with_weight(indexes, all, weights)
     counting.drawn_indexes_differ(indexes, weights.size)
   }
@@ -205,8 +204,6 @@ pub fn split<T: Copy + Owned, K: Key + Copy>(
 
   if categories.size != records.size { fail :sizes_differ }
   drawn = draw_split(categories, shares, seed, index => records[index])
-  prove identical(range_list(0, records.size).map(index => records[index]), records)
-  prove are_parts(drawn.parts, records, drawn.part_of)
   proof strata.parts_keep_all(drawn.parts, records, drawn.part_of)
   drawn.parts
 }

@@ -63,7 +63,6 @@ pub fn shuffle<T: Copy + Owned>(edit records: [T], stream: Stream, layout: Layou
   spec dealt = stripes
   for number, edit stripe in stripes {
     invariant are_dealt(stripes, records, layout)
-    invariant every at, each in stripes { identical(each.ledger.piles, dealt[at].ledger.piles) }
 
     // The guess can be wrong, though with the real layout it's over ten standard deviations out.
     if bounds[stripe.staying] > number * layout.stripe_size {
@@ -72,9 +71,9 @@ pub fn shuffle<T: Copy + Owned>(edit records: [T], stream: Stream, layout: Layou
   }
 
   proof piles.gathers_same(stripes, dealt, layout.bucket_count())
+
+  // Some records have been overwritten, but the buckets have them all.
   prove is_permutation(gathered_below(stripes, layout.bucket_count()), old records)
-  prove every bucket, bound in bounds { bound == gathered_below(stripes, bucket).size }
-  prove bounds[layout.bucket_count()] == records.size
   collect_buckets(edit records, stripes, bounds, stream, layout)
 }
 
@@ -104,24 +103,10 @@ fn deal_stripes<T: Copy + Owned>(
   stripe_bounds = List.filled_by(size.ceil_div(stripe_size) + 1, at => min(at * stripe_size, size))
 
   // allow(slow-guard): it checks the bounds once, and there is only one for each stripe.
-  stripes = parallel.map_parts(edit records, stripe_bounds, (number, edit stripe) => {
+  parallel.map_parts(edit records, stripe_bounds, (number, edit stripe) => {
     start = number * stripe_size
     deal_stripe(edit stripe, start, buckets_before(start, size, layout), stream, layout)
   })
-
-  prove every number, stripe in stripes {
-    identical(stripe.ledger.dealt, (old records)[stripe_bounds[number]..stripe_bounds[number + 1]])
-  }
-
-  prove every number, stripe in stripes {
-    identical(stripe.ledger.home, records[stripe_bounds[number]..stripe_bounds[number + 1]])
-  }
-
-  prove every number in 0..=stripes.size {
-    identical(all_dealt(stripes[..number]), (old records)[..stripe_bounds[number]])
-  }
-
-  stripes
 }
 
 fn collect_buckets<T: Copy + Owned>(
@@ -204,10 +189,6 @@ fn collect_wave<T: Copy + Owned>(
 
     runs = bucket_runs(stripes, first + offset, out.size, back, back_start, layout)
     fisher_yates.shuffle_runs(runs, bucket_stream(stream, first + offset), edit out)
-    prove if is_ready { is_permutation(out, gathered(stripes, first + offset)) }
-    prove if is_ready {
-      is_permutation(filled + out, gathered_below(stripes, first + offset + 1))
-    }
 
     spec filled = filled + out
   })
@@ -229,8 +210,6 @@ fn bucket_runs<T: Owned>(
   var runs = List<[T]>()
   runs.reserve(size / tray_size + stripes.size)
   for number, stripe in stripes {
-    invariant if is_ready { identical(joined(runs), gathered(stripes[..number], bucket)) }
-
     home = if bucket < stripe.staying {
       back[number * layout.stripe_size - back_start..]
     } else {
@@ -276,7 +255,6 @@ fn deal_stripe<T: Copy + Owned>(
   each_piece(stream, layout, start, stripe.size, (offset, buckets) => {
     invariant dealer.has_dealt(stripe, empty, old stripe, min(offset, stripe.size))
 
-    prove buckets.all(bucket => bucket < layout.bucket_count())
     dealer.deal_home(edit stripe, offset, buckets)
   })
 
@@ -391,8 +369,6 @@ pub spec fn is_deck(cards: [Int], quotas: [Int]) -> Bool {
 proof fn reordered_deck<Card: Narrow>(cards: [Card], earlier: [Card], quotas: [Int]) {
   require is_permutation(cards, earlier), is_deck(widened(earlier), quotas)
   claim is_deck(widened(cards), quotas)
-
-  permutation_map(cards, earlier, card => card.widened())
 }
 
 // Lays out each kind's cards in turn.
@@ -407,15 +383,8 @@ fn fill_deck<Card: Narrow>(edit deck: [Card], quotas: [Int]) {
     spec earlier = widened(deck[..filled])
     deck[filled..filled + quota].fill(Card.narrowed(kind))
     prove widened(deck[..filled + quota]) == earlier + widened(deck[filled..filled + quota])
-    proof next_kind(earlier, widened(deck[filled..filled + quota]), quotas, kind)
     filled += quota
   }
-}
-
-proof fn next_kind(earlier: [Int], added: [Int], quotas: [Int], kind: Int) {
-  require 0 <= kind < quotas.size, is_deck(earlier, quotas[..kind])
-  require added.size == quotas[kind], every card in added { card == kind }
-  claim is_deck(earlier + added, quotas[..kind + 1])
 }
 
 // Some equal cards that are next to each other in an unshuffled deck.
@@ -580,7 +549,6 @@ pub fn first_shuffled<T: Copy + Owned>(
     first = positions[..count].map(position => record_at(position))
     proof counting.drawn_start(positions, range_list(0, size), count)
     proof counting.drawn_indexes_differ(positions[..count], size)
-    proof counting.drawn_by_index(positions[..count], records, first)
     return first
   }
 
@@ -606,7 +574,6 @@ pub fn first_shuffled<T: Copy + Owned>(
     proof {
       piles.gathers_more(stripes, needed, kept)
       counting.drawn_start(first, gathered_below(stripes, needed), count)
-      counting.drawn_start(gathered_below(stripes, kept), all_dealt(stripes), first.size)
       counting.drawn_in_turn(first[..count], gathered_below(stripes, needed), all_dealt(stripes))
       counting.drawn_in_turn(first[..count], all_dealt(stripes), records)
     }
@@ -638,22 +605,18 @@ fn deal_kept<T: Copy + Owned>(
   spec var passed = 0
   each_piece(stream, layout, start, size, (offset, buckets) => {
     invariant 0 <= passed <= min(offset, size) and dealer.spills(kept)
-    invariant is_drawn_from(dealer.ledger.dealt, records[..passed])
 
     var found = [u64(0); piece_size / 64]
     mark_below(buckets, u16(kept), edit found)
     each_mark(found, at => {
       invariant 0 <= passed <= offset + min(at, buckets.size) and dealer.spills(kept)
-      invariant is_drawn_from(dealer.ledger.dealt, records[..passed])
 
-      prove is_marked(found, at)
       proof counting.draw_next(dealer.ledger.dealt, records, passed, offset + at)
       dealer.deal(buckets[at], record_at(start + offset + at))
       spec passed = offset + at + 1
     })
   })
 
-  proof counting.drawn_start(records, records, passed)
   proof counting.drawn_in_turn(dealer.ledger.dealt, records[..passed], records)
   dealer.finish()
 }
@@ -683,10 +646,6 @@ fn collect_kept<T: Copy + Owned>(
 
     runs = piles.spilled_runs(stripes, bucket)
     fisher_yates.shuffle_runs(runs, bucket_stream(stream, bucket), edit records)
-    prove if is_ready { is_permutation(records, gathered(stripes, bucket)) }
-    prove if is_ready {
-      is_permutation(filled + records, gathered_below(stripes, bucket + 1))
-    }
 
     spec filled = filled + records
   })

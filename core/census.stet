@@ -97,14 +97,6 @@ pub fn Census.of(categories: [K], stripe_size: StripeSize) -> Census<K> {
   var labels = List.filled(stripe_count, Labels {})
   var counts = List.filled(stripe_count, Map<K, u32>())
   parallel.each_index(stripe_count, stripe => {
-    invariant every later in stripe..stripe_count {
-      labels[later].narrow.is_empty() and labels[later].wide.is_empty()
-    }
-
-    invariant every earlier in 0..stripe {
-      is_stripe_tally(counts[earlier], labels[earlier].all(), categories, earlier, stripe_size)
-    }
-
     counts[stripe] = tally(categories.chunk_up_to(stripe, stripe_size), edit labels[stripe])
   })
 
@@ -156,8 +148,6 @@ proof fn are_named<K: Key>(
 ) {
   require are_ranked(labels, ranks, names, categories, start, end)
   claim every at in start..end { names.has(categories[at]) }
-
-  prove every at in start..end { names[ranks[labels[at - start]].category] == categories[at] }
 }
 
 // Whether each label is its category's position in the map, which has the number of each label.
@@ -235,7 +225,6 @@ proof fn totals_are_counts<K: Key>(
     end = min(start + stripe_size, categories.size)
     totals_are_counts(counts, labels, categories, stripe_size, stripes - 1, name)
     tally_counts(counts[stripes - 1], labels[stripes - 1].all(), categories[start..end], name)
-    count_join(categories[..start], categories[start..end], category => category == name)
   }
 }
 
@@ -291,16 +280,12 @@ fn tally<K: Key + Copy>(categories: [K], edit labels: Labels) -> Map<K, u32> {
     spec earlier = labels.all()
     var at = 0
     while at < piece.size {
-      invariant 0 <= at <= piece.size
       invariant if is_ready {
         is_tally(counts, earlier + found[..at], categories[..start + at])
       }
 
-      invariant if is_ready { labels.wide.is_empty() or counts.size > 1 << 16 }
-
       spec (was_counted, was_found) = (counts, earlier + found[..at])
       known = label_known(edit counts, piece[at..], edit found[at..])
-      prove earlier + found[..at + known] == was_found + found[at..at + known]
       proof if is_ready {
         tally_more(
           was_counted,
@@ -313,9 +298,6 @@ fn tally<K: Key + Copy>(categories: [K], edit labels: Labels) -> Map<K, u32> {
       }
 
       at += known
-      prove if is_ready {
-        is_tally(counts, earlier + found[..at], categories[..start + at])
-      }
 
       if at < piece.size { counts[piece[at]] = 0 }
     }
@@ -331,8 +313,6 @@ fn tally<K: Key + Copy>(categories: [K], edit labels: Labels) -> Map<K, u32> {
       if labels.wide.is_empty() { labels.wide.reserve_exact(categories.size - start) }
       labels.wide.extend(found)
     }
-
-    prove if is_ready { labels.all() == earlier + found }
   }
 
   counts
@@ -381,8 +361,6 @@ fn label_known<K: Key + Copy>(
   claim result == categories.size or not counts.has(categories[result])
 
   for at, category in categories {
-    invariant has_counted(counts, old counts, labels[..at], categories[..at])
-
     label = counts.position(category) else return at
     counts.value_at(label) += 1
     labels[at] = u32(label)

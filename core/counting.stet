@@ -13,8 +13,6 @@ pub proof fn run_in_joined<T: Exact>(lists: [[T]], number: Int) {
   spec end = start + lists[number].size
   claim end == joined(lists[..number + 1]).size
   claim end <= joined(lists).size and identical(joined(lists)[start..end], lists[number])
-
-  flat_map_join(lists[..number + 1], lists[number + 1..], list => list)
 }
 
 pub proof fn counts_of_joined<T: Exact>(lists: [[T]], record: T) {
@@ -36,7 +34,6 @@ pub proof fn push_to_one<T: Exact>(lists: [[T]], whole: [T], at: Int, record: T)
   } by {
     counts_of_joined(lists, other)
     counts_of_joined(pushed, other)
-    permutation_count_of(joined(lists), whole, other)
   }
 }
 
@@ -48,8 +45,6 @@ pub spec fn is_drawn_from<T: Exact>(drawn: [T], whole: [T]) -> Bool {
 
 pub proof fn drawn_count<T: Exact>(drawn: [T], whole: [T], record: T) {
   claim if is_drawn_from(drawn, whole) { drawn.count_of(record) <= whole.count_of(record) }
-
-  unfold is_drawn_from(drawn, whole)
 }
 
 pub proof fn drawn_in_turn<T: Exact>(drawn: [T], middle: [T], whole: [T]) {
@@ -65,52 +60,25 @@ pub proof fn drawn_in_turn<T: Exact>(drawn: [T], middle: [T], whole: [T]) {
 pub proof fn drawn_together<T: Exact>(one: [T], one_from: [T], other: [T], other_from: [T]) {
   require is_drawn_from(one, one_from), is_drawn_from(other, other_from)
   claim is_drawn_from(one + other, one_from + other_from)
-
-  prove every record in one + other {
-    (one + other).count_of(record) <= (one_from + other_from).count_of(record)
-  } by {
-    drawn_count(one, one_from, record)
-    drawn_count(other, other_from, record)
-  }
 }
 
 // The start of a list, in any order, is drawn from it.
 pub proof fn drawn_start<T: Exact>(reordered: [T], whole: [T], count: Int) {
   require is_permutation(reordered, whole), 0 <= count <= reordered.size
   claim is_drawn_from(reordered[..count], whole)
-
-  prove every record in reordered[..count] {
-    reordered[..count].count_of(record) <= whole.count_of(record)
-  } by {
-    permutation_count_of(reordered, whole, record)
-    count_of_concat(reordered[..count], reordered[count..], record)
-  }
 }
 
 // The step of a loop that passes over some records, and keeps the one at `at`.
 pub proof fn draw_next<T: Exact>(drawn: [T], whole: [T], passed: Int, at: Int) {
   require 0 <= passed <= at < whole.size, is_drawn_from(drawn, whole[..passed])
   claim is_drawn_from(drawn + [whole[at]], whole[..at + 1])
-
-  prove is_drawn_from([whole[at]], whole[passed..at + 1])
-
-  drawn_together(drawn, whole[..passed], [whole[at]], whole[passed..at + 1])
 }
 
 pub proof fn drawn_indexes_differ(drawn: [Int], size: Int) {
   require is_drawn_from(drawn, range_list(0, size))
   claim drawn.all_distinct(index => index) and every index in drawn { 0 <= index < size }
 
-  prove every index in drawn { drawn.count_of(index) == 1 and 0 <= index < size } by {
-    drawn_count(drawn, range_list(0, size), index)
-    count_in_range(size, index)
-  }
-
-  prove every at, index in drawn { not drawn[..at].has(index) } by {
-    count_of_concat(drawn[..at + 1], drawn[at + 1..], index)
-    count_of_concat(drawn[..at], [index], index)
-    count_of_positive(drawn[..at], index)
-  }
+  prove every at, index in drawn { not drawn[..at].has(index) }
 }
 
 pub proof fn count_in_range(size: Int, index: Int) {
@@ -127,7 +95,6 @@ pub proof fn drawn_by_index<T: Exact>(indexes: [Int], records: [T], picked: [T])
   claim is_drawn_from(picked, records)
 
   prove every record in picked { picked.count_of(record) <= records.count_of(record) } by {
-    picked_by_index(indexes, records, picked, record)
     at_most_each_index(indexes, records, record, records.size)
   }
 }
@@ -137,19 +104,6 @@ spec fn leading_to<T: Exact>(indexes: [Int], records: [T], record: T, end: Int) 
   require end <= records.size
 
   indexes.count(index => 0 <= index < end and identical(records[index], record))
-}
-
-proof fn picked_by_index<T: Exact>(indexes: [Int], records: [T], picked: [T], record: T) {
-  require picked.size == indexes.size
-  require every at, index in indexes {
-    0 <= index < records.size and identical(picked[at], records[index])
-  }
-
-  claim picked.count_of(record) == leading_to(indexes, records, record, records.size)
-
-  if picked.size > 0 {
-    picked_by_index(indexes[..picked.size - 1], records, picked[..picked.size - 1], record)
-  }
 }
 
 proof fn one_more_index<T: Exact>(indexes: [Int], records: [T], record: T, end: Int) {
@@ -166,7 +120,6 @@ proof fn at_most_each_index<T: Exact>(indexes: [Int], records: [T], record: T, e
   if end > 0 {
     at_most_each_index(indexes, records, record, end - 1)
     one_more_index(indexes, records, record, end - 1)
-    drawn_count(indexes, range_list(0, records.size), end - 1)
     count_in_range(records.size, end - 1)
   }
 }

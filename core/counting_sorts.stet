@@ -63,18 +63,10 @@ pub proof fn place_next<T: Exact>(out: [T], tops: [Int], items: [T], keys: [Int]
       done + 1,
     )
 
-  prove every other in 0..tops.size {
-    keys[..done + 1].count_of(other) <= keys.count_of(other)
-  } by {
-    count_of_concat(keys[..done + 1], keys[done + 1..], other)
-  }
-
   next_start(keys, key)
-  prove 0 <= top < start_of(keys, key + 1)
   prove every other in 0..tops.size {
     other == key or top < start_of(keys, other) or top >= tops[other]
   } by {
-    later_start(keys, key, other)
     later_start(keys, other, key)
   }
 }

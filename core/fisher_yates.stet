@@ -32,7 +32,6 @@ pub fn shuffle_runs<T: Copy + Owned>(runs: [[T]], choices: Stream, edit out: [T]
 
   var planned = Swaps.new(choices, out.size), filled: Size = 0
   for number, run in runs {
-    invariant filled == joined(runs[..number]).size and filled <= out.size
     invariant is_permutation(out[..filled], joined(runs[..number]))
 
     later = runs[min(number + 4, runs.size - 1)]

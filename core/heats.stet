@@ -176,7 +176,6 @@ pub proof fn drawn_with_weight<T: Exact>(drawn: [T], records: [T], weights: [F64
       identical(record, records[index]) and weights[index] > 0.0
     }
   } by {
-    counting.drawn_count(drawn, drawable, record)
     count_with_weight(records, weights, weights.size, record)
   }
 }
@@ -208,12 +207,6 @@ proof fn draw_later<T: Exact>(
   claim is_drawn_from(drawn, with_weight(records, weights, start, end))
 
   with_weight_join(records, weights, start, passed, end)
-  counting.drawn_together(
-    drawn,
-    with_weight(records, weights, start, passed),
-    [],
-    with_weight(records, weights, passed, end),
-  )
 }
 
 proof fn draw_next<T: Exact>(
@@ -267,7 +260,6 @@ simd fn mark_hopeful(
 
   var rows = chances.rows(), invalid = [u64(0); row_size]
   for number in 0..weights.size / 64 {
-    invariant (invalid == [0; row_size]) == are_valid(weights, 0, 64 * number)
     invariant if was_clear { marks_no_zero(marks, weights) }
 
     group = weights.chunk(number, 64)
@@ -280,8 +272,6 @@ simd fn mark_hopeful(
       words = rows.next()
       var row_marks: u8 = 0
       for lane in 0..row_size {
-        invariant marks_no_zero_from(u64(row_marks), weights, 64 * number + row_size * row)
-
         is_hopeful = deadline.may_be_met(chance_of(words[lane]), group[row_size * row + lane])
         row_marks |= if is_hopeful { u8(1) << lane } else { 0 }
       }

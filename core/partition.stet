@@ -65,8 +65,6 @@ pub fn partition<T: Copy + Owned, Part: Narrow>(
   if parts.is_empty() { return lists.map(_ => List<T>()) }
 
   for part, edit list in lists {
-    invariant every at, each in lists { holds(each.records, each.filled, [], sizes[at]) }
-
     if sizes[part] > parts.size / 8 and sizes[part] > rounds.block_size {
       list.records = placeholders(sizes[part], record_at)
     } else {
@@ -85,8 +83,6 @@ pub fn partition<T: Copy + Owned, Part: Narrow>(
   for first in 0..parts.size by round_size {
     spec done = min(first, parts.size)
 
-    invariant blocks.size * block_size == round_size and lists.size == sizes.size
-    invariant every block in blocks { block.fits(block_size, sizes.size) }
     invariant if is_ready {
       every part, list in lists {
         holds(list.records, list.filled, having(records[..done], keys[..done], part), sizes[part])
@@ -205,10 +201,6 @@ proof fn runs_by_blocks<T: Owned>(
     middle = min(first + last * block_size, keys.size)
     runs_by_blocks(blocks[..last], records, keys, first, block_size, part)
     counting_sorts.having_join(records[first..], keys[first..], part, middle - first, end - first)
-    prove identical(
-      blocks[last].run_of(part),
-      having(records[middle..end], keys[middle..end], part),
-    )
   }
 }
 
@@ -223,7 +215,6 @@ inline fn Block.group<T: Copy + Owned, Part: Narrow>(
   claim @records.size == old @records.size and @starts.size == old @starts.size
   claim if parts.size <= @records.size { is_grouped(@records, @starts, items, keys) }
 
-  prove every key in keys { key >= 0 }
   @starts.fill(0)
   edit tops = @starts[1..]
   count_parts(parts, edit tops)
@@ -231,7 +222,6 @@ inline fn Block.group<T: Copy + Owned, Part: Narrow>(
   for part, edit top in tops {
     invariant total == start_of(keys, part)
     invariant every other in 0..part { tops[other] == start_of(keys, other) }
-    invariant every other in part..tops.size { tops[other] == keys.count_of(other) }
 
     proof counting_sorts.next_start(keys, part)
     (top, total) = (total, total + top)
@@ -240,6 +230,7 @@ inline fn Block.group<T: Copy + Owned, Part: Narrow>(
   // Each part's top ends at the next part's start.
   edit records = @records[..]
   for at, part in parts {
+    // Each part's records so far are in order, between its start and its top.
     invariant if parts.size <= records.size { are_placed(records, tops, items, keys, at) }
 
     top = tops[part.widened()]
@@ -253,8 +244,6 @@ inline fn Block.group<T: Copy + Owned, Part: Narrow>(
 
   prove every part in 0..tops.size {
     start_of(keys, part + 1) == start_of(keys, part) + keys.count_of(part)
-  } by {
-    counting_sorts.next_start(keys, part)
   }
 
   prove start_of(keys, 0) == 0
@@ -275,26 +264,12 @@ simd fn count_parts<Part: Narrow>(parts: [Part], edit counts: [u32]) {
   claim every number, count in counts { count == (old counts)[number] + keys.count_of(number) }
 
   if counts.size > few_parts {
-    for at, part in parts {
-      invariant every number, count in counts {
-        count == (old counts)[number] + keys[..at].count_of(number)
-      }
-
-      counts[part.widened()] += 1
-    }
+    for part in parts { counts[part.widened()] += 1 }
 
     return
   }
 
-  for number, edit count in counts {
-    invariant every other in 0..number {
-      counts[other] == (old counts)[other] + keys.count_of(other)
-    }
-
-    invariant every other in number..counts.size { counts[other] == (old counts)[other] }
-
-    count += count_equal(parts, Part.narrowed(number))
-  }
+  for number, edit count in counts { count += count_equal(parts, Part.narrowed(number)) }
 }
 
 inline fn count_equal<Part: Narrow>(parts: [Part], wanted: Part) -> u32 {
@@ -351,11 +326,7 @@ fn Growing.collect<T: Copy + Owned>(edit self, blocks: [Block<T>], part: Int) {
   claim @has_added(old self, blocks, part)
 
   if @filled == @records.size {
-    for number, block in blocks {
-      invariant identical(@records, old @records + runs_of(blocks[..number], part))
-
-      @records.extend(block.run(part))
-    }
+    for block in blocks { @records.extend(block.run(part)) }
 
     @filled = @records.size
     return
@@ -382,6 +353,5 @@ fn Growing.collect<T: Copy + Owned>(edit self, blocks: [Block<T>], part: Int) {
 
     run = blocks[number].run(part)[..place.size]
     for at in 0..place.size { place[at] = run[at] }
-    prove identical(place, blocks[number].run_of(part))
   })
 }

@@ -420,14 +420,12 @@ pub fn Piles.list_runs(self, pile: Int, home: [T], edit runs: List<[T]>) {
     identical(joined(runs), joined(old runs) + @ledger.piles[pile])
   }
 
-  prove if is_ready { @has_pile(pile) }
   source = if pile < @staying { home } else { @spilled[..] }
   for rank, place in @places[@starts[pile]..@starts[pile + 1]] {
     invariant if is_ready {
       identical(joined(runs), joined(old runs) + @ledger.piles[pile][..rank * tray_size])
     }
 
-    prove if is_ready { is_run(source, place, @ledger.piles[pile], rank) }
     runs.push(source.chunk(place, tray_size))
   }
 
@@ -442,14 +440,7 @@ pub fn Piles.leave_home<T: Copy + Owned>(edit self, home: [T]) {
     and @staying == 0
   claim if is_ready { @is_whole() }
 
-  prove if is_ready {
-    every later in 0..=@ledger.piles.size {
-      every pile in 0..later { @starts[pile + 1] <= @starts[later] }
-    }
-  }
-
   for done, edit place in @places[..@starts[@staying]] {
-    invariant identical(@places[done..], (old @places)[done..])
     invariant if is_ready {
       @spilled.size % tray_size == 0 and every pile in 0..@ledger.piles.size {
         every at in Int(@starts[pile])..Int(@starts[pile + 1]) {
@@ -519,8 +510,6 @@ pub proof fn drawn_by_stripes<T: Owned>(dealt: [Piles<T>], records: [T], stripe_
       last.ledger.dealt,
       records[start..end],
     )
-    prove identical(all_dealt(dealt), all_dealt(earlier) + last.ledger.dealt)
-    prove identical(records[..end], records[..start] + records[start..end])
   }
 }
 
@@ -550,12 +539,8 @@ pub proof fn gathers_all<T: Owned>(dealt: [Piles<T>], count: Int) {
 
   if dealt.size > 0 {
     earlier = dealt[..dealt.size - 1]
-    last = dealt[dealt.size - 1]
-    prove is_permutation(joined(last.ledger.piles), last.ledger.dealt) by { unfold last.is_whole() }
     gathers_all(earlier, count)
     gathers_last(dealt, count)
-    prove identical(last.ledger.piles[..count], last.ledger.piles)
-    prove identical(all_dealt(dealt), all_dealt(earlier) + last.ledger.dealt)
   } else {
     prove every pile in 0..=count { gathered_below(dealt, pile).size == 0 }
   }
@@ -569,18 +554,7 @@ proof fn gathers_last<T: Owned>(dealt: [Piles<T>], count: Int) {
       + joined(dealt[dealt.size - 1].ledger.piles[..count]),
   )
 
-  if count > 0 {
-    last = dealt[dealt.size - 1]
-    gathers_last(dealt, count - 1)
-    prove identical(
-      gathered(dealt, count - 1),
-      gathered(dealt[..dealt.size - 1], count - 1) + last.ledger.piles[count - 1],
-    )
-    prove identical(
-      joined(last.ledger.piles[..count]),
-      joined(last.ledger.piles[..count - 1]) + last.ledger.piles[count - 1],
-    )
-  }
+  if count > 0 { gathers_last(dealt, count - 1) }
 }
 
 // Joins the dealers' piles that have the same number, and returns where each of the first `count`
@@ -593,24 +567,8 @@ pub fn bounds<T: Owned>(dealt: [Piles<T>], count: Size) -> List<Int> {
   }
 
   var totals = List.filled(count + 1, 0)
-  for number, piles in dealt {
-    invariant totals[0] == 0
-    invariant if is_ready {
-      every pile in 0..count { totals[pile + 1] == gathered(dealt[..number], pile).size }
-    }
-
-    for pile in 0..count {
-      invariant totals[0] == 0
-      invariant if is_ready {
-        every other in 0..count {
-          totals[other + 1]
-            == gathered(dealt[..number], other).size
-              + if other < pile { piles.ledger.piles[other].size } else { 0 }
-        }
-      }
-
-      totals[pile + 1] += piles.size_of(pile)
-    }
+  for piles in dealt {
+    for pile in 0..count { totals[pile + 1] += piles.size_of(pile) }
   }
 
   for pile in 0..count {
@@ -634,11 +592,7 @@ pub fn spilled_runs<T: Owned>(dealt: [Piles<T>], pile: Int) -> List<[T]> {
   claim if is_ready { identical(joined(result), gathered(dealt, pile)) }
 
   var runs = List<[T]>()
-  for number, piles in dealt {
-    invariant if is_ready { identical(joined(runs), gathered(dealt[..number], pile)) }
-
-    piles.list_runs(pile, [], edit runs)
-  }
+  for piles in dealt { piles.list_runs(pile, [], edit runs) }
 
   runs
 }

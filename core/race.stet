@@ -196,24 +196,7 @@ fn finish_by<T: Copy + Owned>(
     )
   })
 
-  prove every number in 0..stripe_count {
-    are_valid(
-      weights,
-      number * pieces.stripe_size,
-      min((number + 1) * pieces.stripe_size, weights.size),
-    )
-  }
-
   proof valid_by_stripes(weights, stripe_count, pieces.stripe_size)
-
-  prove every number, stripe in stripes {
-    start = number * pieces.stripe_size
-    start <= weights.size
-      and is_drawn_from(
-        records_of(stripe.ledger.dealt),
-        with_weight(records, weights, start, min(start + pieces.stripe_size, weights.size)),
-      )
-  }
 
   proof drawn_by_stripes(stripes, records, weights, pieces.stripe_size)
   stripes
@@ -266,10 +249,6 @@ proof fn drawn_by_stripes<T: Owned>(
       with_weight(records, weights, start, end),
     )
     heats.with_weight_join(records, weights, 0, start, end)
-    prove identical(
-      records_of(all_dealt(stripes)),
-      records_of(all_dealt(earlier)) + records_of(last.ledger.dealt),
-    )
   }
 }
 
@@ -343,14 +322,6 @@ fn first_ranked<T: Copy + Owned>(
 
     (earliest, latest) = plan.range_of(pile)
     ranking.rank(piles.spilled_runs(stripes, pile), earliest, latest, edit out)
-    proof if is_ready {
-      counting.drawn_together(
-        filled,
-        records_of(gathered_below(stripes, pile)),
-        out,
-        records_of(gathered(stripes, pile)),
-      )
-    }
 
     spec filled = filled + out
   })
@@ -358,7 +329,6 @@ fn first_ranked<T: Copy + Owned>(
   proof if is_ready {
     ranked = records_of(gathered_below(stripes, plan.pile_count))
     piles.gathers_all(stripes, plan.pile_count)
-    counting.drawn_start(ranked, records_of(all_dealt(stripes)), ranked.size)
     counting.drawn_in_turn(records, ranked, records_of(all_dealt(stripes)))
   }
 

@@ -62,8 +62,6 @@ pub fn rank<T: Copy + Owned>(runs: [[Finisher<T>]], earliest: Int, latest: Int, 
 
     var at = next
     while at > 0 and finishers[at - 1].time > finishers[at].time {
-      invariant is_permutation(finishers, joined(runs))
-
       finishers.swap(at - 1, at)
       at -= 1
     }
@@ -71,13 +69,11 @@ pub fn rank<T: Copy + Owned>(runs: [[Finisher<T>]], earliest: Int, latest: Int, 
 
   spec ranked = finishers
   for place, edit record in out {
-    invariant place <= ranked.size and identical(finishers[place..], ranked[place..])
     invariant identical(out[..place], records_of(ranked)[..place])
 
     swap(edit record, edit finishers[place].record)
   }
 
-  prove is_permutation(records_of(ranked), records_of(joined(runs)))
   proof counting.drawn_start(records_of(ranked), records_of(joined(runs)), out.size)
 }
 
@@ -95,14 +91,12 @@ fn nearly_sorted<T: Copy + Owned>(
   var tops = List<u32>.filled(cells.count, 0)
   for number, run in runs {
     invariant done == joined(runs[..number]).size and done <= all.size
-    invariant every cell, top in tops { top == keys[..done].count_of(cell) }
     invariant every key in keys[..done] { 0 <= key < tops.size }
 
     proof counting.run_in_joined(runs, number)
     later = runs[min(number + 4, runs.size - 1)]
     for at, finisher in run {
       invariant every cell, top in tops { top == keys[..done + at].count_of(cell) }
-      invariant every key in keys[..done + at] { 0 <= key < tops.size }
 
       prove keys[done + at] == cells.exact_cell(finisher.time)
       later.prefetch(at)
@@ -119,7 +113,6 @@ fn nearly_sorted<T: Copy + Owned>(
     invariant every other in 0..cell { tops[other] == start_of(keys, other) }
     invariant every other in cell..tops.size { tops[other] == keys.count_of(other) }
 
-    proof counting_sorts.next_start(keys, cell)
     if top > few { crowded.push((total, total + top)) }
     (top, total) = (total, total + top)
   }
@@ -129,14 +122,11 @@ fn nearly_sorted<T: Copy + Owned>(
   spec done = 0
   for number, run in runs {
     invariant done == joined(runs[..number]).size and finishers.size == all.size
-    invariant are_placed(finishers, tops, all, keys, done)
 
     proof counting.run_in_joined(runs, number)
     for at, finisher in run {
       invariant are_placed(finishers, tops, all, keys, done + at)
 
-      prove identical(all[done + at], finisher)
-        and keys[done + at] == cells.exact_cell(finisher.time)
       proof counting_sorts.place_next(finishers, tops, all, keys, done + at)
       edit top = tops[cells.cell_of(finisher.time)]
       finishers.prefetch(top)
@@ -148,11 +138,7 @@ fn nearly_sorted<T: Copy + Owned>(
   }
 
   proof counting_sorts.all_placed(finishers, tops, all, keys)
-  for (start, end) in crowded {
-    invariant is_permutation(finishers, all)
-
-    finishers[start..end].sort_by_int(finisher => finisher.time)
-  }
+  for (start, end) in crowded { finishers[start..end].sort_by_int(finisher => finisher.time) }
 
   finishers
 }

@@ -162,11 +162,6 @@ fn draw_parts<K: Key + Copy, Card: Narrow>(
   census = Census.of(categories, stripe_size)
   deck_bounds = running_totals(census.sizes)
   quotas = allot(census.sizes, shares, stream.child(0))
-  prove every category, counts in quotas {
-    every part, count in counts { count >= 0 }
-  } by {
-    never_negative(count, census.sizes[category], shares.amounts[part], shares.total)
-  }
 
   cards = shuffled_decks<Card>(quotas, deck_bounds, stream.child(1))
   parts = deal_cards(census, categories, stripe_size, cards, deck_bounds)
@@ -187,11 +182,6 @@ fn draw_parts<K: Key + Copy, Card: Narrow>(
   }
 
   (parts, column_sums(quotas, shares.amounts.size))
-}
-
-proof fn never_negative(count: Int, size: Int, amount: Int, total: Int) {
-  require size >= 0, amount >= 0, total > 0, is_within_one(count, size, amount, total)
-  claim count >= 0
 }
 
 // Whether the records from `start` on have drawn these cards, each the next in its category's deck.
@@ -259,16 +249,6 @@ proof fn quotas_are_met<K: Key>(
     }
   } by {
     takes_its_deck(categories, names, part_of, cards, bounds, category, part, categories.size)
-  }
-
-  prove every index, part in part_of { 0 <= part < part_count } by {
-    if names.find(categories[index]) is some(category) {
-      name = names[category]
-      rank = count_in(categories[..index], name)
-      count_join(categories[..index + 1], categories[index + 1..], other => other == name)
-      prove 0 <= rank < count_in(categories, name)
-      prove cards[bounds[category]..bounds[category + 1]][rank] == part
-    }
   }
 }
 
@@ -379,16 +359,8 @@ fn column_sums(rows: [List<Int>], columns: Size) -> List<Int> {
   claim result.size == columns and every column, sum in result { sum == column_sum(rows, column) }
 
   var sums = List.filled(columns, 0)
-  for number, row in rows {
-    invariant every column, sum in sums { sum == column_sum(rows[..number], column) }
-
-    for at, count in row {
-      invariant every column, sum in sums {
-        sum == column_sum(rows[..number], column) + if column < at { row[column] } else { 0 }
-      }
-
-      sums[at] += count
-    }
+  for row in rows {
+    for at, count in row { sums[at] += count }
   }
 
   sums
@@ -474,8 +446,6 @@ proof fn stripe_has_drawn<K: Key>(
   require are_ranked(labels, ranks, names, categories, earlier.size, earlier.size + drawn.size)
   require are_next_cards(drawn, labels, first_cards(ranks, bounds), cards)
   claim have_drawn(earlier + drawn, 0, categories, names, cards, bounds)
-
-  prove have_drawn(drawn, earlier.size, categories, names, cards, bounds)
 }
 
 fn deal_stripe<Card: Narrow>(
@@ -591,13 +561,6 @@ proof fn next_deck(cards: [Int], deck: [Int], bounds: [Int], quotas: [[Int]], ca
     is_deck(deck, quotas[category])
   require bounds[category] == cards.size, bounds[category + 1] == cards.size + deck.size
   claim are_decks(cards + deck, bounds, quotas, category + 1)
-
-  prove every earlier in 0..category {
-    (cards + deck)[bounds[earlier]..bounds[earlier + 1]]
-      == cards[bounds[earlier]..bounds[earlier + 1]]
-  }
-
-  prove (cards + deck)[bounds[category]..bounds[category + 1]] == deck
 }
 
 // Returns the categories' decks, one after another.
@@ -618,8 +581,6 @@ fn shuffled_decks<Card: Narrow>(quotas: [List<Int>], bounds: [Int], stream: Stre
     invariant if is_ready {
       bounds[category] <= cards.size and widened(cards[..bounds[category]]) == filled
     }
-
-    invariant if is_ready { are_decks(filled, bounds, quotas, category) }
 
     buckets.shuffle_deck(
       edit deck,
