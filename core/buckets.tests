@@ -1,4 +1,5 @@
 import ../tests/statistics { is_even, numbers_below }
+import ./decks { shuffle_deck }
 
 type SmallBits = Int where 0 <= it <= 4
 type SmallWave = Int where 1 <= it <= 5

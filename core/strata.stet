@@ -3,10 +3,11 @@
 // takes the next card from its category's deck.
 
 import parallel
-import ./buckets { Layout, are_quotas, is_deck }
+import ./buckets { Layout }
 import ./census { Census, Labels, Rank, StripeSize, are_ranked, count_in }
 import ./counting { joined }
 import ./counting_sorts { by_keys, having }
+import ./decks { are_quotas, is_deck, shuffle_deck }
 import ./narrow { Narrow, widened }
 import ./partition { Rounds, partition }
 import ./quotas { Shares, allot, is_within_one }
@@ -582,12 +583,7 @@ fn shuffled_decks<Card: Narrow>(quotas: [List<Int>], bounds: [Int], stream: Stre
       bounds[category] <= cards.size and widened(cards[..bounds[category]]) == filled
     }
 
-    buckets.shuffle_deck(
-      edit deck,
-      quotas[category],
-      stream.child(category),
-      Layout.for_size(deck.size),
-    )
+    shuffle_deck(edit deck, quotas[category], stream.child(category), Layout.for_size(deck.size))
     proof if is_ready { next_deck(filled, widened(deck), bounds, quotas, category) }
     spec filled = filled + widened(deck)
   })
