@@ -18,6 +18,8 @@ import ./piles {
 import ./placeholders { placeholders }
 import ./streams { Stream, row_size }
 
+part proofs/buckets
+
 // The outcome depends on the number of buckets, but not on the size of a stripe or a wave.
 pub data Layout {
   bucket_bits: Int where 0 <= it <= 12,
@@ -76,20 +78,6 @@ pub fn shuffle<T: Copy + Owned>(edit records: [T], stream: Stream, layout: Layou
   collect_buckets(edit records, stripes, bounds, stream, layout)
 }
 
-// Whether each stripe's piles are whole, when the list holds these records.
-spec fn are_dealt<T: Owned>(stripes: [Piles<T>], records: [T], layout: Layout) -> Bool {
-  every number, stripe in stripes {
-    start = number * layout.stripe_size
-    0 <= start <= records.size
-      and stripe.ledger.piles.size == layout.bucket_count()
-      and stripe.is_whole()
-      and identical(
-        stripe.ledger.home,
-        records[start..min(start + layout.stripe_size, records.size)],
-      )
-  }
-}
-
 fn deal_stripes<T: Copy + Owned>(
   edit records: [T],
   stream: Stream,
@@ -139,21 +127,6 @@ fn collect_buckets<T: Copy + Owned>(
       prove if is_ready { are_at_home(stripes, back, back_start, layout) }
       collect_wave(edit front, back, stripes, first, wave, stream, layout)
     })
-  }
-}
-
-// Whether each stripe that starts in `back` finds its home there.
-spec fn are_at_home<T: Owned>(
-  stripes: [Piles<T>],
-  back: [T],
-  back_start: Int,
-  layout: Layout,
-) -> Bool {
-  every number, stripe in stripes {
-    at = number * layout.stripe_size - back_start
-    stripe.is_whole()
-      and stripe.ledger.piles.size == layout.bucket_count()
-      and if 0 <= at <= back.size { begins(back[at..], stripe.ledger.home) }
   }
 }
 
@@ -219,15 +192,6 @@ fn bucket_runs<T: Owned>(
   }
 
   runs
-}
-
-// Whether the list starts with this many buckets, and is as it was after them.
-spec fn is_collected<T: Owned>(records: [T], was: [T], stripes: [Piles<T>], buckets: Int) -> Bool {
-  end = gathered_below(stripes, buckets).size
-  end <= records.size
-    and records.size == was.size
-    and is_permutation(records[..end], gathered_below(stripes, buckets))
-    and identical(records[end..], was[end..])
 }
 
 // Guesses how many buckets will end before this position, in whole waves, with a bucket to spare.
@@ -417,15 +381,6 @@ fn collect_kept<T: Copy + Owned>(
 
     spec filled = filled + records
   })
-}
-
-spec fn are_marked_below(marks: [u64], buckets: [u16], limit: u16, end: Int) -> Bool {
-  end <= buckets.size and every number, word in marks {
-    every bit in 0..64 {
-      at = 64 * number + bit
-      has_bit(word, bit) == (at < end and buckets[at] < limit)
-    }
-  }
 }
 
 simd fn mark_below(buckets: [u16], limit: u16, edit marks: [u64]) {

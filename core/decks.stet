@@ -6,6 +6,8 @@ import ./fisher_yates
 import ./narrow { Narrow, widened }
 import ./streams { Stream }
 
+part proofs/decks
+
 // Fills the deck with `quotas[0]` zeros, `quotas[1]` ones and so on, in the order that `shuffle`
 // would give. Equal cards needn't be dealt, so it only counts how many go to each bucket.
 pub fn shuffle_deck<Card: Narrow>(
@@ -75,11 +77,6 @@ pub spec fn is_deck(cards: [Int], quotas: [Int]) -> Bool {
     and every kind, quota in quotas { cards.count_of(kind) == quota }
 }
 
-proof fn reordered_deck<Card: Narrow>(cards: [Card], earlier: [Card], quotas: [Int]) {
-  require is_permutation(cards, earlier), is_deck(widened(earlier), quotas)
-  claim is_deck(widened(cards), quotas)
-}
-
 // Lays out each kind's cards in turn.
 fn fill_deck<Card: Narrow>(edit deck: [Card], quotas: [Int]) {
   claim if quotas.sum() == deck.size { is_deck(widened(deck), quotas) }
@@ -98,10 +95,6 @@ fn fill_deck<Card: Narrow>(edit deck: [Card], quotas: [Int]) {
 
 // Some equal cards that are next to each other in an unshuffled deck.
 data Stretch { kind: Int, start: Size, size: Size }
-
-spec fn size_of_kind(stretches: [Stretch], kind: Int) -> Int {
-  stretches.sum(stretch => if stretch.kind == kind { stretch.size } else { 0 })
-}
 
 fn stretches_of(quotas: [Int], longest: Size) -> List<Stretch> {
   require longest > 0
@@ -193,46 +186,4 @@ fn fill_bucket<Card: Narrow>(
   spec unshuffled = cards
   fisher_yates.shuffle(edit cards, choices)
   proof if cards.size == quotas.sum() { reordered_deck(cards, unshuffled, quotas) }
-}
-
-// The number of cards, or of one kind of card, in a bucket or in all that are below it.
-spec fn cards_in(tallies: [Tally], bucket: Int) -> Int {
-  tallies.sum(tally => tally.counts.get(bucket) else 0)
-}
-
-spec fn cards_below(tallies: [Tally], bucket: Int) -> Int {
-  tallies.sum(tally => tally.counts.first_items(max(bucket, 0)).sum())
-}
-
-spec fn kind_in(tallies: [Tally], bucket: Int, kind: Int) -> Int {
-  cards_in(tallies.filter(tally => tally.kind == kind), bucket)
-}
-
-spec fn kind_below(tallies: [Tally], bucket: Int, kind: Int) -> Int {
-  cards_below(tallies.filter(tally => tally.kind == kind), bucket)
-}
-
-proof fn next_bucket(tallies: [Tally], bucket: Int, kind: Int) {
-  require bucket >= 0
-  claim cards_below(tallies, bucket + 1) == cards_below(tallies, bucket) + cards_in(tallies, bucket)
-  claim kind_below(tallies, bucket + 1, kind)
-    == kind_below(tallies, bucket, kind) + kind_in(tallies, bucket, kind)
-
-  if tallies.size > 0 { next_bucket(tallies[..tallies.size - 1], bucket, kind) }
-}
-
-proof fn all_buckets(tallies: [Tally], stretches: [Stretch], count: Int, kind: Int) {
-  require tallies.size == stretches.size,
-    every at, tally in tallies {
-      tally.kind == stretches[at].kind
-        and tally.counts.size == count
-        and tally.counts.sum() == stretches[at].size
-    }
-
-  claim cards_below(tallies, count) == stretches.sum(stretch => stretch.size)
-  claim kind_below(tallies, count, kind) == size_of_kind(stretches, kind)
-  claim cards_below(tallies, 0) == 0 and kind_below(tallies, 0, kind) == 0
-
-  last = tallies.size - 1
-  if last >= 0 { all_buckets(tallies[..last], stretches[..last], count, kind) }
 }
