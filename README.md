@@ -33,7 +33,7 @@ demo/main.stet prepares a small experiment. Build and run it with `stet build de
 
 - An outcome doesn't depend on the records' type, so columns that are given the same seed stay aligned. Use the indexes for records that are on disk, that borrow, or that are costly to copy.
 - Shares are whole numbers, such as `[80, 10, 10]`. If they add up to the number of records, they're the parts' exact sizes. A category is anything that can be a Map's key.
-- In a split, each record's chance of going to a part is that part's share, and splits that have the same counts are equally likely. But not every split can happen, since categories whose exact shares aren't whole are rounded together, in the order that they first appear. Ten one-record categories split by `[1, 1]` give only 32 of the 252 possible splits, and the first and last are never in the same part. If you have many tiny categories, and it matters which records end up together, shuffle the records and their categories first.
+- In a split, each record's chance of going to a part is that part's share, and splits that have the same counts are equally likely. But not every split can happen, since categories whose exact shares aren't whole are rounded together, in the order that they first appear. Ten one-record categories split by `[1, 1]` give only 32 of the 252 possible splits, and the first and last are never in the same part. If you have many tiny categories, and it matters which records end up together, shuffle the records and their categories first, both by one seed.
 - A sample fails if it asks for more records than can be drawn, or if a weight is negative, infinite or not a number. A split fails if a share is negative, or their total is zero or overflows. Both fail if their lists differ in size.
 - The random numbers aren't fit for secrets, and 2^64 seeds can't reach every order of more than 20 records.
 
@@ -64,16 +64,29 @@ To get your own times, run `stet build bench/experiment.stet -o tmp/bench && tmp
 Samples and splits copy each record that they return several times. If records own memory, as a Text does, or are 64 bytes or more, it can be two or three times as fast to get the indexes and copy each record once.
 
 ## What's proved
-These hold for every call that returns. The generic calls are proved for the record types that this project gives them.
-- A sample has exactly as many records as were asked for. An unweighted one is refused just when there are too few.
-- The number of records that a split allots to each part from each category is less than one from the exact share. Counting the categories, and giving each part the records that it was allotted, are only tested.
-- The routine that shuffles a list of fewer than 65,536 records loses and repeats nothing. Dealing a longer list into buckets, and shuffling those, are only tested.
+These are claims on the calls in shuffle.stet, and hold at any size, for every call that returns.
+- **A shuffle** loses and repeats nothing.
+- **A sample** has exactly as many records as were asked for, all from the list, and none more often than the list has it. So no index is drawn twice. It's refused just when there are too few records.
+- **A weighted sample** has the same guarantees for the records that it returns, and draws only those with a positive weight. It's never drawn if any weight is negative, infinite or not a number, and a weight that it calls bad is one of those. That it accepts every request that it can meet is only tested.
+- **A split** has each record in exactly one part, in the input's order. Each category's count in each part is less than one from its exact share. It's refused just when the shares are bad or the lists differ in size.
+
+Where the proofs stop:
+- They don't say which order, sample or split comes out. A shuffle that moved nothing would meet them.
+- They don't say that a call returns, or doesn't panic.
+- The generic calls are proved for the types that this project gives them, which include integers, Text (in proved.stet) and a few records. To have one proved for your own type, put a claim on your function that calls it.
+- They assume the claims of Stet's standard library, that a parallel loop gives a plain loop's result, and that vector instructions do what their source says. The scripts below test the last two.
 
 ## What's checked at run time
-On every split, each category's allotted counts are checked to add up to its size. Indexes and sums that aren't proved are checked too, and would panic rather than give a wrong answer.
+On every split, each category's allotted counts are checked to add up to its size, and the proof of a split relies on that. So are the bounds that share a list among threads, and that a large shuffle doesn't read a pile from a stretch that it has already refilled. Indexes and sums that aren't proved are checked too. Any of these would panic rather than give a wrong answer.
 
 ## What's only tested
-- A weighted sample never has a record with zero weight, and is never drawn from weights that are negative, infinite or not a number. Those are `tested` claims in shuffle.stet, which were proved before the race was tuned. It also accepts all other requests that it can meet.
-- A whole shuffle loses and repeats nothing, a sample has no record twice, and a split has each record once, with each part's size less than one from its share. The tests compare each job with a plain version, and test/full_size.stet checks the rules on 200 million records.
-- One seed gives one outcome. test/thread_counts.stet compares thread counts, and tests/pinned.tests and test/full_size.stet record outcomes that later versions have to keep. The compiler also checks that no call uses the clock, outside randomness or any other port.
-- By chi-squared tests, every order is equally likely, weighted draws follow the weights, each record's chance of a part is that part's share, and splits that have the same counts are equally likely.
+- **One seed gives one outcome.**
+  - test/thread_counts.stet runs every call on each number of real threads, up to eight or the machine's cores. It uses records and categories that own memory too, and checks that each call gives the records at its indexes.
+  - test/machines.sh compares builds with AVX-512, without it, with no vectors and as WebAssembly. The first needs a processor that has it, and the last needs node. No test runs on Arm.
+  - That script, tests/pinned.tests and test/full_size.stet record outcomes that later versions have to keep.
+  - The compiler also checks that no call uses the clock, outside randomness or any other port.
+- **Chance is fair,** by chi-squared tests. Every order is equally likely, weighted draws follow the weights, each record's chance of a part is that part's share, and splits that have the same counts are equally likely.
+- Each part's size is less than one from its exact share.
+- A sample is the start of the shuffle, and a larger weighted sample begins with the smaller one.
+- A weighted sample is only refused for the reasons above, names the first bad weight, and says rightly how many records can be drawn.
+- Calls return without panicking. The tests compare each job with a plain version, and test/full_size.stet checks the rules on 200 million records.
