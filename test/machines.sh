@@ -12,7 +12,7 @@ build() { stet build tests/outcomes.stet "$@" >"$work/log" 2>&1 || { cat "$work/
 compare() {
   machine=$1
   shift
-  "$@" >"$work/printed"
+  "$@" >"$work/printed" || { echo "the program exited with $? $machine"; exit 1; }
   diff tests/outcomes.txt "$work/printed" || { echo "the outcomes changed $machine"; exit 1; }
 }
 
@@ -30,7 +30,10 @@ compare "without vectors" "$work/plain"
 
 if command -v node >/dev/null; then
   build --target wasm32-wasip1 -o "$work/outcomes.wasm"
-  compare "as WebAssembly" node --no-warnings -e '
+
+  # Without the second flag, node 22 often segfaults when a module grows its memory and then prints.
+  # Its fd_write starts a garbage collection inside a fast API call, where V8 can't walk the stack.
+  compare "as WebAssembly" node --no-warnings --no-turbo-fast-api-calls -e '
     const wasi = new (require("wasi").WASI)({ version: "preview1", returnOnExit: false })
     const code = new WebAssembly.Module(require("fs").readFileSync(process.argv[1]))
     wasi.start(new WebAssembly.Instance(code, wasi.getImportObject()))' "$work/outcomes.wasm"
