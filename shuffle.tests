@@ -212,3 +212,25 @@ test "one large record isn't copied once for each of the others" {
 
   expect bytes < 100_000_000
 }
+
+test "a weighted sample of one document doesn't copy the others" {
+  (documents, weights) = (List.filled(200, "x".repeat(100_000)), List.filled(200, 1.0))
+  expect sim.bytes_allocated(() => { _ = weighted_sample(documents, weights, 1, 1) }) < 1_000_000
+}
+
+// They have 20 MB of text in all, and the first 200 have it all.
+fn longest_first() -> List<Text> {
+  List.filled_by(70_000, index => "x".repeat(if index < 200 { 100_000 } else { 0 }))
+}
+
+test "a sample of a twentieth of the documents takes less memory than all of them" {
+  (documents, weights) = (longest_first(), List.filled(70_000, 1.0))
+  expect sim.bytes_allocated(() => { _ = sample(documents, 3500, 1) }) < 20_000_000
+  expect sim.bytes_allocated(() => { _ = weighted_sample(documents, weights, 3500, 1) })
+    < 20_000_000
+}
+
+test "a split of documents that come longest first doesn't take many times their memory" {
+  (documents, categories) = (longest_first(), List.filled(70_000, 0))
+  expect sim.bytes_allocated(() => { _ = split(documents, categories, [1, 1], 1) }) < 100_000_000
+}
