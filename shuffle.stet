@@ -74,18 +74,7 @@ pub fn sample<T: Copy + Owned>(records: [T], count: Size, seed: u64) -> List<T> 
   claim fails == (count > records.size)
   claim if succeeds { result.size == count and is_drawn_from(result, records) }
 
-  // Whole buckets are dealt, so for less than one, dealing indexes saves copying the rest.
-  layout = Layout.for_size(records.size)
-  if count < layout.bucket_size(records.size) {
-    indexes = sample_indexes(records.size, count, seed)
-    picked = parallel.map(indexes, index => records[index])
-    proof counting.drawn_by_index(indexes, records, picked)
-    return picked
-  }
-
-  if count > records.size { fail :too_few_records(records.size) }
-  stream = Stream.new(seed, :shuffling)
-  buckets.first_shuffled(records.size, count, stream, layout, index => records[index])
+  records_at(sample_indexes(records.size, count, seed), records)
 }
 
 // Returns the indexes of the records that `sample` would draw from a list of this size.
@@ -133,11 +122,7 @@ pub fn weighted_sample<T: Copy + Owned>(
   claim if fails :bad_weight(index) { is_bad(weights, index) }
 
   if weights.size != records.size { fail :sizes_differ }
-  sampled =
-    draw_weighted(weights, count, seed, index => records.prefetch(index), index => records[index])
-  prove identical(range_list(0, records.size).map(index => records[index]), records)
-  proof heats.drawn_with_weight(sampled, records, weights)
-  sampled
+  records_at(weighted_indexes(weights, count, seed), records)
 }
 
 // Returns the indexes of the records that `weighted_sample` would draw.
@@ -180,6 +165,12 @@ fn draw_weighted<T: Copy + Owned>(
       :bad_weight(index) => fail :bad_weight(index)
     }
   }
+}
+
+// Samples draw indexes, and only then copy records. Drawing handles more than it returns, and one
+// of those others could own any amount of memory.
+fn records_at<T: Copy + Owned>(indexes: [Int], records: [T]) -> List<T> {
+  parallel.map(indexes, index => records[index])
 }
 
 // Splits the records at random into one part for each share, such as [80, 10, 10]. Each category's

@@ -285,5 +285,5 @@ test "a shuffle or a split copies no record more than a few times, wherever it i
 
   (categories, shares) = (List.filled(size, 0), [Int(first_share), 128])
   by_split = copies_of(index, size, texts => { _ = split(texts, categories, shares, seed) })
-  expect 1 <= by_split <= 4
+  expect 1 <= by_split <= 5
 }

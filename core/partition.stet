@@ -8,7 +8,6 @@ import masks
 import parallel
 import ./counting_sorts { are_placed, having, start_of }
 import ./narrow { Narrow, widened }
-import ./placeholders { placeholders }
 
 part proofs/partition
 
@@ -44,9 +43,13 @@ pub fn partition<T: Copy + Owned, Part: Narrow>(
   var lists = List.filled_by(sizes.size, _ => Growing { records: List<T>(), filled: 0 })
   if parts.is_empty() { return lists.map(_ => List<T>()) }
 
+  // A list has to hold something before threads can overwrite it, and records are all that's at
+  // hand. None is used twice, since it could own any amount of memory.
+  var used = 0
   for part, edit list in lists {
     if sizes[part] > parts.size / 8 and sizes[part] > rounds.block_size {
-      list.records = placeholders(sizes[part], record_at)
+      list.records = parallel.filled_by(sizes[part], at => record_at(used + at))
+      used += sizes[part]
     } else {
       list.records.reserve_exact(sizes[part])
     }
