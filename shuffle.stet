@@ -8,7 +8,7 @@ pub module
 import parallel
 import ./core/buckets { Layout }
 import ./core/census { stripe_size_for }
-import ./core/counting { is_drawn_from, joined }
+import ./core/counting { are_at, is_drawn_from, joined }
 import ./core/heats { is_bad, with_weight }
 import ./core/quotas { Shares }
 import ./core/race
@@ -74,7 +74,10 @@ pub fn sample<T: Copy + Owned>(records: [T], count: Size, seed: u64) -> List<T> 
   claim fails == (count > records.size)
   claim if succeeds { result.size == count and is_drawn_from(result, records) }
 
-  records_at(sample_indexes(records.size, count, seed), records)
+  indexes = sample_indexes(records.size, count, seed)
+  picked = records_at(indexes, records)
+  proof counting.drawn_by_index(indexes, records, picked)
+  picked
 }
 
 // Returns the indexes of the records that `sample` would draw from a list of this size.
@@ -91,7 +94,7 @@ pub fn sample_indexes(size: Size, count: Size, seed: u64) -> List<Int> fails Sam
 
   if count > size { fail :too_few_records(size) }
   stream = Stream.new(seed, :shuffling)
-  indexes = buckets.first_shuffled(size, count, stream, Layout.for_size(size), index => index)
+  indexes = buckets.first_shuffled(size, count, stream, Layout.for_size(size))
   proof counting.drawn_indexes_differ(indexes, size)
   indexes
 }
@@ -170,6 +173,8 @@ fn draw_weighted<T: Copy + Owned>(
 // Samples draw indexes, and only then copy records. Drawing handles more than it returns, and one
 // of those others could own any amount of memory.
 fn records_at<T: Copy + Owned>(indexes: [Int], records: [T]) -> List<T> {
+  claim are_at(result, indexes, records)
+
   parallel.map(indexes, index => records[index])
 }
 

@@ -15,7 +15,6 @@ import ./marks { each_mark, is_marked }
 import ./piles {
   Dealer, PileCount, Piles, all_dealt, gathered, gathered_below, max_dealt, tray_size,
 }
-import ./placeholders { placeholders }
 import ./streams { Stream, row_size }
 
 part proofs/buckets
@@ -260,28 +259,20 @@ simd fn fill_buckets(stream: Stream, mask: u16, edit buckets: [u16]) {
   }
 }
 
-// Returns the first `count` of `size` records, as `shuffle` would order them. It deals only the
-// records in the buckets that it needs, and passes over the others.
-pub fn first_shuffled<T: Copy + Owned>(
-  size: Size,
-  count: Size,
-  stream: Stream,
-  layout: Layout,
-  record_at: pure fn(Int) -> T,
-) -> List<T> {
+// Returns the first `count` of `size` positions, as `shuffle` would order them. It deals only the
+// positions in the buckets that it needs, and passes over the others.
+pub fn first_shuffled(size: Size, count: Size, stream: Stream, layout: Layout) -> List<Int> {
   require count <= size
 
-  spec records = range_list(0, size).map(position => record_at(position))
-  claim result.size == count and is_drawn_from(result, records)
+  spec all = range_list(0, size)
+  claim result.size == count and is_drawn_from(result, all)
 
   if count == 0 { return [] }
   if layout.bucket_bits == 0 {
     var positions = List.filled_by(size, position => position)
     fisher_yates.shuffle(edit positions, bucket_stream(stream, 0))
-    first = positions[..count].map(position => record_at(position))
-    proof counting.drawn_start(positions, range_list(0, size), count)
-    proof counting.drawn_indexes_differ(positions[..count], size)
-    return first
+    proof counting.drawn_start(positions, all, count)
+    return positions[..count].list()
   }
 
   // With a spare bucket, the first try nearly always has enough. All the buckets always do.
@@ -289,25 +280,25 @@ pub fn first_shuffled<T: Copy + Owned>(
   for kept in min(fewest + 1, layout.bucket_count())..=layout.bucket_count() {
     stripes = parallel.filled_by(size.ceil_div(layout.stripe_size), number => {
       start = number * layout.stripe_size
-      deal_kept(start, min(start + layout.stripe_size, size), kept, stream, layout, record_at)
+      deal_kept(start, min(start + layout.stripe_size, size), kept, stream, layout)
     })
 
     prove every number, stripe in stripes {
       start = number * layout.stripe_size
-      is_drawn_from(stripe.ledger.dealt, records[start..min(start + layout.stripe_size, size)])
+      is_drawn_from(stripe.ledger.dealt, all[start..min(start + layout.stripe_size, size)])
     }
 
-    proof piles.drawn_by_stripes(stripes, records, layout.stripe_size)
+    proof piles.drawn_by_stripes(stripes, all, layout.stripe_size)
     proof piles.gathers_all(stripes, kept)
     bounds = piles.bounds(stripes, kept)
     needed = bounds.find_where(bound => bound >= count) else continue
-    var first = placeholders(bounds[needed], record_at)
+    var first = parallel.filled_by(bounds[needed], _ => 0)
     collect_kept(edit first, stripes, bounds[..=needed], stream)
     proof {
       piles.gathers_more(stripes, needed, kept)
       counting.drawn_start(first, gathered_below(stripes, needed), count)
       counting.drawn_in_turn(first[..count], gathered_below(stripes, needed), all_dealt(stripes))
-      counting.drawn_in_turn(first[..count], all_dealt(stripes), records)
+      counting.drawn_in_turn(first[..count], all_dealt(stripes), all)
     }
 
     first.truncate(count)
@@ -317,23 +308,21 @@ pub fn first_shuffled<T: Copy + Owned>(
   panic("every record is in some bucket")
 }
 
-// Deals the records from `start` to `end` whose buckets are below `kept`.
-fn deal_kept<T: Copy + Owned>(
+// Deals the positions from `start` to `end` whose buckets are below `kept`.
+fn deal_kept(
   start: Size,
   end: Size,
   kept: PileCount,
   stream: Stream,
   layout: Layout,
-  record_at: pure fn(Int) -> T,
-) -> Piles<T> {
+) -> Piles<Int> {
   require start < end
 
-  spec records = range_list(start, end).map(position => record_at(position))
-  claim result.is_spilled(kept) and is_drawn_from(result.ledger.dealt, records)
+  spec positions = range_list(start, end)
+  claim result.is_spilled(kept) and is_drawn_from(result.ledger.dealt, positions)
 
   size = end - start
-  var dealer =
-    Dealer<T>.new(kept, 0, layout.bucket_size(size) * kept, at => record_at(start + at % size))
+  var dealer = Dealer<Int>.new(kept, 0, layout.bucket_size(size) * kept, _ => 0)
   spec var passed = 0
   each_piece(stream, layout, start, size, (offset, buckets) => {
     invariant 0 <= passed <= min(offset, size) and dealer.spills(kept)
@@ -343,23 +332,18 @@ fn deal_kept<T: Copy + Owned>(
     each_mark(found, at => {
       invariant 0 <= passed <= offset + min(at, buckets.size) and dealer.spills(kept)
 
-      proof counting.draw_next(dealer.ledger.dealt, records, passed, offset + at)
-      dealer.deal(buckets[at], record_at(start + offset + at))
+      proof counting.draw_next(dealer.ledger.dealt, positions, passed, offset + at)
+      dealer.deal(buckets[at], start + offset + at)
       spec passed = offset + at + 1
     })
   })
 
-  proof counting.drawn_in_turn(dealer.ledger.dealt, records[..passed], records)
+  proof counting.drawn_in_turn(dealer.ledger.dealt, positions[..passed], positions)
   dealer.finish()
 }
 
 // Fills `out` with the first buckets, between these bounds.
-fn collect_kept<T: Copy + Owned>(
-  edit out: [T],
-  stripes: [Piles<T>],
-  bounds: [Int],
-  stream: Stream,
-) {
+fn collect_kept(edit out: [Int], stripes: [Piles<Int>], bounds: [Int], stream: Stream) {
   spec count = bounds.size - 1
   spec is_ready = count >= 0
     and (every stripe in stripes {
@@ -372,14 +356,14 @@ fn collect_kept<T: Copy + Owned>(
   spec var filled = out[..0]
 
   // allow(slow-guard): it checks the bounds once, and there is only one for each bucket.
-  parallel.parts(edit out, bounds, (bucket, edit records) => {
+  parallel.parts(edit out, bounds, (bucket, edit positions) => {
     invariant if is_ready { identical(out[..bounds[bucket]], filled) }
     invariant if is_ready { is_permutation(filled, gathered_below(stripes, bucket)) }
 
     runs = piles.spilled_runs(stripes, bucket)
-    fisher_yates.shuffle_runs(runs, bucket_stream(stream, bucket), edit records)
+    fisher_yates.shuffle_runs(runs, bucket_stream(stream, bucket), edit positions)
 
-    spec filled = filled + records
+    spec filled = filled + positions
   })
 }
 

@@ -86,7 +86,7 @@ test "the first positions are those of a whole shuffle" (
   stream = Stream.new(seed, :shuffling)
   layout = Layout { bucket_bits, stripe_size, wave_size: 1 }
   for count in [0, min(1, whole.size), whole.size / 3, max(0, whole.size - 1), whole.size] {
-    expect first_shuffled(size, count, stream, layout, at => at) == whole[..count]
+    expect first_shuffled(size, count, stream, layout) == whole[..count]
   }
 }
 
@@ -95,7 +95,7 @@ test "the first positions are found when the first try falls short" {
   seed = u64(each(0..20))
   layout = Layout { bucket_bits: 6, stripe_size: 2, wave_size: 1 }
   whole = plain_shuffled([0, 1, 2], seed, 64)
-  expect first_shuffled(3, 2, Stream.new(seed, :shuffling), layout, at => at) == whole[..2]
+  expect first_shuffled(3, 2, Stream.new(seed, :shuffling), layout) == whole[..2]
 }
 
 test "the real layout gives the plain version's order, around the end of a stripe" {

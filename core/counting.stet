@@ -85,13 +85,16 @@ pub proof fn count_in_range(size: Int, index: Int) {
   claim range_list(0, size).count_of(index) == Int(0 <= index < size)
 }
 
-// The records at different indexes are different records, even if they're equal.
-pub proof fn drawn_by_index<T: Exact>(indexes: [Int], records: [T], picked: [T]) {
-  require is_drawn_from(indexes, range_list(0, records.size)), picked.size == indexes.size
-  require every at, index in indexes {
+// Whether `picked` has just the records at these indexes, in their order.
+pub spec fn are_at<T: Exact>(picked: [T], indexes: [Int], records: [T]) -> Bool {
+  picked.size == indexes.size and every at, index in indexes {
     0 <= index < records.size and identical(picked[at], records[index])
   }
+}
 
+// The records at different indexes are different records, even if they're equal.
+pub proof fn drawn_by_index<T: Exact>(indexes: [Int], records: [T], picked: [T]) {
+  require is_drawn_from(indexes, range_list(0, records.size)), are_at(picked, indexes, records)
   claim is_drawn_from(picked, records)
 
   prove every record in picked { picked.count_of(record) <= records.count_of(record) } by {
