@@ -9,7 +9,7 @@ import parallel
 import ./core/buckets { Layout }
 import ./core/census { stripe_size_for }
 import ./core/counting { are_at, is_drawn_from, joined }
-import ./core/heats { is_bad, with_weight }
+import ./core/heats { drawable, is_bad, with_weight }
 import ./core/quotas { Shares }
 import ./core/race
 import ./core/strata { Split, are_parts, is_stratified, keep_proportions }
@@ -125,13 +125,17 @@ pub fn weighted_sample<T: Copy + Owned>(
   claim if fails :bad_weight(index) { is_bad(weights, index) }
 
   if weights.size != records.size { fail :sizes_differ }
-  records_at(weighted_indexes(weights, count, seed), records)
+  indexes = weighted_indexes(weights, count, seed)
+  picked = records_at(indexes, records)
+  proof heats.picked_with_weight(indexes, records, weights, picked)
+  picked
 }
 
 // Returns the indexes of the records that `weighted_sample` would draw.
 pub fn weighted_indexes(weights: [F64], count: Size, seed: u64) -> List<Int> fails SampleError
     uses nothing {
   claim if succeeds { result.size == count }
+  claim if succeeds { is_drawn_from(result, drawable(weights, 0, weights.size)) }
   claim if succeeds { result.all_distinct(index => index) }
   claim if succeeds {
     every index in result { 0 <= index < weights.size and weights[index] > 0.0 }
@@ -143,31 +147,17 @@ pub fn weighted_indexes(weights: [F64], count: Size, seed: u64) -> List<Int> fai
 
   claim if fails :bad_weight(index) { is_bad(weights, index) }
 
-  indexes = draw_weighted(weights, count, seed, _ => {}, index => index)
-  proof {
-    all = range_list(0, weights.size)
-    heats.drawn_with_weight(indexes, all, weights)
-    counting.drawn_indexes_differ(indexes, weights.size)
-  }
-
-  indexes
-}
-
-fn draw_weighted<T: Copy + Owned>(
-  weights: [F64],
-  count: Size,
-  seed: u64,
-  prefetch: pure fn(Int),
-  record_at: pure fn(Int) -> T,
-) -> List<T> fails SampleError {
   stream = Stream.new(seed, :weighing)
-  pieces = race.Pieces.for_size(weights.size)
-  race.winners(weights, count, stream, pieces, prefetch, record_at) catch refusal {
+  indexes = race.winners(weights, count, stream, race.Pieces.for_size(weights.size)) catch refusal {
     match refusal {
       :too_few_records(available) => fail :too_few_records(available)
       :bad_weight(index) => fail :bad_weight(index)
     }
   }
+
+  proof heats.drawn_with_weight(indexes, weights)
+  proof counting.drawn_indexes_differ(indexes, weights.size)
+  indexes
 }
 
 // Samples draw indexes, and only then copy records. Drawing handles more than it returns, and one

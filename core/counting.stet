@@ -103,13 +103,13 @@ pub proof fn drawn_by_index<T: Exact>(indexes: [Int], records: [T], picked: [T])
 }
 
 // How many of the indexes are below `end`, and lead to this record.
-spec fn leading_to<T: Exact>(indexes: [Int], records: [T], record: T, end: Int) -> Int {
+pub spec fn leading_to<T: Exact>(indexes: [Int], records: [T], record: T, end: Int) -> Int {
   require end <= records.size
 
   indexes.count(index => 0 <= index < end and identical(records[index], record))
 }
 
-proof fn one_more_index<T: Exact>(indexes: [Int], records: [T], record: T, end: Int) {
+pub proof fn one_more_index<T: Exact>(indexes: [Int], records: [T], record: T, end: Int) {
   require 0 <= end < records.size
   claim leading_to(indexes, records, record, end + 1)
     == leading_to(indexes, records, record, end)

@@ -1,11 +1,11 @@
 // Finds the records of one stripe that finish a weighted race by a cutoff. A cheap test rules out
 // most of the others, and the rest are packed into heats, whose times vectors work out together.
 
-import ./counting { is_drawn_from }
+import ./counting { are_at, is_drawn_from, leading_to }
 import ./finish_times { Deadline, chance_at, chance_of, exponential, time_key }
 import ./marks { each_mark, is_marked }
 import ./piles { Dealer }
-import ./ranking { Finisher, records_of }
+import ./ranking { Finisher, indexes_of }
 import ./streams { Stream, row_size }
 
 part proofs/heats
@@ -38,17 +38,15 @@ type Heat {
 }
 
 // Deals each record from `start` to `end` that finishes by the cutoff, in order, to the pile for
-// its time. Each of their indexes, and a few others, is first passed to `prefetch`.
-pub inline fn deal_finishers<T: Copy + Owned>(
-  edit dealer: Dealer<Finisher<T>>,
+// its time.
+pub inline fn deal_finishers(
+  edit dealer: Dealer<Finisher>,
   weights: [F64],
   start: Size,
   end: Size,
   chances: Stream,
   cutoff: Int,
   pile_of: pure fn(Int) -> u16,
-  prefetch: pure fn(Int),
-  record_at: pure fn(Int) -> T,
 ) fails BadWeight {
   require start <= end <= weights.size
 
@@ -56,12 +54,11 @@ pub inline fn deal_finishers<T: Copy + Owned>(
   spec is_ready = (old dealer).spills(piles)
     and old dealer.ledger.dealt.is_empty()
     and every time: Int { pile_of(time) < piles }
-  spec records = range_list(0, weights.size).map(index => record_at(index))
   claim if succeeds { are_valid(weights, start, end) }
   claim if fails BadWeight(bad) { is_bad(weights, bad.index) }
   claim if succeeds and is_ready {
     dealer.spills(piles)
-      and is_drawn_from(records_of(dealer.ledger.dealt), with_weight(records, weights, start, end))
+      and is_drawn_from(indexes_of(dealer.ledger.dealt), drawable(weights, start, end))
   }
 
   deadline = Deadline.new(cutoff)
@@ -72,10 +69,7 @@ pub inline fn deal_finishers<T: Copy + Owned>(
     invariant start <= passed and are_entered(heat.indexes, size, weights, passed, min(first, end))
     invariant if is_ready {
       dealer.spills(piles)
-        and is_drawn_from(
-          records_of(dealer.ledger.dealt),
-          with_weight(records, weights, start, passed),
-        )
+        and is_drawn_from(indexes_of(dealer.ledger.dealt), drawable(weights, start, passed))
     }
 
     var hopeful = [u64(0); piece_size / 64]
@@ -91,7 +85,6 @@ pub inline fn deal_finishers<T: Copy + Owned>(
       prove is_marked(hopeful, at)
       prove at < piece.size and piece[at] > 0.0
       (heat.indexes[size], heat.weights[size]) = (first + at, piece[at])
-      prefetch(first + at)
       size += 1
     })
 
@@ -103,20 +96,17 @@ pub inline fn deal_finishers<T: Copy + Owned>(
         invariant every later in at..size { passed <= heat.indexes[later] }
         invariant if is_ready {
           dealer.spills(piles)
-            and is_drawn_from(
-              records_of(dealer.ledger.dealt),
-              with_weight(records, weights, start, passed),
-            )
+            and is_drawn_from(indexes_of(dealer.ledger.dealt), drawable(weights, start, passed))
         }
 
         prove is_marked(in_time, at)
         prove at < size
         (time, index) = (heat.times[at], heat.indexes[at])
         proof if is_ready {
-          draw_next(records_of(dealer.ledger.dealt), records, weights, start, passed, index)
+          draw_next(indexes_of(dealer.ledger.dealt), weights, start, passed, index)
         }
 
-        dealer.deal(pile_of(time), Finisher { time, record: record_at(index) })
+        dealer.deal(pile_of(time), Finisher { time, index })
         spec passed = index + 1
       })
 
@@ -125,15 +115,22 @@ pub inline fn deal_finishers<T: Copy + Owned>(
   }
 
   proof if is_ready {
-    draw_later(records_of(dealer.ledger.dealt), records, weights, start, passed, end)
+    draw_later(indexes_of(dealer.ledger.dealt), weights, start, passed, end)
   }
 }
 
-// The records from `start` to `end` whose weights are positive.
+// The indexes from `start` to `end` whose weights are positive.
+pub spec fn drawable(weights: [F64], start: Int, end: Int) -> [Int] {
+  require 0 <= start <= end <= weights.size
+
+  range_list(start, end).filter(index => weights[index] > 0.0)
+}
+
+// The records at those indexes.
 pub spec fn with_weight<T: Exact>(records: [T], weights: [F64], start: Int, end: Int) -> [T] {
   require 0 <= start <= end <= weights.size, records.size == weights.size
 
-  range_list(start, end).filter(index => weights[index] > 0.0).map(index => records[index])
+  drawable(weights, start, end).map(index => records[index])
 }
 
 // Marks the records that may meet the deadline, and returns whether all of the weights are valid.

@@ -8,12 +8,11 @@
 import parallel
 import ./counting { is_drawn_from }
 import ./finish_times { chance_at, exponential, time_key }
-import ./heats { are_valid, deal_finishers, is_bad, is_valid, with_weight }
+import ./heats { are_valid, deal_finishers, drawable, is_bad, is_valid }
 import ./piles {
   Dealer, PileCount, Piles, all_dealt, gathered, gathered_below, max_dealt, max_piles,
 }
-import ./placeholders { placeholders }
-import ./ranking { Cells, Finisher, records_of }
+import ./ranking { Cells, Finisher, indexes_of }
 import ./streams { Stream }
 
 part proofs/race
@@ -36,29 +35,13 @@ pub fn Pieces.for_size(size: Size) -> Pieces {
 
 pub type Refusal = too_few_records(available: Size) | bad_weight(index: Size)
 
-// Returns the first `count` records to finish, in order. A tie goes to the lower index. Records
-// travel with their times, since fetching them at random afterward is slower than sorting them.
-pub fn winners<T: Copy + Owned>(
-  weights: [F64],
-  count: Size,
-  stream: Stream,
-  pieces: Pieces,
-  prefetch: pure fn(Int),
-  record_at: pure fn(Int) -> T,
-) -> List<T> fails Refusal {
+// Returns the first `count` indexes to finish, in order. A tie goes to the lower index.
+pub fn winners(weights: [F64], count: Size, stream: Stream, pieces: Pieces) -> List<Int>
+    fails Refusal {
   claim if succeeds { are_valid(weights, 0, weights.size) }
   claim if fails :bad_weight(index) { is_bad(weights, index) }
   claim if succeeds {
-    result.size == count
-      and is_drawn_from(
-        result,
-        with_weight(
-          range_list(0, weights.size).map(index => record_at(index)),
-          weights,
-          0,
-          weights.size,
-        ),
-      )
+    result.size == count and is_drawn_from(result, drawable(weights, 0, weights.size))
   }
 
   // A plan that lets too few finish only costs time.
@@ -66,20 +49,15 @@ pub fn winners<T: Copy + Owned>(
   var rank = safe_rank(count, weights.size)
   loop {
     plan = Plan.new(probes, rank, weights.size, pieces)
-    stripes = finish_by(weights, stream, plan, pieces, prefetch, record_at)
+    stripes = finish_by(weights, stream, plan, pieces)
     bounds = piles.bounds(stripes, plan.pile_count)
     finished = bounds[plan.pile_count]
     if finished >= count {
-      first = first_ranked(stripes, bounds, plan, count, record_at)
+      first = first_ranked(stripes, bounds, plan, count)
       proof counting.drawn_in_turn(
         first,
-        records_of(all_dealt(stripes)),
-        with_weight(
-          range_list(0, weights.size).map(index => record_at(index)),
-          weights,
-          0,
-          weights.size,
-        ),
+        indexes_of(all_dealt(stripes)),
+        drawable(weights, 0, weights.size),
       )
       return first
     }
@@ -162,21 +140,11 @@ fn Plan.range_of(self, pile: Int) -> (Int, Int) {
 }
 
 // Deals the records that finish by the plan's cutoff.
-fn finish_by<T: Copy + Owned>(
-  weights: [F64],
-  stream: Stream,
-  plan: Plan,
-  pieces: Pieces,
-  prefetch: pure fn(Int),
-  record_at: pure fn(Int) -> T,
-) -> List<Piles<Finisher<T>>> fails Refusal {
-  spec records = range_list(0, weights.size).map(index => record_at(index))
+fn finish_by(weights: [F64], stream: Stream, plan: Plan, pieces: Pieces) -> List<Piles<Finisher>>
+    fails Refusal {
   claim if succeeds {
     (every stripe in result { stripe.is_spilled(plan.pile_count) })
-      and is_drawn_from(
-        records_of(all_dealt(result)),
-        with_weight(records, weights, 0, weights.size),
-      )
+      and is_drawn_from(indexes_of(all_dealt(result)), drawable(weights, 0, weights.size))
   }
 
   claim if succeeds { are_valid(weights, 0, weights.size) }
@@ -186,49 +154,35 @@ fn finish_by<T: Copy + Owned>(
   stripes = parallel.filled_by(stripe_count, number => {
     start = number * pieces.stripe_size
     end = min(start + pieces.stripe_size, weights.size)
-    finish_stripe(
-      weights,
-      start,
-      end,
-      stream,
-      plan,
-      plan.expected / stripe_count,
-      prefetch,
-      record_at,
-    )
+    finish_stripe(weights, start, end, stream, plan, plan.expected / stripe_count)
   })
 
   proof valid_by_stripes(weights, stripe_count, pieces.stripe_size)
 
-  proof drawn_by_stripes(stripes, records, weights, pieces.stripe_size)
+  proof drawn_by_stripes(stripes, weights, pieces.stripe_size)
   stripes
 }
 
-fn finish_stripe<T: Copy + Owned>(
+fn finish_stripe(
   weights: [F64],
   start: Size,
   end: Size,
   stream: Stream,
   plan: Plan,
   expected: Size,
-  prefetch: pure fn(Int),
-  record_at: pure fn(Int) -> T,
-) -> Piles<Finisher<T>> fails Refusal {
+) -> Piles<Finisher> fails Refusal {
   require start <= end <= weights.size
 
-  spec records = range_list(0, weights.size).map(index => record_at(index))
   claim if succeeds {
     result.is_spilled(plan.pile_count)
-      and is_drawn_from(records_of(result.ledger.dealt), with_weight(records, weights, start, end))
+      and is_drawn_from(indexes_of(result.ledger.dealt), drawable(weights, start, end))
   }
 
   claim if succeeds { are_valid(weights, start, end) }
   claim if fails refusal { refusal is :bad_weight(index) and is_bad(weights, index) }
 
-  var dealer = Dealer<Finisher<T>>.new(plan.pile_count, 0, expected, at => Finisher {
-    time: 0,
-    record: record_at((start + at) % weights.size),
-  })
+  var dealer =
+    Dealer<Finisher>.new(plan.pile_count, 0, expected, _ => Finisher { time: 0, index: 0 })
 
   deal_finishers(
     edit dealer,
@@ -238,8 +192,6 @@ fn finish_stripe<T: Copy + Owned>(
     stream.child(0),
     plan.cutoff,
     time => plan.pile_of(time),
-    prefetch,
-    record_at,
   ) catch bad {
     fail Refusal.bad_weight(bad.index)
   }
@@ -247,29 +199,23 @@ fn finish_stripe<T: Copy + Owned>(
   dealer.finish()
 }
 
-fn first_ranked<T: Copy + Owned>(
-  stripes: [Piles<Finisher<T>>],
-  bounds: [Int],
-  plan: Plan,
-  count: Size,
-  record_at: pure fn(Int) -> T,
-) -> List<T> {
+fn first_ranked(stripes: [Piles<Finisher>], bounds: [Int], plan: Plan, count: Size) -> List<Int> {
   spec is_ready = (every stripe in stripes { stripe.is_spilled(plan.pile_count) })
     and bounds.size == plan.pile_count + 1
     and bounds[0] == 0
     and bounds[plan.pile_count] >= count
   claim result.size == count
-  claim if is_ready { is_drawn_from(result, records_of(all_dealt(stripes))) }
+  claim if is_ready { is_drawn_from(result, indexes_of(all_dealt(stripes))) }
 
-  var records = placeholders(count, record_at)
+  var indexes = parallel.filled_by(count, _ => 0)
   ends = bounds.map(bound => min(bound, count))
-  spec var filled = records[..0]
+  spec var filled = indexes[..0]
 
   // allow(slow-guard): it checks the bounds once, and there is only one for each pile.
-  parallel.parts(edit records, ends, (pile, edit out) => {
-    invariant if is_ready { identical(records[..ends[pile]], filled) }
+  parallel.parts(edit indexes, ends, (pile, edit out) => {
+    invariant if is_ready { identical(indexes[..ends[pile]], filled) }
     invariant if is_ready {
-      is_drawn_from(filled, records_of(gathered_below(stripes, pile)))
+      is_drawn_from(filled, indexes_of(gathered_below(stripes, pile)))
     }
 
     (earliest, latest) = plan.range_of(pile)
@@ -279,10 +225,10 @@ fn first_ranked<T: Copy + Owned>(
   })
 
   proof if is_ready {
-    ranked = records_of(gathered_below(stripes, plan.pile_count))
+    ranked = indexes_of(gathered_below(stripes, plan.pile_count))
     piles.gathers_all(stripes, plan.pile_count)
-    counting.drawn_in_turn(records, ranked, records_of(all_dealt(stripes)))
+    counting.drawn_in_turn(indexes, ranked, indexes_of(all_dealt(stripes)))
   }
 
-  records
+  indexes
 }

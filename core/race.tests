@@ -13,11 +13,11 @@ fn plain_winners(weights: [F64], count: Size, stream: Stream) -> List<Int> {
 fn winning(weights: [F64], count: Size, stream: Stream, pieces: Pieces) -> List<Int> {
   available = weights.count(weight => weight != 0.0)
   if count > available {
-    expect winners(weights, count, stream, pieces, _ => {}, at => at) fails :too_few_records(told)
+    expect winners(weights, count, stream, pieces) fails :too_few_records(told)
       and told == available
   }
 
-  winners(weights, min(count, available), stream, pieces, _ => {}, at => at)
+  winners(weights, min(count, available), stream, pieces)
 }
 
 test "the winners are the plain version's" (numbers: List<u8>, count: u8, seed: u64) {
@@ -61,9 +61,7 @@ test "the first bad weight is found in any stripe, and in any lane of a vector" 
   weights[999] = -1.0
   pieces = Pieces { stripe_size: 300, pile_size: 100 }
   stream = Stream.new(9, :weighing)
-  expect winners(weights, each(0, 2000), stream, pieces, _ => {}, index => index) fails :bad_weight(
-    told
-  ) and told == at
+  expect winners(weights, each(0, 2000), stream, pieces) fails :bad_weight(told) and told == at
 }
 
 type Pattern = even | steep | periodic | mostly_zero
@@ -99,7 +97,7 @@ test "the first cutoff lets through enough records, and not many more" {
 fn first_try(weights: [F64], count: Size, stream: Stream) -> Int {
   pieces = Pieces.for_size(weights.size)
   plan = Plan.new(probe(weights, stream), safe_rank(count, weights.size), weights.size, pieces)
-  stripes = finish_by(weights, stream, plan, pieces, _ => {}, index => index)
+  stripes = finish_by(weights, stream, plan, pieces)
   piles.bounds(stripes, plan.pile_count)[plan.pile_count]
 }
 

@@ -4,11 +4,9 @@
 import ./counting { is_drawn_from, joined }
 import ./counting_sorts { are_placed, start_of }
 
-pub data Finisher<T: Owned> { time: Int, record: T }
+pub data Finisher { time: Int, index: Int }
 
-pub spec fn records_of<T: Owned>(finishers: [Finisher<T>]) -> [T] {
-  finishers.map(finisher => finisher.record)
-}
+pub spec fn indexes_of(finishers: [Finisher]) -> [Int] { finishers.map(finisher => finisher.index) }
 
 // Divides a range of times into cells of one size.
 pub type Cells { shift: Int where 1 <= it < 64, first: Int, pub readonly count: Size }
@@ -43,10 +41,10 @@ const few = 24
 // A larger pile wouldn't fit in cache, and is sorted the usual way.
 const most_for_cells = 1 << 22
 
-// Fills `out` with the records of the first finishers, by time. Ties keep their order. It's fastest
+// Fills `out` with the indexes of the first finishers, by time. Ties keep their order. It's fastest
 // if the times are spread from `earliest` to `latest`.
-pub fn rank<T: Copy + Owned>(runs: [[Finisher<T>]], earliest: Int, latest: Int, edit out: [T]) {
-  claim is_drawn_from(out, records_of(joined(runs)))
+pub fn rank(runs: [[Finisher]], earliest: Int, latest: Int, edit out: [Int]) {
+  claim is_drawn_from(out, indexes_of(joined(runs)))
 
   if out.is_empty() { return }
 
@@ -67,22 +65,17 @@ pub fn rank<T: Copy + Owned>(runs: [[Finisher<T>]], earliest: Int, latest: Int, 
     }
   }
 
-  spec ranked = finishers
-  for place, edit record in out {
-    invariant identical(out[..place], records_of(ranked)[..place])
+  for place, edit index in out {
+    invariant identical(out[..place], indexes_of(finishers)[..place])
 
-    swap(edit record, edit finishers[place].record)
+    index = finishers[place].index
   }
 
-  proof counting.drawn_start(records_of(ranked), records_of(joined(runs)), out.size)
+  proof counting.drawn_start(indexes_of(finishers), indexes_of(joined(runs)), out.size)
 }
 
 // Returns the finishers in order of time, apart from groups of a few neighbors.
-fn nearly_sorted<T: Copy + Owned>(
-  runs: [[Finisher<T>]],
-  size: Size,
-  cells: Cells,
-) -> List<Finisher<T>> {
+fn nearly_sorted(runs: [[Finisher]], size: Size, cells: Cells) -> List<Finisher> {
   claim is_permutation(result, joined(runs))
 
   spec all = joined(runs)
@@ -143,10 +136,10 @@ fn nearly_sorted<T: Copy + Owned>(
   finishers
 }
 
-fn copy_of<T: Copy + Owned>(runs: [[Finisher<T>]], size: Size) -> List<Finisher<T>> {
+fn copy_of(runs: [[Finisher]], size: Size) -> List<Finisher> {
   claim identical(result, joined(runs))
 
-  var finishers = List<Finisher<T>>()
+  var finishers = List<Finisher>()
   finishers.reserve_exact(size)
   for run in runs { finishers.extend(run) }
   finishers

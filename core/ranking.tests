@@ -1,8 +1,8 @@
 fn agrees_with_plain_sort(times: [Int], earliest: Int, latest: Int, count: Size) -> Bool {
-  finishers = List.filled_by(times.size, index => Finisher { time: times[index], record: index })
+  finishers = List.filled_by(times.size, index => Finisher { time: times[index], index })
   var out = List.filled(count, -1)
   rank(finishers.chunks(7).list(), earliest, latest, edit out)
-  out == finishers.sorted_by(finisher => finisher.time).map(finisher => finisher.record)[..count]
+  out == finishers.sorted_by(finisher => finisher.time).map(finisher => finisher.index)[..count]
 }
 
 test "any times are sorted for any range, and ties keep their order" (

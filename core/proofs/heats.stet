@@ -11,95 +11,95 @@ spec fn are_entered(indexes: [Int], size: Int, weights: [F64], start: Int, end: 
   }
 }
 
-pub proof fn with_weight_join<T: Exact>(
-  records: [T],
-  weights: [F64],
-  start: Int,
-  middle: Int,
-  end: Int,
-) {
-  require 0 <= start <= middle <= end <= weights.size, records.size == weights.size
-  claim identical(
-    with_weight(records, weights, start, end),
-    with_weight(records, weights, start, middle) + with_weight(records, weights, middle, end),
-  )
+pub proof fn drawable_join(weights: [F64], start: Int, middle: Int, end: Int) {
+  require 0 <= start <= middle <= end <= weights.size
+  claim drawable(weights, start, end)
+    == drawable(weights, start, middle) + drawable(weights, middle, end)
 
   range_list_join(start, middle, end)
 }
 
-pub proof fn drawn_with_weight<T: Exact>(drawn: [T], records: [T], weights: [F64]) {
-  require records.size == weights.size
+pub proof fn drawn_with_weight(drawn: [Int], weights: [F64]) {
+  require is_drawn_from(drawn, drawable(weights, 0, weights.size))
+  claim is_drawn_from(drawn, range_list(0, weights.size))
+  claim every index in drawn { 0 <= index < weights.size and weights[index] > 0.0 }
 
-  spec drawable = with_weight(records, weights, 0, weights.size)
-
-  require is_drawn_from(drawn, drawable)
-
-  claim is_drawn_from(drawn, records)
-  claim every record in drawn {
-    any index in 0..records.size { identical(record, records[index]) and weights[index] > 0.0 }
-  }
-
-  prove every record in drawn {
-    drawn.count_of(record) <= records.count_of(record) and any index in 0..records.size {
-      identical(record, records[index]) and weights[index] > 0.0
-    }
+  prove every index in drawn {
+    drawn.count_of(index) <= range_list(0, weights.size).count_of(index)
+      and 0 <= index < weights.size
+      and weights[index] > 0.0
   } by {
-    count_with_weight(records, weights, weights.size, record)
+    counting.drawn_count(drawn, drawable(weights, 0, weights.size), index)
+    counting.count_in_range(weights.size, index)
+    count_drawable(weights, weights.size, index)
   }
 }
 
-proof fn count_with_weight<T: Exact>(records: [T], weights: [F64], end: Int, record: T) {
-  require 0 <= end <= weights.size, records.size == weights.size
-
-  spec count = with_weight(records, weights, 0, end).count_of(record)
-  claim count <= records[..end].count_of(record)
-  claim count == 0
-    or any index in 0..end { identical(record, records[index]) and weights[index] > 0.0 }
+proof fn count_drawable(weights: [F64], end: Int, index: Int) {
+  require 0 <= end <= weights.size
+  claim drawable(weights, 0, end).count_of(index) == Int(0 <= index < end and weights[index] > 0.0)
 
   if end > 0 {
-    count_with_weight(records, weights, end - 1, record)
-    with_weight_join(records, weights, 0, end - 1, end)
+    count_drawable(weights, end - 1, index)
+    drawable_join(weights, 0, end - 1, end)
   }
 }
 
-proof fn draw_later<T: Exact>(
-  drawn: [T],
+// The records at different indexes that have some weight are different records that have some.
+pub proof fn picked_with_weight<T: Exact>(
+  indexes: [Int],
   records: [T],
   weights: [F64],
-  start: Int,
-  passed: Int,
-  end: Int,
+  picked: [T],
 ) {
-  require 0 <= start <= passed <= end <= weights.size, records.size == weights.size
-  require is_drawn_from(drawn, with_weight(records, weights, start, passed))
-  claim is_drawn_from(drawn, with_weight(records, weights, start, end))
+  require records.size == weights.size, are_at(picked, indexes, records)
+  require is_drawn_from(indexes, drawable(weights, 0, weights.size))
 
-  with_weight_join(records, weights, start, passed, end)
+  spec whole = with_weight(records, weights, 0, weights.size)
+  claim is_drawn_from(picked, whole)
+
+  prove every record in picked { picked.count_of(record) <= whole.count_of(record) } by {
+    at_most_each_drawable(indexes, records, weights, record, records.size)
+  }
 }
 
-proof fn draw_next<T: Exact>(
-  drawn: [T],
+proof fn at_most_each_drawable<T: Exact>(
+  indexes: [Int],
   records: [T],
   weights: [F64],
-  start: Int,
-  passed: Int,
-  index: Int,
+  record: T,
+  end: Int,
 ) {
-  require 0 <= start <= passed <= index < weights.size, records.size == weights.size
-  require is_drawn_from(drawn, with_weight(records, weights, start, passed)), weights[index] > 0.0
-  claim is_drawn_from(drawn + [records[index]], with_weight(records, weights, start, index + 1))
+  require is_drawn_from(indexes, drawable(weights, 0, weights.size))
+  require 0 <= end <= records.size, records.size == weights.size
+  claim leading_to(indexes, records, record, end)
+    <= with_weight(records, weights, 0, end).count_of(record)
 
-  draw_later(drawn, records, weights, start, passed, index)
-  prove identical(
-    with_weight(records, weights, start, index + 1),
-    with_weight(records, weights, start, index) + [records[index]],
-  )
-  counting.drawn_together(
-    drawn,
-    with_weight(records, weights, start, index),
-    [records[index]],
-    [records[index]],
-  )
+  if end > 0 {
+    at_most_each_drawable(indexes, records, weights, record, end - 1)
+    counting.one_more_index(indexes, records, record, end - 1)
+    counting.drawn_count(indexes, drawable(weights, 0, weights.size), end - 1)
+    count_drawable(weights, weights.size, end - 1)
+    drawable_join(weights, 0, end - 1, end)
+  }
+}
+
+proof fn draw_later(drawn: [Int], weights: [F64], start: Int, passed: Int, end: Int) {
+  require 0 <= start <= passed <= end <= weights.size
+  require is_drawn_from(drawn, drawable(weights, start, passed))
+  claim is_drawn_from(drawn, drawable(weights, start, end))
+
+  drawable_join(weights, start, passed, end)
+}
+
+proof fn draw_next(drawn: [Int], weights: [F64], start: Int, passed: Int, index: Int) {
+  require 0 <= start <= passed <= index < weights.size
+  require is_drawn_from(drawn, drawable(weights, start, passed)), weights[index] > 0.0
+  claim is_drawn_from(drawn + [index], drawable(weights, start, index + 1))
+
+  draw_later(drawn, weights, start, passed, index)
+  prove drawable(weights, start, index + 1) == drawable(weights, start, index) + [index]
+  counting.drawn_together(drawn, drawable(weights, start, index), [index], [index])
 }
 
 // Whether no zero weight is marked, and nothing past the last weight.
