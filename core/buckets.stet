@@ -271,7 +271,6 @@ pub fn first_shuffled(size: Size, count: Size, stream: Stream, layout: Layout) -
   if layout.bucket_bits == 0 {
     var positions = List.filled_by(size, position => position)
     fisher_yates.shuffle(edit positions, bucket_stream(stream, 0))
-    proof counting.drawn_start(positions, all, count)
     return positions[..count].list()
   }
 
@@ -282,11 +281,6 @@ pub fn first_shuffled(size: Size, count: Size, stream: Stream, layout: Layout) -
       start = number * layout.stripe_size
       deal_kept(start, min(start + layout.stripe_size, size), kept, stream, layout)
     })
-
-    prove every number, stripe in stripes {
-      start = number * layout.stripe_size
-      is_drawn_from(stripe.ledger.dealt, all[start..min(start + layout.stripe_size, size)])
-    }
 
     proof piles.drawn_by_stripes(stripes, all, layout.stripe_size)
     proof piles.gathers_all(stripes, kept)

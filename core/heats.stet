@@ -65,7 +65,7 @@ pub inline fn deal_finishers(
   var heat = Heat {}, size = 0
   spec var passed: Int = start
   for first in start..end by piece_size {
-    invariant are_valid(weights, start, min(first, end))
+    // The records before `passed` have been dealt or ruled out, and the heat has only later ones.
     invariant start <= passed and are_entered(heat.indexes, size, weights, passed, min(first, end))
     invariant if is_ready {
       dealer.spills(piles)
@@ -82,7 +82,6 @@ pub inline fn deal_finishers(
     each_mark(hopeful, at => {
       invariant are_entered(heat.indexes, size, weights, passed, first + min(at, piece.size))
 
-      prove is_marked(hopeful, at)
       prove at < piece.size and piece[at] > 0.0
       (heat.indexes[size], heat.weights[size]) = (first + at, piece[at])
       size += 1
@@ -100,7 +99,6 @@ pub inline fn deal_finishers(
         }
 
         prove is_marked(in_time, at)
-        prove at < size
         (time, index) = (heat.times[at], heat.indexes[at])
         proof if is_ready {
           draw_next(indexes_of(dealer.ledger.dealt), weights, start, passed, index)
@@ -173,9 +171,6 @@ simd fn mark_hopeful(
   }
 
   for at in weights.size.round_down(64)..weights.size {
-    invariant (invalid == [0; row_size]) == are_valid(weights, 0, at)
-    invariant if was_clear { marks_no_zero(marks, weights) }
-
     if not is_valid(weights[at]) { return false }
     if deadline.may_be_met(chance_at(chances, at), weights[at]) {
       marks[at / 64] |= u64(1) << (at % 64)

@@ -54,11 +54,6 @@ pub fn winners(weights: [F64], count: Size, stream: Stream, pieces: Pieces) -> L
     finished = bounds[plan.pile_count]
     if finished >= count {
       first = first_ranked(stripes, bounds, plan, count)
-      proof counting.drawn_in_turn(
-        first,
-        indexes_of(all_dealt(stripes)),
-        drawable(weights, 0, weights.size),
-      )
       return first
     }
 

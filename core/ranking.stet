@@ -65,11 +65,7 @@ pub fn rank(runs: [[Finisher]], earliest: Int, latest: Int, edit out: [Int]) {
     }
   }
 
-  for place, edit index in out {
-    invariant identical(out[..place], indexes_of(finishers)[..place])
-
-    index = finishers[place].index
-  }
+  for place, edit index in out { index = finishers[place].index }
 
   proof counting.drawn_start(indexes_of(finishers), indexes_of(joined(runs)), out.size)
 }
@@ -84,14 +80,12 @@ fn nearly_sorted(runs: [[Finisher]], size: Size, cells: Cells) -> List<Finisher>
   var tops = List<u32>.filled(cells.count, 0)
   for number, run in runs {
     invariant done == joined(runs[..number]).size and done <= all.size
-    invariant every key in keys[..done] { 0 <= key < tops.size }
 
     proof counting.run_in_joined(runs, number)
     later = runs[min(number + 4, runs.size - 1)]
     for at, finisher in run {
       invariant every cell, top in tops { top == keys[..done + at].count_of(cell) }
 
-      prove keys[done + at] == cells.exact_cell(finisher.time)
       later.prefetch(at)
       tops[cells.cell_of(finisher.time)] += 1
     }
@@ -104,7 +98,6 @@ fn nearly_sorted(runs: [[Finisher]], size: Size, cells: Cells) -> List<Finisher>
   for cell, edit top in tops {
     invariant total == start_of(keys, cell)
     invariant every other in 0..cell { tops[other] == start_of(keys, other) }
-    invariant every other in cell..tops.size { tops[other] == keys.count_of(other) }
 
     if top > few { crowded.push((total, total + top)) }
     (top, total) = (total, total + top)

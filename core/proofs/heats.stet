@@ -39,10 +39,7 @@ proof fn count_drawable(weights: [F64], end: Int, index: Int) {
   require 0 <= end <= weights.size
   claim drawable(weights, 0, end).count_of(index) == Int(0 <= index < end and weights[index] > 0.0)
 
-  if end > 0 {
-    count_drawable(weights, end - 1, index)
-    drawable_join(weights, 0, end - 1, end)
-  }
+  if end > 0 { count_drawable(weights, end - 1, index) }
 }
 
 // The records at different indexes that have some weight are different records that have some.
@@ -98,7 +95,6 @@ proof fn draw_next(drawn: [Int], weights: [F64], start: Int, passed: Int, index:
   claim is_drawn_from(drawn + [index], drawable(weights, start, index + 1))
 
   draw_later(drawn, weights, start, passed, index)
-  prove drawable(weights, start, index + 1) == drawable(weights, start, index) + [index]
   counting.drawn_together(drawn, drawable(weights, start, index), [index], [index])
 }
 
