@@ -45,8 +45,8 @@ The shuffle deals each record to a bucket that the seed and its position pick, a
 | `in_place` | 0.38 |
 | `shuffled` | 0.62 |
 | `in_place`, for 25 million 64-byte records | 0.31 |
-| `sample` of 1%, and of 25% | 0.04, 0.2 |
-| `weighted_sample` of 1%, and of 25% | 0.08, 0.64 |
+| `sample` of 1%, and of 25% | 0.03, 0.32 |
+| `weighted_sample` of 1%, and of 25% | 0.09, 0.83 |
 | `split` in three, with 1,000 uneven categories | 1.1 |
 | `split` in ten, with 100,000 | 1.7 |
 
@@ -57,11 +57,11 @@ To get your own times, run `stet build bench/experiment.stet -o tmp/bench && tmp
 | While it works, besides its result | Holds about |
 |-|-|
 | A shuffle | a copy of half of the records, or up to all of them if there are under ten million |
-| A sample | a copy of the records drawn |
-| A weighted sample | a copy of the records drawn, and 8 bytes for each |
+| A sample | 16 bytes for each record drawn |
+| A weighted sample | 24 bytes for each record drawn |
 | A split | 4 to 6 bytes for each record, or up to 12 with over 256 parts. Then 1 or 4, and a copy of two million records, or more with thousands of parts |
 
-Samples and splits copy each record that they return several times. If records own memory, as a Text does, or are 64 bytes or more, it can be two or three times as fast to get the indexes and copy each record once.
+A sample copies only the records that it returns, once each. A shuffle or a split copies each record up to five times, and if records own memory, as a Text does, it may hold one more copy of that memory. For those, or records of 64 bytes or more, it can be two or three times as fast to get the indexes and copy each record once.
 
 ## What's proved
 These are claims on the calls in shuffle.stet, and hold at any size, for every call that returns.
@@ -72,7 +72,7 @@ These are claims on the calls in shuffle.stet, and hold at any size, for every c
 
 Where the proofs stop:
 - They don't say which order, sample or split comes out. A shuffle that moved nothing would meet them.
-- They don't say that a call returns, or doesn't panic.
+- They don't say that a call returns, or doesn't panic, or how much time or memory it takes.
 - The generic calls are proved for the types that this project gives them, which include integers, Text (in proved.stet) and a few records. To have one proved for your own type, put a claim on your function that calls it.
 - They assume the claims of Stet's standard library, that a parallel loop gives a plain loop's result, and that vector instructions do what their source says. The scripts below test the last two.
 
@@ -88,5 +88,6 @@ On every split, each category's allotted counts are checked to add up to its siz
 - **Chance is fair,** by chi-squared tests. Every order is equally likely, weighted draws follow the weights, each record's chance of a part is that part's share, and splits that have the same counts are equally likely.
 - Each part's size is less than one from its exact share.
 - A sample is the start of the shuffle, and a larger weighted sample begins with the smaller one.
+- How often each call copies a record, wherever it is in the list.
 - A weighted sample is only refused for the reasons above, names the first bad weight, and says rightly how many records can be drawn.
 - Calls return without panicking. The tests compare each job with a plain version, and test/full_size.stet checks the rules on 200 million records.
