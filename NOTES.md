@@ -1,7 +1,8 @@
 # Notes
 
 ## Open questions
-- **What is a category's "exact share" of a part?** We take it to be the category's size times the part's share, over the total of the shares. It could also mean the category's size times the part's actual size, over the number of records. We keep each part's size within one of its own exact share too, so by that second reading a count is off by less than two.
+- **May a split's outcomes change, to give it a better way of rounding?** The present way has two faults. It takes minutes with many categories and many parts: 86 s for 100,000 by 1,000, and over 100 s for 10,000 one-record categories in 10,000 parts. And it ties tiny categories together, so that some splits never happen. Both follow from which random choices it makes, so a cure would give old seeds new splits, against rule 2. We keep the outcomes, and README.md gives a way around each fault. The alternative is to round in a new way, in a new call or a new major version.
+- **What is a category's "exact share" of a part?** We take it to be the category's size times the part's share, over the total of the shares. It could also mean the category's size times the part's actual size, over the number of records. We keep each part's size within one of its own exact share too, so by that second reading a count is off by less than two. It can be off by more than one, and we've seen 1.4.
 - **Should the parts of a split be shuffled?** We keep each part in the input's order, since a caller can shuffle a part but can't undo a shuffle.
 - **What if a sample asks for more records than can be drawn?** We refuse it, since a short sample could go unnoticed.
 

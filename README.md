@@ -63,6 +63,10 @@ To get your own times, run `stet build bench/experiment.stet -o tmp/bench && tmp
 
 A sample copies only the records that it returns, once each. A shuffle or a split copies each record up to five times, and if records own memory, as a Text does, it may hold one more copy of that memory. For those, or records of 64 bytes or more, it can be two or three times as fast to get the indexes and copy each record once.
 
+Two costs don't follow from how many records come out:
+- **A split is slow if it has both many categories and many parts,** however few records there are. Each pair of a category and a part takes 10 bytes, and up to a microsecond or more on one thread. Two million records in 100,000 categories take 0.2 s to split in 10, 3.5 s in 100, and 86 s in 1,000. To make many equal parts, split in stages, with a new seed for each call. Three stages of 10 take 4 s there, and every count is still within one of its share. A category also takes from 60 bytes to a few thousand, so 20 million one-record categories take 6 s and 2 GB.
+- **A sample passes over every position,** however few it draws. Ten indexes out of ten billion take half a second.
+
 ## What's proved
 These are claims on the calls in shuffle.stet, and hold at any size, for every call that returns.
 - **A shuffle** loses and repeats nothing.
@@ -86,7 +90,7 @@ On every split, each category's allotted counts are checked to add up to its siz
   - That script, tests/pinned.tests and test/full_size.stet record outcomes that later versions have to keep.
   - The compiler also checks that no call uses the clock, outside randomness or any other port.
 - **Chance is fair,** by chi-squared tests. Every order is equally likely, weighted draws follow the weights, each record's chance of a part is that part's share, and splits that have the same counts are equally likely.
-- Each part's size is less than one from its exact share.
+- Each part's size is less than one from its exact share, and so are the counts after splitting equally in stages.
 - A sample is the start of the shuffle, and a larger weighted sample begins with the smaller one.
 - How often each call copies a record, wherever it is in the list.
 - A weighted sample is only refused for the reasons above, names the first bad weight, and says rightly how many records can be drawn.

@@ -171,6 +171,26 @@ test "shuffling first unties the categories, so that all 252 of those splits are
   expect is_even(counts.values(), 252)
 }
 
+// README.md suggests this, since one split in very many parts can be slow.
+test "equal splits in stages keep each category's share of each part" (
+  numbers: List<u8>,
+  first_seed: u64,
+) {
+  categories = numbers.map(number => number % 4)
+  var parts = List<List<u8>>()
+  for at, third in split(categories, categories, [1; 3], first_seed) {
+    parts.append(split(third, third, [1; 2], first_seed +% u64(at + 1)))
+  }
+
+  for part in parts {
+    expect (part.size * 6 - categories.size).abs() < 6
+    for category in Set.of(categories) {
+      size = categories.count(other => other == category)
+      expect (part.count(other => other == category) * 6 - size).abs() < 6
+    }
+  }
+}
+
 test "a split doesn't depend on what the categories are called" (seed: u64) {
   names: List<Str> = "owl cat owl owl cat ant cat owl".words().list()
   expect split_indexes(names, [2, 1], seed) == split_indexes([1, 2, 1, 1, 2, 3, 2, 1], [2, 1], seed)
