@@ -9,12 +9,13 @@ const golden_gamma: u64 = 0x9e37_79b9_7f4a_7c15
 // The number of words in the widest vectors.
 pub const row_size = 8
 
-// Each job has its own stream, so that a shuffle, a weighted sample and a split that were given the
-// same seed are unrelated.
+// Each job has its own stream, so that a shuffle, a weighted sample, a split and a grouped split
+// that were given the same seed are unrelated.
 pub table Purpose | number: Int {
   shuffling       | 0
   weighing        | 1
   splitting       | 2
+  grouping        | 3
 }
 
 pub type Stream { state: u64 }

@@ -23,7 +23,7 @@ test "nearby seeds, purposes and children share no words" {
     }
   }
 
-  expect words.size == 3000
+  expect words.size == 4000
 }
 
 // Scaling every word to this bound would give the remainders chances of 3/8, 3/8 and 1/4.
