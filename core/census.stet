@@ -16,6 +16,12 @@ const piece_size = 1024
 // and if the stripe comes to have too many categories for those, the rest are wide.
 pub data Labels { narrow: List<u16> = [], wide: List<u32> = [] }
 
+pub inline fn Labels.size(self) -> Int { @narrow.size + @wide.size }
+
+pub inline fn Labels.at(self, at: Int) -> Int {
+  if at < @narrow.size { Int(@narrow[at]) } else { Int(@wide[at - @narrow.size]) }
+}
+
 // Where a stripe's records of one category come among all of that category's.
 pub data Rank { category: Size, earlier: Size }
 
