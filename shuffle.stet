@@ -9,6 +9,7 @@ import parallel
 import ./core/buckets { Layout }
 import ./core/census { stripe_size_for }
 import ./core/counting { are_at, is_drawn_from, joined }
+import ./core/grouped
 import ./core/heats { drawable, is_bad, with_weight }
 import ./core/quotas { Shares }
 import ./core/race
@@ -36,6 +37,20 @@ SplitError is Shown {
     match self {
       :bad_shares => "shares can't be negative, and need a total that's positive and fits in an Int"
       :sizes_differ => "there has to be one category for each record"
+    }
+  }
+}
+
+// Why a grouped split was refused. It has its own type so that a caller's `match` on a SplitError
+// needs no case that can't happen.
+pub type GroupedSplitError = bad_shares | sizes_differ | groups_differ
+
+GroupedSplitError is Shown {
+  fn text(self) -> Text {
+    match self {
+      :bad_shares => SplitError.bad_shares.text()
+      :sizes_differ => SplitError.sizes_differ.text()
+      :groups_differ => "there has to be one group for each record"
     }
   }
 }
@@ -234,4 +249,46 @@ fn draw_split<T: Copy + Owned, K: Key + Copy>(
   valid_shares = Shares.of(shares) else fail :bad_shares
   stream = Stream.new(seed, :splitting)
   strata.split(categories, valid_shares, stream, stripe_size_for(categories), record_at)
+}
+
+// Splits the records at random into one part for each share, and never breaks up a group. A group
+// counts under the rarest category that it holds. Each part's number of the records that count
+// under a category differs from its exact share by less than the largest of their groups. A part
+// keeps its records in their original order, and its size is only right on average.
+pub fn grouped_split<T: Copy + Owned, K: Key + Copy, G: Key + Copy>(
+  records: [T],
+  categories: [K],
+  groups: [G],
+  shares: [Int],
+  seed: u64,
+) -> List<List<T>> fails GroupedSplitError uses nothing {
+  if groups.size != records.size { fail :groups_differ }
+  if categories.size != records.size { fail :sizes_differ }
+  drawn = draw_grouped_split(categories, groups, shares, seed, index => records[index])
+  drawn.parts
+}
+
+// Returns the indexes of the records that `grouped_split` would put in each part.
+pub fn grouped_split_indexes<K: Key + Copy, G: Key + Copy>(
+  categories: [K],
+  groups: [G],
+  shares: [Int],
+  seed: u64,
+) -> List<List<Int>> fails GroupedSplitError uses nothing {
+  if groups.size != categories.size { fail :groups_differ }
+  drawn = draw_grouped_split(categories, groups, shares, seed, index => index)
+  drawn.parts
+}
+
+fn draw_grouped_split<T: Copy + Owned, K: Key + Copy, G: Key + Copy>(
+  categories: [K],
+  groups: [G],
+  shares: [Int],
+  seed: u64,
+  record_at: pure fn(Int) -> T,
+) -> Split<T> fails GroupedSplitError {
+  valid_shares = Shares.of(shares) else fail :bad_shares
+  stream = Stream.new(seed, :grouping)
+  stripe_size = max(stripe_size_for(categories), stripe_size_for(groups))
+  grouped.split(categories, groups, valid_shares, stream, stripe_size, record_at)
 }
