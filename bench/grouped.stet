@@ -1,0 +1,49 @@
+// Times a grouped split beside a plain split that has its groups as categories. Its arguments are
+// the numbers of records and of groups.
+
+import parallel
+import shuffle
+
+type Usage {}
+
+Usage is Shown {
+  fn text(self) -> Text { "give two arguments, the numbers of records and of groups" }
+}
+
+const shares: List<Int> = [80, 10, 10]
+
+fn scrambled(index: Int, column: u64) -> u64 {
+  once = (u64(index) +% (column << 40) +% 1) *% 0x9e37_79b9_7f4a_7c15
+  (once ^ (once >> 32)) *% 0xd6e8_feb8_6659_fd93
+}
+
+fn time<E>(name: Str, job: fn() -> List<List<u64>> fails E) {
+  start = Clock.monotonic()
+  parts = job()
+  elapsed = Clock.monotonic() - start
+  Console.print("{name.pad_end(32)} {"{elapsed.ms()}".pad_start(6)} ms  {parts.map(it => it.size)}")
+}
+
+fn compare(arrangement: Str, records: [u64], categories: [u8], groups: [u32]) {
+  time(
+    "{arrangement}, grouped",
+    () => shuffle.grouped_split(records, categories, groups, shares, 1),
+  )
+  time("{arrangement}, plain", () => shuffle.split(records, groups, shares, 1))
+}
+
+fn main() {
+  [first, second] = Env.args() else fail Usage {}
+  size = first.to_int() else fail Usage {}
+  count = second.to_int() else fail Usage {}
+  if not (1 <= count <= size) { fail Usage {} }
+
+  // Each category is half as common as the one before, and most groups hold several.
+  records = parallel.filled_by(size, index => u64(index))
+  categories = parallel.filled_by(size, index => u8(scrambled(index, 1).leading_zeros()))
+
+  var groups = parallel.filled_by(size, index => u32(index * count / size))
+  compare("adjacent", records, categories, groups)
+  shuffle.in_place(edit groups, 2)
+  compare("scattered", records, categories, groups)
+}
