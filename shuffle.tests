@@ -306,4 +306,9 @@ test "a shuffle or a split copies no record more than a few times, wherever it i
   (categories, shares) = (List.filled(size, 0), [Int(first_share), 128])
   by_split = copies_of(index, size, texts => { _ = split(texts, categories, shares, seed) })
   expect 1 <= by_split <= 5
+
+  groups = List.filled_by(size, at => at / 3)
+  by_groups =
+    copies_of(index, size, texts => { _ = grouped_split(texts, categories, groups, shares, seed) })
+  expect 1 <= by_groups <= 5
 }

@@ -84,8 +84,36 @@ fn check_split() {
   }
 }
 
+fn check_grouped_split() {
+  // Two million groups have 50 or 150 records each, and one in seven has a single ill record.
+  group_of = parallel.filled_by(size, index => u32(index / 200 * 2 + Int(index % 200 >= 50)))
+  is_ill = parallel.filled_by(size, index => group_of[index] % 7 == 0 and index % 200 is 3 | 99)
+  shares = [7, 3, 1]
+  parts = shuffle.grouped_split_indexes(is_ill, group_of, shares, 1)
+  check(are_distinct(parts, size), "each record is in one part of a grouped split")
+  check_pinned(parts, 10236167244613529344, "grouped split")
+
+  var part_of = List.filled(size / 100, -1), counts = [[0; 3]; 2]
+  for at, part in parts {
+    for index in part {
+      group = group_of[index]
+      if part_of[group] == -1 { part_of[group] = at }
+      check(part_of[group] == at, "a group is never broken up")
+      counts[Int(group % 7 == 0)][at] += 1
+    }
+  }
+
+  for by_part in counts {
+    for at, count in by_part {
+      error = count * 11 - by_part.sum() * shares[at]
+      check(error.abs() < 150 * 11, "a part is less than a group from its share of each category")
+    }
+  }
+}
+
 fn main() {
   check_shuffle()
   check_weighted_sample()
   check_split()
+  check_grouped_split()
 }

@@ -22,6 +22,9 @@ fn categories_for(count: Size) -> List<Int> {
   List.filled_by(count, index => if index % 2 == 0 { -1 } else { index % 1001 })
 }
 
+// There are enough for them to be shuffled in parallel, and each is in several stripes.
+fn groups_for(count: Size) -> List<Int> { List.filled_by(count, index => index / 3 % 200_003) }
+
 fn weights_for(count: Size) -> List<F64> { List.filled_by(count, index => F64(index % 7)) }
 
 // The first part is filled by several threads, and the others by one each.
@@ -35,7 +38,9 @@ fn index_outcomes(count: Size) -> List<List<Int>> {
     shuffle.order(count, seed),
     shuffle.sample_indexes(count, count / 10, seed),
     shuffle.weighted_indexes(weights_for(count), count / 10, seed),
-  ] + shuffle.split_indexes(categories_for(count), shares, seed)
+  ]
+    + shuffle.split_indexes(categories_for(count), shares, seed)
+    + shuffle.grouped_split_indexes(categories_for(count), groups_for(count), shares, seed)
 }
 
 // Returns the name of a call whose records aren't the ones at the `index_outcomes`, if there's one.
@@ -58,8 +63,14 @@ fn wrong_call<T: Copy + Owned + Equal>(records: [T], wanted: [List<Int>]) -> Str
   // The categories own memory too.
   names = categories_for(count).map(category => "category {category}, which is on the heap")
   parts = shuffle.split(records, names, shares, seed)
-  for at, indexes in wanted[3..] {
+  for at, indexes in wanted[3..6] {
     if not are_at(parts[at], indexes, records) { return "split" }
+  }
+
+  groups = groups_for(count).map(group => "group {group}, which is on the heap")
+  grouped_parts = shuffle.grouped_split(records, names, groups, shares, seed)
+  for at, indexes in wanted[6..] {
+    if not are_at(grouped_parts[at], indexes, records) { return "grouped_split" }
   }
 
   none

@@ -93,6 +93,21 @@ fn splits() -> Fingerprint {
   print
 }
 
+// With the most records, there are enough groups to be shuffled in buckets.
+fn grouped_splits() -> Fingerprint {
+  var print = Fingerprint {}
+  for size in sizes {
+    categories = List.filled_by(size, index => scrambled(index).leading_zeros())
+    groups = List.filled_by(size, index => (scrambled(index) >> 8) % u64(1 + size / 5))
+    for part_count in [3, 257] {
+      shares = List.filled_by(part_count, part => (1 + part % 3) << 50)
+      for part in shuffle.grouped_split_indexes(categories, groups, shares, 6) { print.add(part) }
+    }
+  }
+
+  print
+}
+
 fn report(job: Str, print: Fingerprint) { Console.print("{print.hash.hex(16)} {job}") }
 
 fn main() {
@@ -104,4 +119,5 @@ fn main() {
 
   report("refusals", refusals())
   report("splits", splits())
+  report("grouped splits", grouped_splits())
 }

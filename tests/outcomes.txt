@@ -6,3 +6,4 @@ debfd8a368f38e6f samples by huge weights
 d3a4737588a981fa samples by mixed weights
 7b6266375de793ac refusals
 e9ef5806dc5389a3 splits
+7992dd8f3d6b3450 grouped splits

@@ -23,3 +23,10 @@ test "a seed gives the split that it always has" {
   parts = shuffle.split_indexes(categories, [7, 3, 1], 42)
   expect fingerprint(parts.flatten()) == 16105447101091721314
 }
+
+test "a seed gives the grouped split that it always has" {
+  categories = List.filled_by(100_000, index => if index % 4 > 0 { -1 } else { index % 101 })
+  groups = List.filled_by(100_000, index => index * index % 30_011)
+  parts = shuffle.grouped_split_indexes(categories, groups, [7, 3, 1], 42)
+  expect fingerprint(parts.flatten()) == 1417525009149694656
+}
