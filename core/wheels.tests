@@ -5,7 +5,7 @@ fn parts_for(groups: [Group], amounts: [Int], seed: u64) -> List<Int> {
   share_out(groups, 4, shares, Stream.new(seed, :grouping))
 }
 
-fn is_close(groups: [Group], amounts: [Int], seed: u64) -> Bool {
+fn keeps_proportions(groups: [Group], amounts: [Int], seed: u64) -> Bool {
   parts = parts_for(groups, amounts, seed)
   total = i128(amounts.sum())
   for category in Set.of(groups.map(group => group.category)) {
@@ -32,13 +32,13 @@ test "each part is less than a category's largest group from its exact share" (
   seed: u64,
 ) {
   groups = numbers.map(number => Group { category: number % 3, size: 1 + number / 3 % 5 })
-  expect is_close(groups, amounts.map(amount => Int(amount % 7)) + [1, 0], seed)
+  expect keeps_proportions(groups, amounts.map(amount => Int(amount % 7)) + [1, 0], seed)
 }
 
 test "the largest sizes and shares don't overflow" (seed: u64) {
   half = Int.max_value() / 2
   sizes: List<Size> = [1 << 46, 3, (1 << 46) - 7, 1 << 46, 1 << 46]
-  expect is_close(sizes.map(size => Group { category: 0, size }), [half, 1, half], seed)
+  expect keeps_proportions(sizes.map(size => Group { category: 0, size }), [half, 1, half], seed)
 }
 
 type Few = Int where 1 <= it <= 12
