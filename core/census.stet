@@ -4,7 +4,7 @@
 import parallel
 import ./counting { begins }
 
-part proofs/census
+part proofs/census, proofs/appearance
 
 // A stripe numbers and counts its categories with a u32.
 pub type StripeSize = Int where 1 <= it < 1 << 32
@@ -43,6 +43,20 @@ pub spec fn Labels.all(self) -> [Int] {
 
 pub spec fn count_in<K: Key>(categories: [K], name: K) -> Int {
   categories.count(category => category == name)
+}
+
+// Where a name first appears, or the list's size if it never does.
+pub spec fn first_at<K: Key>(categories: [K], name: K) -> Int {
+  categories.find_where(category => category == name) else categories.size
+}
+
+// Whether the names all appear, and are in the order that they first do.
+pub spec fn are_in_order<K: Key>(names: [K], categories: [K]) -> Bool {
+  every later, name in names {
+    first_at(categories, name) < categories.size and every earlier in 0..later {
+      first_at(categories, names[earlier]) < first_at(categories, name)
+    }
+  }
 }
 
 // Whether each category is named once, with its true size.
@@ -100,6 +114,7 @@ pub fn stripe_size_for<K: Key + Copy>(categories: [K]) -> StripeSize {
 
 pub fn Census.of(categories: [K], stripe_size: StripeSize) -> Census<K> {
   claim result.has_sizes(categories) and result.has_ranks(categories, stripe_size)
+  claim are_in_order(result.names.all, categories)
 
   stripe_count = categories.size.ceil_div(stripe_size)
   var labels = List.filled(stripe_count, Labels {})
@@ -143,6 +158,7 @@ pub fn Census.of(categories: [K], stripe_size: StripeSize) -> Census<K> {
     }
   }
 
+  proof met_in_order(counts, labels, names, categories, stripe_size)
   Census { ..merged, labels }
 }
 
@@ -151,6 +167,7 @@ pub fn Census.of(categories: [K], stripe_size: StripeSize) -> Census<K> {
 fn tally<K: Key + Copy>(categories: [K], edit labels: Labels) -> Map<K, u32> {
   spec is_ready = old labels.narrow.is_empty() and old labels.wide.is_empty()
   claim if is_ready { is_tally(result, labels.all(), categories) }
+  claim if is_ready { has_met(result, categories, categories.size) }
 
   var counts = Map<K, u32>(), buffer = [u32(0); piece_size]
   for start in 0..categories.size by piece_size {
@@ -159,6 +176,7 @@ fn tally<K: Key + Copy>(categories: [K], edit labels: Labels) -> Map<K, u32> {
     }
 
     invariant if is_ready { labels.wide.is_empty() or counts.size > 1 << 16 }
+    invariant if is_ready { has_met(counts, categories, start) }
 
     piece = categories[start..].first_items(piece_size)
     edit found = buffer[..piece.size]
@@ -168,6 +186,8 @@ fn tally<K: Key + Copy>(categories: [K], edit labels: Labels) -> Map<K, u32> {
       invariant if is_ready {
         is_tally(counts, earlier + found[..at], categories[..start + at])
       }
+
+      invariant if is_ready { has_met(counts, categories, start + at) }
 
       spec (was_counted, was_found) = (counts, earlier + found[..at])
       known = label_known(edit counts, piece[at..], edit found[at..])
@@ -184,7 +204,12 @@ fn tally<K: Key + Copy>(categories: [K], edit labels: Labels) -> Map<K, u32> {
 
       at += known
 
+      prove if is_ready { has_met(counts, categories, start + at) }
+      spec without_next = counts
       if at < piece.size { counts[piece[at]] = 0 }
+      proof if is_ready and at < piece.size {
+        meet_next(without_next, counts, earlier + found[..at], categories, start + at)
+      }
     }
 
     if counts.size <= 1 << 16 {
@@ -232,6 +257,8 @@ fn merge<K: Key + Copy>(stripes: [Map<K, u32>]) -> Census<K> {
     are_merged(own, own.size, stripes, stripe, result.names.all)
   }
 
+  claim are_met_in_order(result.names.all, stripes, stripes.size)
+
   first = stripes.first()
     else return Census { labels: [], ranks: [], sizes: [], names: proof_only(Names { all: [] }) }
 
@@ -243,6 +270,7 @@ fn merge<K: Key + Copy>(stripes: [Map<K, u32>]) -> Census<K> {
     names: proof_only(Names { all: names_in(first) }),
   }
 
+  proof first_are_met(roll.names.all, stripes)
   for stripe, counts in stripes {
     invariant ranks.size == stripes.size and roll.has_names(first)
     invariant every number, name in roll.names.all {
@@ -261,8 +289,11 @@ fn merge<K: Key + Copy>(stripes: [Map<K, u32>]) -> Census<K> {
       every entry in earlier.entry_list() { roll.names.all.has(entry.key) }
     }
 
+    invariant are_met_in_order(roll.names.all, stripes, max(stripe, 1))
+
     spec known = roll.names.all
     roll.add(counts, first, edit ranks[stripe])
+    proof more_are_met(known, roll.names.all, stripes, stripe)
     prove every number in known.size..roll.names.all.size {
       total_in(stripes[..stripe], roll.names.all[number]) == 0
     } by {
@@ -296,12 +327,19 @@ fn Roll.add(edit self, counts: Map<K, u32>, first: Map<K, u32>, edit ranks: [Ran
     @has_names(first) and @has_added(old self, counts, ranks, ranks.size)
   }
 
+  claim if is_ready {
+    are_new_in_order(@names.all, old @names.all.size, counts, ranks.size)
+  }
+
   for label, edit rank in ranks {
     invariant if is_ready {
       @has_names(first) and are_looked_up(ranks, label, counts, first)
     }
 
     invariant if is_ready { @has_added(old self, counts, ranks, label) }
+    invariant if is_ready {
+      are_new_in_order(@names.all, old @names.all.size, counts, label)
+    }
 
     if rank.category == first.size {
       rank.category += @later.position_or_insert(counts.key_at(label), ())
