@@ -40,8 +40,8 @@ fn draw_parts<K: Key + Copy, G: Key + Copy, Part: Narrow>(
   stripe_size: StripeSize,
 ) -> (List<Part>, List<Int>) {
   by_group = Census.of(groups, stripe_size)
-  (classified, category_count) = classify(categories, by_group, stripe_size)
-  group_parts = share_out(classified, category_count, shares, stream)
+  classes = classify(categories, groups, by_group, stripe_size)
+  group_parts = share_out(classes.groups, classes.category_count, shares, stream)
   parts = follow_groups<G, Part>(by_group, groups, stripe_size, group_parts)
   (parts, part_sizes(by_group.sizes, group_parts, shares.amounts.size))
 }

@@ -10,9 +10,9 @@ fn plain_classify(categories: [Int], groups: [Int]) -> List<Group> {
 }
 
 fn classified(categories: [Int], groups: [Int], stripe_size: StripeSize) -> List<Group> {
-  (found, category_count) = classify(categories, Census.of(groups, stripe_size), stripe_size)
-  expect category_count == Set.of(categories).size
-  found
+  classes = classify(categories, groups, Census.of(groups, stripe_size), stripe_size)
+  expect classes.category_count == Set.of(categories).size
+  classes.groups
 }
 
 test "a tie goes to the category that's first in the whole list, and not in the group" {

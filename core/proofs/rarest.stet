@@ -1,0 +1,273 @@
+// Terms and lemmas for proving that each group counts under its rarest category.
+
+part of rarest
+
+spec fn Rarity.is_at_most(self, size: Int, category: Int) -> Bool {
+  @size < size or (@size == size and @category <= category)
+}
+
+// The rarity of the category of a stripe's record.
+spec fn rarity_at(labels: [Int], ranks: [Rank], sizes: [Size], at: Int) -> Rarity {
+  label = labels.get(at) else return unseen
+  rank = ranks.get(label) else return unseen
+  size = sizes.get(rank.category) else return unseen
+  Rarity { size, category: rank.category }
+}
+
+// Whether each key has the rarest category of its records, among a stripe's first `done`.
+spec fn are_rarest(
+  rarest: [Rarity],
+  keys: [Int],
+  labels: [Int],
+  ranks: [Rank],
+  sizes: [Size],
+  done: Int,
+) -> Bool {
+  done <= keys.size
+    and (every at in 0..done {
+      own = rarity_at(labels, ranks, sizes, at)
+      0 <= keys[at] < rarest.size and rarest[keys[at]].is_at_most(own.size, own.category)
+    })
+    and every key, rarity in rarest {
+      rarity == unseen or any at in 0..done {
+        keys[at] == key and rarity == rarity_at(labels, ranks, sizes, at)
+      }
+    }
+}
+
+// Whether each group has the rarest that was found for it, before this label of this stripe.
+spec fn are_merged(
+  rarest: [Rarity],
+  stripes: [[Rarity]],
+  ranks: [[Rank]],
+  stripe: Int,
+  label: Int,
+) -> Bool {
+  (every earlier, found in stripes {
+    every at, rarity in found {
+      if (earlier < stripe or (earlier == stripe and at < label))
+          and group_of(ranks, earlier, at) >= 0 {
+        group_of(ranks, earlier, at) < rarest.size
+          and rarest[group_of(ranks, earlier, at)].is_at_most(rarity.size, rarity.category)
+      }
+    }
+  })
+    and every group, rarity in rarest {
+      rarity == unseen or any earlier in 0..stripes.size {
+        any at in 0..stripes[earlier].size {
+          group_of(ranks, earlier, at) == group and stripes[earlier][at] == rarity
+        }
+      }
+    }
+}
+
+spec fn group_of(ranks: [[Rank]], stripe: Int, label: Int) -> Int {
+  if 0 <= stripe < ranks.size and 0 <= label < ranks[stripe].size {
+    ranks[stripe][label].category
+  } else {
+    -1
+  }
+}
+
+// Whether it's the true rarity of a category that this group holds.
+spec fn is_held<K: Key, G: Key>(
+  rarity: Rarity,
+  group: G,
+  names: [K],
+  categories: [K],
+  groups: [G],
+) -> Bool {
+  categories.size == groups.size
+    and rarity.category < names.size
+    and rarity.size == count_in(categories, names[rarity.category])
+    and any at in 0..groups.size {
+      groups[at] == group and categories[at] == names[rarity.category]
+    }
+}
+
+// Whether it's at least as rare as the category with this name.
+spec fn is_as_rare<K: Key>(rarity: Rarity, name: K, names: [K], categories: [K]) -> Bool {
+  any number in 0..names.size {
+    names[number] == name and rarity.is_at_most(count_in(categories, name), number)
+  }
+}
+
+// Whether a stripe found the rarest category of each group among its records.
+spec fn is_found<K: Key, G: Key>(
+  found: [Rarity],
+  ranks: [Rank],
+  group_names: [G],
+  names: [K],
+  categories: [K],
+  groups: [G],
+  start: Int,
+  end: Int,
+) -> Bool {
+  found.size == ranks.size
+    and 0 <= start
+    and end <= groups.size == categories.size
+    and (every label, rarity in found {
+      rarity == unseen
+        or (ranks[label].category < group_names.size
+          and is_held(rarity, group_names[ranks[label].category], names, categories, groups))
+    })
+    and every at in start..end {
+      any label in 0..found.size {
+        ranks[label].category < group_names.size
+          and group_names[ranks[label].category] == groups[at]
+          and is_as_rare(found[label], categories[at], names, categories)
+      }
+    }
+}
+
+proof fn stripe_is_found<K: Key, G: Key>(
+  found: [Rarity],
+  keys: [Int],
+  group_ranks: [Rank],
+  labels: [Int],
+  ranks: [Rank],
+  sizes: [Size],
+  group_names: [G],
+  names: [K],
+  categories: [K],
+  groups: [G],
+  start: Int,
+  end: Int,
+) {
+  require groups.size == categories.size, found.size == group_ranks.size, sizes.size == names.size
+  require every number, name in names { sizes[number] == count_in(categories, name) }
+  require are_ranked(keys, group_ranks, group_names, groups, start, end),
+    are_ranked(labels, ranks, names, categories, start, end)
+  require are_rarest(found, keys, labels, ranks, sizes, keys.size)
+  claim is_found(found, group_ranks, group_names, names, categories, groups, start, end)
+
+  prove every at, key in keys {
+    is_held(
+      rarity_at(labels, ranks, sizes, at),
+      group_names[group_ranks[key].category],
+      names,
+      categories,
+      groups,
+    )
+  } by {
+    prove groups[start + at] == group_names[group_ranks[key].category]
+    prove categories[start + at] == names[ranks[labels[at]].category]
+  }
+
+  prove every at in start..end {
+    label = keys[at - start]
+    0 <= label < found.size
+      and group_ranks[label].category < group_names.size
+      and group_names[group_ranks[label].category] == groups[at]
+      and is_as_rare(found[label], categories[at], names, categories)
+  } by {
+    number = ranks[labels[at - start]].category
+    prove names[number] == categories[at]
+    prove rarity_at(labels, ranks, sizes, at - start).size == count_in(categories, categories[at])
+    prove found[keys[at - start]].is_at_most(count_in(categories, categories[at]), number)
+  }
+}
+
+spec fn are_found<K: Key, G: Key>(
+  stripes: [[Rarity]],
+  ranks: [[Rank]],
+  group_names: [G],
+  names: [K],
+  categories: [K],
+  groups: [G],
+  stripe_size: Int,
+) -> Bool {
+  stripe_size > 0
+    and groups.size == categories.size <= stripes.size * stripe_size
+    and every stripe, found in stripes {
+      stripe < ranks.size
+        and is_found(
+          found,
+          ranks[stripe],
+          group_names,
+          names,
+          categories,
+          groups,
+          stripe * stripe_size,
+          min(stripe * stripe_size + stripe_size, groups.size),
+        )
+    }
+}
+
+proof fn none_is_rarer<K: Key, G: Key>(
+  rarest: [Rarity],
+  stripes: [[Rarity]],
+  ranks: [[Rank]],
+  group_names: [G],
+  names: [K],
+  categories: [K],
+  groups: [G],
+  stripe_size: Int,
+  number: Int,
+  at: Int,
+) {
+  require are_found(stripes, ranks, group_names, names, categories, groups, stripe_size)
+  require are_merged(rarest, stripes, ranks, stripes.size, 0),
+    group_names.all_distinct(name => name)
+  require 0 <= number < rarest.size == group_names.size,
+    0 <= at < groups.size,
+    groups[at] == group_names[number]
+  claim is_as_rare(rarest[number], categories[at], names, categories)
+
+  stripe = at / stripe_size
+  prove 0 <= stripe < stripes.size
+    and stripe * stripe_size <= at < stripe * stripe_size + stripe_size
+  prove is_found(
+    stripes[stripe],
+    ranks[stripe],
+    group_names,
+    names,
+    categories,
+    groups,
+    stripe * stripe_size,
+    min(stripe * stripe_size + stripe_size, groups.size),
+  )
+  prove any label in 0..stripes[stripe].size {
+    group_of(ranks, stripe, label) == number
+      and is_as_rare(stripes[stripe][label], categories[at], names, categories)
+  }
+}
+
+proof fn rarest_is_found<K: Key, G: Key>(
+  rarest: [Rarity],
+  stripes: [[Rarity]],
+  ranks: [[Rank]],
+  group_names: [G],
+  names: [K],
+  categories: [K],
+  groups: [G],
+  stripe_size: Int,
+  number: Int,
+) {
+  require are_found(stripes, ranks, group_names, names, categories, groups, stripe_size)
+  require are_merged(rarest, stripes, ranks, stripes.size, 0),
+    group_names.all_distinct(name => name)
+  require 0 <= number < rarest.size == group_names.size, count_in(groups, group_names[number]) > 0
+  require are_in_order(names, categories), categories.size < unseen.size
+  claim rarest[number].category < names.size
+    and counts_under(categories, groups, group_names[number], names[rarest[number].category])
+
+  prove every at in 0..groups.size {
+    if groups[at] == group_names[number] {
+      is_as_rare(rarest[number], categories[at], names, categories)
+    }
+  } by {
+    none_is_rarer(
+      rarest, stripes, ranks, group_names, names, categories, groups, stripe_size, number, at,
+    )
+  }
+
+  prove rarest[number] != unseen by {
+    at = first_at(groups, group_names[number])
+    prove at < groups.size and groups[at] == group_names[number]
+    prove is_as_rare(rarest[number], categories[at], names, categories)
+    prove count_in(categories, categories[at]) <= categories.size
+  }
+
+  prove is_held(rarest[number], group_names[number], names, categories, groups)
+}
