@@ -1,5 +1,5 @@
 // A generic call is proved for the types that the project gives it. The other programs give it
-// numbers and records, and these add text, as both records and categories.
+// numbers and records, and these add text, as records, categories and groups.
 
 import ./shuffle
 
@@ -18,4 +18,14 @@ pub fn weighted_sample_of_texts(texts: [Text], weights: [F64], count: Size, seed
 pub fn split_texts(texts: [Text], categories: [Text], shares: [Int], seed: u64) -> List<List<Text>>
     fails shuffle.SplitError {
   shuffle.split(texts, categories, shares, seed)
+}
+
+pub fn grouped_split_of_texts(
+  texts: [Text],
+  categories: [Text],
+  groups: [Text],
+  shares: [Int],
+  seed: u64,
+) -> List<List<Text>> fails shuffle.GroupedSplitError {
+  shuffle.grouped_split(texts, categories, groups, shares, seed)
 }

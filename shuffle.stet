@@ -9,7 +9,7 @@ import parallel
 import ./core/buckets { Layout }
 import ./core/census { stripe_size_for }
 import ./core/counting { are_at, is_drawn_from, joined }
-import ./core/grouped
+import ./core/grouped { is_within_a_group, keeps_groups }
 import ./core/heats { drawable, is_bad, with_weight }
 import ./core/quotas { Shares }
 import ./core/race
@@ -262,9 +262,27 @@ pub fn grouped_split<T: Copy + Owned, K: Key + Copy, G: Key + Copy>(
   shares: [Int],
   seed: u64,
 ) -> List<List<T>> fails GroupedSplitError uses nothing {
+  claim fails
+    == (groups.size != records.size
+      or categories.size != records.size
+      or not are_valid_shares(shares))
+  claim (fails :groups_differ) == (groups.size != records.size)
+  claim if succeeds {
+    result.size == shares.size and is_permutation(joined(result), records)
+  }
+
+  claim if succeeds {
+    any part_of: List<Int> {
+      are_parts(result, records, part_of)
+        and keeps_groups(part_of, groups, shares.size)
+        and is_within_a_group(part_of, categories, groups, shares)
+    }
+  }
+
   if groups.size != records.size { fail :groups_differ }
   if categories.size != records.size { fail :sizes_differ }
   drawn = draw_grouped_split(categories, groups, shares, seed, index => records[index])
+  proof strata.parts_keep_all(drawn.parts, records, drawn.part_of)
   drawn.parts
 }
 
@@ -275,8 +293,36 @@ pub fn grouped_split_indexes<K: Key + Copy, G: Key + Copy>(
   shares: [Int],
   seed: u64,
 ) -> List<List<Int>> fails GroupedSplitError uses nothing {
+  spec all = range_list(0, categories.size)
+  claim fails == (groups.size != categories.size or not are_valid_shares(shares))
+  claim (fails :groups_differ) == (groups.size != categories.size)
+  claim if succeeds {
+    result.size == shares.size and is_permutation(joined(result), all)
+  }
+
+  claim if succeeds {
+    any part_of: List<Int> {
+      are_parts(result, all, part_of) and is_within_a_group(part_of, categories, groups, shares)
+    }
+  }
+
+  // Nobody who was in training turns up in the test.
+  claim if succeeds {
+    every later, part in result {
+      every earlier in result[..later] {
+        every index in part { earlier.all(other => groups.get(other) != groups.get(index)) }
+      }
+    }
+  }
+
   if groups.size != categories.size { fail :groups_differ }
   drawn = draw_grouped_split(categories, groups, shares, seed, index => index)
+  proof {
+    prove identical(all.map(index => index), all)
+    strata.parts_keep_all(drawn.parts, all, drawn.part_of)
+    grouped.share_no_group(drawn.parts, groups, drawn.part_of)
+  }
+
   drawn.parts
 }
 

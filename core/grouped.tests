@@ -1,5 +1,3 @@
-import ./wheels { Group }
-
 type ShortStripe = Int where 1 <= it <= 10
 
 // Spins the same wheels, but finds the groups in the ticket's words, with no stripes or blocks.
