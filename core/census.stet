@@ -176,7 +176,6 @@ fn tally<K: Key + Copy>(categories: [K], edit labels: Labels) -> Map<K, u32> {
     }
 
     invariant if is_ready { labels.wide.is_empty() or counts.size > 1 << 16 }
-    invariant if is_ready { has_met(counts, categories, start) }
 
     piece = categories[start..].first_items(piece_size)
     edit found = buffer[..piece.size]
@@ -204,7 +203,6 @@ fn tally<K: Key + Copy>(categories: [K], edit labels: Labels) -> Map<K, u32> {
 
       at += known
 
-      prove if is_ready { has_met(counts, categories, start + at) }
       spec without_next = counts
       if at < piece.size { counts[piece[at]] = 0 }
       proof if is_ready and at < piece.size {

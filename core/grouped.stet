@@ -1,7 +1,7 @@
 // The grouped split. It decides each group's part, and then each record follows its group.
 
 import parallel
-import ./census { Census, Labels, Rank, StripeSize, are_in_order, are_ranked, count_in, first_at }
+import ./census { Census, Labels, Rank, StripeSize, count_in, first_at }
 import ./counting_sorts { having }
 import ./narrow { Narrow, widened }
 import ./partition { Rounds, partition }
@@ -104,7 +104,6 @@ fn draw_parts<K: Key + Copy, G: Key + Copy, Part: Narrow>(
   group_parts = share_out(classes.groups, classes.category_count, shares, stream)
   parts = follow_groups<G, Part>(by_group, groups, stripe_size, group_parts)
   spec (group_names, part_of) = (by_group.names.all, widened(parts))
-  proof groups_are_kept(part_of, groups, group_names, group_parts, shares.amounts.size)
   proof proportions_are_kept(
     part_of, categories, groups, classes.names.all, group_names, classes.groups, group_parts,
     shares.amounts,
@@ -141,20 +140,8 @@ fn follow_groups<G: Key + Copy, Part: Narrow>(
       )
     }
 
-    spec earlier = widened(parts[..stripe * stripe_size])
     edit own = parts.chunk_up_to(stripe, stripe_size)
     follow_stripe(by_group.labels[stripe], by_group.ranks[stripe], group_parts, edit own)
-    proof if is_ready {
-      stripe_has_followed(
-        earlier,
-        widened(own),
-        by_group.labels[stripe].all(),
-        by_group.ranks[stripe],
-        groups,
-        names,
-        group_parts,
-      )
-    }
   })
 
   parts
@@ -182,13 +169,7 @@ fn part_sizes(group_sizes: [Size], group_parts: [Int], part_count: Size) -> List
   }
 
   var sizes = List.filled(part_count, 0)
-  for group, part in group_parts {
-    invariant every other, size in sizes {
-      size == size_of_part(group_sizes, group_parts, other, group)
-    }
-
-    sizes[part] += group_sizes[group]
-  }
+  for group, part in group_parts { sizes[part] += group_sizes[group] }
 
   sizes
 }

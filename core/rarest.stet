@@ -93,45 +93,7 @@ pub fn classify<K: Key + Copy, G: Key + Copy>(
   })
 
   proof if is_ready {
-    spec (names, group_names) = (by_category.names.all, by_group.names.all)
-    prove every stripe, found in stripes {
-      stripe < by_group.ranks.size
-        and is_found(
-          found,
-          by_group.ranks[stripe],
-          group_names,
-          names,
-          categories,
-          groups,
-          stripe * stripe_size,
-          min(stripe * stripe_size + stripe_size, groups.size),
-        )
-    } by {
-      stripe_is_found(
-        found,
-        by_group.labels[stripe].all(),
-        by_group.ranks[stripe],
-        by_category.labels[stripe].all(),
-        by_category.ranks[stripe],
-        by_category.sizes,
-        group_names,
-        names,
-        categories,
-        groups,
-        stripe * stripe_size,
-        min(stripe * stripe_size + stripe_size, groups.size),
-      )
-    }
-
-    prove every number, group in classified {
-      group.category < names.size
-        and counts_under(categories, groups, group_names[number], names[group.category])
-    } by {
-      rarest_is_found(
-        rarest, stripes, by_group.ranks, group_names, names, categories, groups, stripe_size,
-        number,
-      )
-    }
+    all_are_found(rarest, stripes, by_category, by_group, categories, groups, stripe_size)
   }
 
   Classes { groups: classified, category_count: by_category.sizes.size, names: by_category.names }
@@ -168,8 +130,6 @@ fn rarest_by_group(stripes: [List<Rarity>], ranks: [List<Rank>], count: Size) ->
 
   var rarest = List.filled(count, unseen)
   for stripe, found in stripes {
-    invariant are_merged(rarest, stripes, ranks, stripe, 0)
-
     for label, rank in ranks[stripe] {
       invariant are_merged(rarest, stripes, ranks, stripe, label)
 

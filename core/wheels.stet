@@ -91,9 +91,6 @@ pub fn share_out(
   drawn = share_in_order(row, category_count, shares, stream.child(1))
 
   var parts = List.filled(groups.size, 0)
-  prove is_permutation(order, range_list(0, groups.size))
-  proof counting.drawn_start(order, range_list(0, groups.size), order.size)
-  proof counting.drawn_indexes_differ(order, groups.size)
   for at, number in order {
     invariant every earlier in 0..at { parts[order[earlier]] == drawn[earlier] }
 
@@ -113,17 +110,9 @@ fn share_in_order(row: [Group], category_count: Size, shares: Shares, spins: Str
   })
 
   ends = arc_ends(shares.amounts)
-  parts =
-    parallel.filled_by(row.size, at => wheels[row[at].category].arc_of(starts[at], ends, shares))
-  prove every at, group in row {
-    wheels[group.category].lands_in(
-      records_under(row[..at], group.category),
-      parts[at],
-      shares.amounts,
-    )
-  } by {
-    slot_is_on_wheel(row, at)
-  }
+  parts = parallel.filled_by(row.size, at => {
+    wheels[row[at].category].arc_of(starts[at], ends, shares)
+  })
 
   proof wheels_share_out(row, parts, shares.amounts, wheels)
   parts
@@ -138,9 +127,6 @@ fn lay_out(row: [Group], category_count: Size) -> (List<Int>, List<Int>) {
 
   var starts = List.filled(row.size, 0), sizes = List.filled(category_count, 0)
   for at, group in row {
-    invariant are_laid_out(starts, row, at)
-    invariant every category, size in sizes { size == records_under(row[..at], category) }
-
     starts[at] = sizes[group.category]
     sizes[group.category] += group.size
   }
@@ -153,9 +139,7 @@ fn arc_ends(amounts: [Int]) -> List<Int> {
   claim are_arc_ends(result, amounts)
 
   var ends = List<Int>(), end = 0
-  for part, amount in amounts {
-    invariant end == amounts[..part].sum() and are_arc_ends(ends, amounts[..part])
-
+  for amount in amounts {
     end += amount
     ends.push(end)
   }

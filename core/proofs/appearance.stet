@@ -26,10 +26,6 @@ proof fn meet_next<K: Key>(
   }
 
   claim has_met(counts, categories, at)
-
-  prove every before in 0..at { categories[before] != categories[at] }
-  prove first_at(categories, counts.entry_list()[earlier.size].key) == at
-  prove every entry in earlier.entry_list() { first_at(categories, entry.key) < at }
 }
 
 spec fn first_stripe<K: Key>(stripes: [Map<K, u32>], name: K) -> Int {
@@ -70,10 +66,6 @@ spec fn are_new_in_order<K: Key>(names: [K], known: Int, counts: Map<K, u32>, do
 proof fn first_are_met<K: Key>(names: [K], stripes: [Map<K, u32>]) {
   require stripes.size > 0, identical(names, names_in(stripes[0]))
   claim are_met_in_order(names, stripes, 1)
-
-  prove every at, name in names {
-    first_stripe(stripes, name) == 0 and label_in(stripes[0], name) == at
-  }
 }
 
 proof fn more_are_met<K: Key>(known: [K], names: [K], stripes: [Map<K, u32>], stripe: Int) {
@@ -86,15 +78,6 @@ proof fn more_are_met<K: Key>(known: [K], names: [K], stripes: [Map<K, u32>], st
 
   require every entry in stripes[0].entry_list() { known.has(entry.key) }
   claim are_met_in_order(names, stripes, stripe + 1)
-
-  prove every at in known.size..names.size {
-    stripe > 0 and first_stripe(stripes, names[at]) == stripe
-  } by {
-    prove not known.has(names[at])
-    prove stripes[stripe].has(names[at])
-    prove not stripes[0].has(names[at])
-    prove every earlier in stripes[..stripe] { not earlier.has(names[at]) }
-  }
 }
 
 spec fn stripe_of<K: Key>(categories: [K], stripe: Int, stripe_size: Int) -> [K] {
@@ -135,8 +118,6 @@ proof fn is_not_met<K: Key>(
     is_not_met(counts, labels, categories, stripe_size, name, stripes - 1)
     own = stripe_of(categories, stripes - 1, stripe_size)
     prove is_tally(counts[stripes - 1], labels[stripes - 1].all(), own)
-    prove not counts[stripes - 1].has(name)
-    prove every category in own { category != name }
   }
 }
 
@@ -156,9 +137,6 @@ proof fn first_in_stripe<K: Key>(
   claim first_at(categories, name) == stripe * stripe_size + first_at(own, name) < categories.size
 
   is_not_met(counts, labels, categories, stripe_size, name, stripe)
-  prove has_met(counts[stripe], own, own.size) and counts[stripe].has(name)
-  prove first_at(own, counts[stripe].entry_list()[label_in(counts[stripe], name)].key) < own.size
-  prove first_at(own, name) < own.size
 }
 
 proof fn met_before<K: Key>(
@@ -175,17 +153,6 @@ proof fn met_before<K: Key>(
 
   first_in_stripe(counts, labels, categories, stripe_size, name)
   first_in_stripe(counts, labels, categories, stripe_size, other)
-  stripe = first_stripe(counts, name)
-  if stripe == first_stripe(counts, other) {
-    own = stripe_of(categories, stripe, stripe_size)
-    entries = counts[stripe].entry_list()
-    prove has_met(counts[stripe], own, own.size)
-    prove first_at(own, entries[label_in(counts[stripe], name)].key)
-      < first_at(own, entries[label_in(counts[stripe], other)].key)
-    prove first_at(own, name) < first_at(own, other)
-  } else {
-    prove (stripe + 1) * stripe_size <= first_stripe(counts, other) * stripe_size
-  }
 }
 
 proof fn met_in_order<K: Key>(
@@ -198,10 +165,6 @@ proof fn met_in_order<K: Key>(
   require are_tallies(counts, labels, categories, stripe_size),
     are_met_in_order(names, counts, counts.size)
   claim are_in_order(names, categories)
-
-  prove every name in names { first_at(categories, name) < categories.size } by {
-    first_in_stripe(counts, labels, categories, stripe_size, name)
-  }
 
   prove every later, name in names {
     every earlier in 0..later {

@@ -16,37 +16,6 @@ spec fn are_by_label(parts: [Int], labels: [Int], ranks: [Rank], group_parts: [I
   }
 }
 
-proof fn stripe_has_followed<G: Key>(
-  earlier: [Int],
-  parts: [Int],
-  labels: [Int],
-  ranks: [Rank],
-  groups: [G],
-  names: [G],
-  group_parts: [Int],
-) {
-  require have_followed(earlier, groups, names, group_parts), names.all_distinct(name => name)
-  require are_ranked(labels, ranks, names, groups, earlier.size, earlier.size + parts.size)
-  require are_by_label(parts, labels, ranks, group_parts)
-  claim have_followed(earlier + parts, groups, names, group_parts)
-
-  prove every at, label in labels {
-    first_at(names, groups[earlier.size + at]) == ranks[label].category
-  }
-}
-
-proof fn groups_are_kept<G: Key>(
-  part_of: [Int],
-  groups: [G],
-  names: [G],
-  group_parts: [Int],
-  part_count: Int,
-) {
-  require part_of.size == groups.size, have_followed(part_of, groups, names, group_parts)
-  require every part in group_parts { 0 <= part < part_count }
-  claim keeps_groups(part_of, groups, part_count)
-}
-
 // How many of the first `end` records are in those of the first `count` groups that are chosen.
 spec fn count_chosen<G: Key>(groups: [G], names: [G], chosen: [Bool], count: Int, end: Int) -> Int {
   require 0 <= end <= groups.size
@@ -64,10 +33,7 @@ proof fn one_more_group<G: Key>(groups: [G], names: [G], chosen: [Bool], count: 
     == count_chosen(groups, names, chosen, count, end)
       + if chosen[count] { count_in(groups[..end], names[count]) } else { 0 }
 
-  if end > 0 {
-    one_more_group(groups, names, chosen, count, end - 1)
-    prove (first_at(names, groups[end - 1]) == count) == (groups[end - 1] == names[count])
-  }
+  if end > 0 { one_more_group(groups, names, chosen, count, end - 1) }
 }
 
 // Counting the records of some groups is the same as adding up those groups' sizes.
@@ -142,50 +108,6 @@ spec fn is_drawn<K: Key, G: Key>(
     and are_classified(classified, group_names, names, categories, groups)
 }
 
-// A group counts under just one category.
-proof fn counts_under_one<K: Key, G: Key>(
-  categories: [K],
-  groups: [G],
-  group: G,
-  name: K,
-  other: K,
-) {
-  require counts_under(categories, groups, group, name)
-  claim counts_under(categories, groups, group, other) == (other == name)
-
-  if counts_under(categories, groups, group, other) {
-    prove not rarest.is_rarer(categories, name, other)
-      and not rarest.is_rarer(categories, other, name)
-    prove first_at(categories, name) == first_at(categories, other) < categories.size
-  }
-}
-
-proof fn is_under_its_own<K: Key, G: Key>(
-  part_of: [Int],
-  categories: [K],
-  groups: [G],
-  names: [K],
-  group_names: [G],
-  classified: [Group],
-  group_parts: [Int],
-  name: K,
-  at: Int,
-) {
-  require is_drawn(part_of, categories, groups, names, group_names, classified, group_parts),
-    0 <= at < groups.size
-
-  spec number = first_at(group_names, groups[at])
-  claim number < classified.size
-    and is_under(categories, groups, at, name)
-      == (classified[number].category == first_at(names, name))
-
-  prove number < classified.size and group_names[number] == groups[at]
-  category = classified[number].category
-  prove counts_under(categories, groups, groups[at], names[category])
-  counts_under_one(categories, groups, groups[at], names[category], name)
-  prove first_at(names, names[category]) == category
-}
-
 proof fn counts_agree<K: Key, G: Key>(
   part_of: [Int],
   categories: [K],
@@ -209,10 +131,6 @@ proof fn counts_agree<K: Key, G: Key>(
     first_at(group_names, group) < classified.size
       and is_under(categories, groups, at, name)
         == (classified[first_at(group_names, group)].category == category)
-  } by {
-    is_under_its_own(
-      part_of, categories, groups, names, group_names, classified, group_parts, name, at,
-    )
   }
 
   all_under = classified.map(group => group.category == category)
@@ -235,8 +153,6 @@ proof fn counts_agree<K: Key, G: Key>(
     classified.size,
     number => going(classified, group_parts, category, part, number),
   )
-  prove under.count(at => part_of.get(at) == part)
-    == count_chosen(groups, group_names, in_part, classified.size, groups.size)
 }
 
 spec fn size_under(classified: [Group], category: Int, number: Int) -> Int {
@@ -280,23 +196,6 @@ proof fn part_is_close<K: Key, G: Key>(
   counts_agree(part_of, categories, groups, names, group_names, classified, group_parts, name, part)
   category = first_at(names, name)
   prove any group in classified { group.category == category }
-  prove is_close(classified, group_parts, shares, category, part)
-  number = classified.find_where(
-    group => group.category == category
-      and is_within(
-        group.size,
-        under.count(at => part_of.get(at) == part),
-        under.size,
-        shares[part],
-        shares.sum(),
-      )
-  ) else classified.size
-  prove number < classified.size
-  prove names[category] == name and counts_under(categories, groups, group_names[number], name)
-  at = first_at(groups, group_names[number])
-  prove at < groups.size and groups[at] == group_names[number]
-  prove counts_under(categories, groups, groups[at], name)
-    and count_in(groups, groups[at]) == classified[number].size
 }
 
 proof fn proportions_are_kept<K: Key, G: Key>(

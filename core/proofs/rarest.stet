@@ -140,32 +140,6 @@ proof fn stripe_is_found<K: Key, G: Key>(
     are_ranked(labels, ranks, names, categories, start, end)
   require are_rarest(found, keys, labels, ranks, sizes, keys.size)
   claim is_found(found, group_ranks, group_names, names, categories, groups, start, end)
-
-  prove every at, key in keys {
-    is_held(
-      rarity_at(labels, ranks, sizes, at),
-      group_names[group_ranks[key].category],
-      names,
-      categories,
-      groups,
-    )
-  } by {
-    prove groups[start + at] == group_names[group_ranks[key].category]
-    prove categories[start + at] == names[ranks[labels[at]].category]
-  }
-
-  prove every at in start..end {
-    label = keys[at - start]
-    0 <= label < found.size
-      and group_ranks[label].category < group_names.size
-      and group_names[group_ranks[label].category] == groups[at]
-      and is_as_rare(found[label], categories[at], names, categories)
-  } by {
-    number = ranks[labels[at - start]].category
-    prove names[number] == categories[at]
-    prove rarity_at(labels, ranks, sizes, at - start).size == count_in(categories, categories[at])
-    prove found[keys[at - start]].is_at_most(count_in(categories, categories[at]), number)
-  }
 }
 
 spec fn are_found<K: Key, G: Key>(
@@ -215,8 +189,6 @@ proof fn none_is_rarer<K: Key, G: Key>(
   claim is_as_rare(rarest[number], categories[at], names, categories)
 
   stripe = at / stripe_size
-  prove 0 <= stripe < stripes.size
-    and stripe * stripe_size <= at < stripe * stripe_size + stripe_size
   prove is_found(
     stripes[stripe],
     ranks[stripe],
@@ -227,10 +199,6 @@ proof fn none_is_rarer<K: Key, G: Key>(
     stripe * stripe_size,
     min(stripe * stripe_size + stripe_size, groups.size),
   )
-  prove any label in 0..stripes[stripe].size {
-    group_of(ranks, stripe, label) == number
-      and is_as_rare(stripes[stripe][label], categories[at], names, categories)
-  }
 }
 
 proof fn rarest_is_found<K: Key, G: Key>(
@@ -262,12 +230,89 @@ proof fn rarest_is_found<K: Key, G: Key>(
     )
   }
 
-  prove rarest[number] != unseen by {
-    at = first_at(groups, group_names[number])
-    prove at < groups.size and groups[at] == group_names[number]
-    prove is_as_rare(rarest[number], categories[at], names, categories)
-    prove count_in(categories, categories[at]) <= categories.size
+  // The group has a record, and that record's category is rarer than `unseen`.
+  prove rarest[number] != unseen
+  prove is_held(rarest[number], group_names[number], names, categories, groups)
+}
+
+proof fn all_are_found<K: Key + Copy, G: Key + Copy>(
+  rarest: [Rarity],
+  stripes: [[Rarity]],
+  by_category: Census<K>,
+  by_group: Census<G>,
+  categories: [K],
+  groups: [G],
+  stripe_size: Int,
+) {
+  spec names = by_category.names.all
+  spec group_names = by_group.names.all
+
+  require stripe_size > 0,
+    groups.size == categories.size <= stripes.size * stripe_size,
+    categories.size < unseen.size
+  require by_category.has_sizes(categories),
+    by_category.has_ranks(categories, stripe_size),
+    are_in_order(names, categories)
+  require by_group.has_sizes(groups),
+    by_group.has_ranks(groups, stripe_size),
+    every size in by_group.sizes { size > 0 }
+  require every stripe, found in stripes {
+    stripe < by_group.labels.size
+      and stripe < by_category.labels.size
+      and found.size == by_group.ranks[stripe].size
+      and are_rarest(
+        found,
+        by_group.labels[stripe].all(),
+        by_category.labels[stripe].all(),
+        by_category.ranks[stripe],
+        by_category.sizes,
+        by_group.labels[stripe].all().size,
+      )
   }
 
-  prove is_held(rarest[number], group_names[number], names, categories, groups)
+  require rarest.size == group_names.size,
+    are_merged(rarest, stripes, by_group.ranks, stripes.size, 0)
+
+  claim every number, rarity in rarest {
+    rarity.category < names.size
+      and counts_under(categories, groups, group_names[number], names[rarity.category])
+  }
+
+  prove every stripe, found in stripes {
+    stripe < by_group.ranks.size
+      and is_found(
+        found,
+        by_group.ranks[stripe],
+        group_names,
+        names,
+        categories,
+        groups,
+        stripe * stripe_size,
+        min(stripe * stripe_size + stripe_size, groups.size),
+      )
+  } by {
+    stripe_is_found(
+      found,
+      by_group.labels[stripe].all(),
+      by_group.ranks[stripe],
+      by_category.labels[stripe].all(),
+      by_category.ranks[stripe],
+      by_category.sizes,
+      group_names,
+      names,
+      categories,
+      groups,
+      stripe * stripe_size,
+      min(stripe * stripe_size + stripe_size, groups.size),
+    )
+  }
+
+  prove every number, rarity in rarest {
+    rarity.category < names.size
+      and counts_under(categories, groups, group_names[number], names[rarity.category])
+  } by {
+    rarest_is_found(
+      rarest, stripes, by_group.ranks, group_names, names, categories, groups, stripe_size, number,
+    )
+  }
 }

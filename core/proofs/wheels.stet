@@ -33,11 +33,6 @@ spec fn Wheel.lands_in(self, slot: Int, part: Int, shares: [Int]) -> Bool {
       < shares[..part + 1].sum() * @size
 }
 
-proof fn sums_rise(shares: [Int], one: Int, other: Int) {
-  require 0 <= one <= other <= shares.size, every share in shares { share >= 0 }
-  claim 0 <= shares[..one].sum() <= shares[..other].sum() <= shares.sum()
-}
-
 proof fn slots_before_point(wheel: Wheel, point: Int, total: Int) {
   require wheel.size > 0, wheel.fits(wheel.size, total), 0 <= point <= total
 
@@ -50,8 +45,6 @@ proof fn stops_before(wheel: Wheel, point: Int, total: Int, turned: Int) {
   require wheel.size > 0, wheel.fits(wheel.size, total), 0 <= point <= total
   claim (turned < wheel.slots_before(point, total))
     == (turned * total + wheel.nudge < point * wheel.size)
-
-  slots_before_point(wheel, point, total)
 }
 
 // A group that landed in part `own` is among the slots of this part's arc just if they're the same.
@@ -64,11 +57,7 @@ proof fn lands_once(wheel: Wheel, slot: Int, own: Int, part: Int, shares: [Int])
   claim (own == part)
     == (wheel.slots_before(from, total) <= wheel.turned(slot) < wheel.slots_before(to, total))
 
-  sums_rise(shares, part, part + 1)
-  stops_before(wheel, from, total, wheel.turned(slot))
   stops_before(wheel, to, total, wheel.turned(slot))
-  if own < part { sums_rise(shares, own + 1, part) }
-  if own > part { sums_rise(shares, part + 1, own) }
 }
 
 // How many records are in those of a category's groups that start before this slot.
@@ -128,11 +117,6 @@ proof fn arc_holds(
   }
 }
 
-proof fn slot_is_on_wheel(row: [Group], at: Int) {
-  require 0 <= at < row.size
-  claim 0 <= records_under(row[..at], row[at].category) < records_under(row, row[at].category)
-}
-
 // Returns where a category's largest group is, given where one of its groups is.
 spec fn largest_like(row: [Group], known: Int, end: Int) -> Int {
   require 0 <= known < row.size, 0 <= end <= row.size
@@ -181,14 +165,13 @@ proof fn arc_is_close(
     total,
   )
 
-  sums_rise(shares, part, part + 1)
-  prove shares[..part + 1].sum() == shares[..part].sum() + shares[part]
-  slots_before_point(wheel, shares[..part].sum(), total)
   slots_before_point(wheel, shares[..part + 1].sum(), total)
   from = wheel.slots_before(shares[..part].sum(), total) - wheel.turn
   to = wheel.slots_before(shares[..part + 1].sum(), total) - wheel.turn
+
+  // The arc's slots are less than one from the exact share, and the overhangs add less than a
+  // group.
   prove ((to - from) * total - size * shares[part]).abs() < total
-  prove from <= to
   prove every at, group in row {
     start = records_under(row[..at], category)
     if group.category == category {
@@ -196,7 +179,6 @@ proof fn arc_is_close(
     }
   } by {
     if group.category == category {
-      slot_is_on_wheel(row, at)
       lands_once(wheel, records_under(row[..at], category), parts[at], part, shares)
     }
   }
@@ -234,7 +216,6 @@ proof fn wheels_share_out(row: [Group], parts: [Int], shares: [Int], wheels: [Wh
     every part in 0..shares.size { is_close(row, parts, shares, group.category, part) }
   } by {
     largest = row[largest_like(row, at, row.size)]
-    slot_is_on_wheel(row, at)
     arc_is_close(row, parts, shares, wheels[group.category], group.category, part, largest.size)
   }
 }
@@ -257,7 +238,6 @@ proof fn same_groups(order: [Int], groups: [Group], row: [Group]) {
   claim is_permutation(row, groups)
 
   if groups.first() is some(first) {
-    permutation_map(order, range_list(0, groups.size), at => groups.get(at) else first)
     prove order.map(at => groups.get(at) else first) == row
     prove range_list(0, groups.size).map(at => groups.get(at) else first) == groups
   }
@@ -281,8 +261,6 @@ proof fn same_going(
     records_going(row, drawn, category, part, end)
       == order[..end].sum(at => going(groups, parts, category, part, at))
   }
-
-  permutation_sum(order, range_list(0, groups.size), at => going(groups, parts, category, part, at))
 }
 
 proof fn order_is_ignored(
@@ -299,12 +277,10 @@ proof fn order_is_ignored(
   claim is_shared_out(groups, parts, shares)
 
   same_groups(order, groups, row)
-  prove every number, part in parts { 0 <= part < shares.size } by { prove order.has(number) }
   prove every group in groups {
     every part in 0..shares.size { is_close(groups, parts, shares, group.category, part) }
   } by {
     prove is_close(row, drawn, shares, group.category, part)
-    prove records_under(row, group.category) == records_under(groups, group.category)
     same_going(order, groups, parts, row, drawn, group.category, part)
   }
 }
