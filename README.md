@@ -19,6 +19,12 @@ fn main() {
 
   animals = ["cat", "cat", "owl", "cat", "owl", "cat"]
   Console.print("{shuffle.split(ids, animals, [50, 50], seed)}")  // [[11, 13, 14], [10, 12, 15]]
+
+  // Each patient's scans stay together. Ann and Cy count as ill, so each part gets one of them.
+  findings = ["well", "well", "ill", "ill", "well", "well"]
+  patients = ["Ann", "Bo", "Ann", "Cy", "Di", "Cy"]
+  parts = shuffle.grouped_split(ids, findings, patients, [50, 50], seed)
+  Console.print("{parts}")  // [[13, 14, 15], [10, 11, 12]]
 }
 ```
 
@@ -30,12 +36,24 @@ demo/main.stet prepares a small experiment. Build and run it with `stet build de
 | `sample(records, count, seed)` | Draws without replacement. The sample is the start of that seed's shuffle. | `sample_indexes(size, count, seed)` |
 | `weighted_sample(records, weights, count, seed)` | Draws without replacement, each time in proportion to the weights that are left. Records come in the order drawn. | `weighted_indexes(weights, count, seed)` |
 | `split(records, categories, shares, seed)` | Makes one part for each share, with each category's proportion in every part. A part keeps the input's order, so shuffle it before you train on it. | `split_indexes(categories, shares, seed)` |
+| `grouped_split(records, categories, groups, shares, seed)` | Splits without breaking up a group, such as one patient's scans. Its parts keep the input's order too. | `grouped_split_indexes(categories, groups, shares, seed)` |
 
 - An outcome doesn't depend on the records' type, so columns that are given the same seed stay aligned. Use the indexes for records that are on disk, that borrow, or that are costly to copy.
-- Shares are whole numbers, such as `[80, 10, 10]`. If they add up to the number of records, they're the parts' exact sizes. A category is anything that can be a Map's key.
-- In a split, each record's chance of going to a part is that part's share, and splits that have the same counts are equally likely. But not every split can happen, since categories whose exact shares aren't whole are rounded together, in the order that they first appear. Ten one-record categories split by `[1, 1]` give only 32 of the 252 possible splits, and the first and last are never in the same part. If you have many tiny categories, and it matters which records end up together, shuffle the records and their categories first, both by one seed.
-- A sample fails if it asks for more records than can be drawn, or if a weight is negative, infinite or not a number. A split fails if a share is negative, or their total is zero or overflows. Both fail if their lists differ in size.
+- Shares are whole numbers, such as `[80, 10, 10]`. If they add up to the number of records, they're a plain split's exact sizes. A category or a group is anything that can be a Map's key.
+- In a plain split, each record's chance of going to a part is that part's share, and splits that have the same counts are equally likely. But not every split can happen, since categories whose exact shares aren't whole are rounded together, in the order that they first appear. Ten one-record categories split by `[1, 1]` give only 32 of the 252 possible splits, and the first and last are never in the same part. If you have many tiny categories, and it matters which records end up together, shuffle the records and their categories first, both by one seed.
+- A sample fails if it asks for more records than can be drawn, or if a weight is negative, infinite or not a number. A split, plain or grouped, fails if a share is negative, or their total is zero or overflows. All of them fail if their lists differ in size.
 - The random numbers aren't fit for secrets, and 2^64 seeds can't reach every order of more than 20 records.
+
+## Grouped splits
+A group's records may be anywhere in the list, and they all go to one part.
+- **A group counts under the rarest category that it holds,** which is the one with the fewest records in the whole list. In a tie, it's the one that appears first there.
+- **Proportions go by records.** Take the groups that count under a category, with all of their records. Each part's number of those differs from its exact share by less than the size of the largest of those groups.
+- **Each group's chance of going to a part is that part's share,** whatever its size or place. Two groups of one size that count under one category are interchangeable.
+- It's unrelated to the plain split from the same seed, even if each group is one record.
+
+Two things aren't promised:
+- **Part sizes** are only right on average. Each category is shared out by itself, so their errors can add up. With few groups, a part may be empty.
+- **The counts of a category whose records are in groups that count under another.** If most well scans belong to patients who also have an ill one, they go wherever those patients do, and a part may get far from its share of them.
 
 ## Speed
 The shuffle deals each record to a bucket that the seed and its position pick, and then shuffles the buckets in parallel, each in cache. These times are for 200 million 8-byte records on four shared cores of a 2 GHz Xeon. Each is the median of five runs, which differed from it by up to a quarter.
@@ -49,10 +67,14 @@ The shuffle deals each record to a bucket that the seed and its position pick, a
 | `weighted_sample` of 1%, and of 25% | 0.09, 0.83 |
 | `split` in three, with 1,000 uneven categories | 1.1 |
 | `split` in ten, with 100,000 | 1.7 |
+| `grouped_split` in three, with 2 million groups whose records are adjacent, and scattered | 2.2, 9.6 |
+| `split` with those groups as its categories | 1.8, 7.7 |
+| `grouped_split` with 10 million groups, adjacent and scattered | 4.2, 21 |
+| `split` with those groups as its categories | 4.2, 18 |
 
 There, copying the list takes 0.4 s on one thread and 0.2 s on all four, and a plain Fisher-Yates shuffle takes 3.5 s. On one core, `in_place` takes 1.3 s. With AVX2 and no AVX-512, the jobs together take about a tenth longer. A third to a half of a split's time goes to looking up each record's category.
 
-To get your own times, run `stet build bench/experiment.stet -o tmp/bench && tmp/bench 200000000`, which takes 4.4 GB. bench/main.stet takes the same argument, and times the jobs beside a copy.
+To get your own times, run `stet build bench/experiment.stet -o tmp/bench && tmp/bench 200000000`, which takes 4.4 GB. bench/main.stet takes the same argument, and times the jobs beside a copy. bench/grouped.stet also takes the number of groups.
 
 | While it works, besides its result | Holds about |
 |-|-|
@@ -60,19 +82,23 @@ To get your own times, run `stet build bench/experiment.stet -o tmp/bench && tmp
 | A sample | 16 bytes for each record drawn |
 | A weighted sample | 24 bytes for each record drawn |
 | A split | 4 to 6 bytes for each record, or up to 12 with over 256 parts. Then 1 or 4, and a copy of two million records, or more with thousands of parts |
+| A grouped split | 4 to 8 bytes for each record, and 100 for each group or category, or about 1,000 if its records are scattered. Then what a split ends with. The scattered jobs above peak at 2.7 and 5.6 GB |
 
 A sample copies only the records that it returns, once each. A shuffle or a split copies each record up to five times, and if records own memory, as a Text does, it may hold one more copy of that memory. For those, or records of 64 bytes or more, it can be two or three times as fast to get the indexes and copy each record once.
 
 Two costs don't follow from how many records come out:
-- **A split is slow if it has both many categories and many parts,** however few records there are. Each pair of a category and a part takes 10 bytes, and up to a microsecond or more on one thread. Two million records in 100,000 categories take 0.2 s to split in 10, 3.5 s in 100, and 86 s in 1,000. To make many equal parts, split in stages, with a new seed for each call. Three stages of 10 take 4 s there, and every count is still within one of its share. A category also takes from 60 bytes to a few thousand, so 20 million one-record categories take 6 s and 2 GB.
+- **A plain split is slow if it has both many categories and many parts,** however few records there are. Each pair of a category and a part takes 10 bytes, and up to a microsecond or more on one thread. Two million records in 100,000 categories take 0.2 s to split in 10, 3.5 s in 100, and 86 s in 1,000. To make many equal parts, split in stages, with a new seed for each call. Three stages of 10 take 4 s there, and every count is still within one of its share. A category also takes from 60 bytes to a few thousand, so 20 million one-record categories take 6 s and 2 GB.
 - **A sample passes over every position,** however few it draws. Ten indexes out of ten billion take half a second.
+
+A grouped split has no cost for each pair of a category or a group and a part. Two million one-record groups in 100,000 categories take 0.4 s to split in 1,000. It does look up each record's category as well as its group, so many categories add to its time: the 2 million adjacent groups above take 2.9 s with 100,000 scattered categories, and 8 s with 2 million.
 
 ## What's proved
 These are claims on the calls in shuffle.stet, and hold at any size, for every call that returns.
 - **A shuffle** loses and repeats nothing.
 - **A sample** has exactly as many records as were asked for, all from the list, and none more often than the list has it. So no index is drawn twice. It's refused just when there are too few records.
 - **A weighted sample** has the same guarantees for the records that it returns, and draws only those with a positive weight. It's never drawn if any weight is negative, infinite or not a number, and a weight that it calls bad is one of those. That it accepts every request that it can meet is only tested.
-- **A split** has each record in exactly one part, in the input's order. Each category's count in each part is less than one from its exact share. It's refused just when the shares are bad or the lists differ in size.
+- **A plain split** has each record in exactly one part, in the input's order. Each category's count in each part is less than one from its exact share. It's refused just when the shares are bad or the lists differ in size.
+- **A grouped split** has each record in exactly one part, in the input's order, and never breaks up a group. For each category, each part's number of the records that count under it differs from its exact share by less than the largest of their groups. That includes finding each group's rarest category, and settling ties. It's refused just when the shares are bad or the lists differ in size, and it blames the groups just when their list is the wrong size.
 
 Where the proofs stop:
 - They don't say which order, sample or split comes out. A shuffle that moved nothing would meet them.
@@ -81,7 +107,7 @@ Where the proofs stop:
 - They assume the claims of Stet's standard library, that a parallel loop gives a plain loop's result, and that vector instructions do what their source says. The scripts below test the last two.
 
 ## What's checked at run time
-On every split, each category's allotted counts are checked to add up to its size, and the proof of a split relies on that. So are the bounds that share a list among threads, and that a large shuffle doesn't read a pile from a stretch that it has already refilled. Indexes and sums that aren't proved are checked too. Any of these would panic rather than give a wrong answer.
+On every plain split, each category's allotted counts are checked to add up to its size, and the proof of a split relies on that. So are the bounds that share a list among threads, and that a large shuffle doesn't read a pile from a stretch that it has already refilled. Indexes and sums that aren't proved are checked too. Any of these would panic rather than give a wrong answer.
 
 ## What's only tested
 - **One seed gives one outcome.**
@@ -89,8 +115,10 @@ On every split, each category's allotted counts are checked to add up to its siz
   - test/machines.sh compares builds with AVX-512, without it, with no vectors and as WebAssembly. The first needs a processor that has it, and the last needs node. No test runs on Arm.
   - That script, tests/pinned.tests and test/full_size.stet record outcomes that later versions have to keep.
   - The compiler also checks that no call uses the clock, outside randomness or any other port.
-- **Chance is fair,** by chi-squared tests. Every order is equally likely, weighted draws follow the weights, each record's chance of a part is that part's share, and splits that have the same counts are equally likely.
-- Each part's size is less than one from its exact share, and so are the counts after splitting equally in stages.
+- **Chance is fair,** by chi-squared tests. Every order is equally likely, weighted draws follow the weights, each record's chance of a part is that part's share, and plain splits that have the same counts are equally likely. In a grouped split, like groups are interchangeable.
+- A share of zero gives an empty part in a grouped split, and renaming its groups or categories doesn't change it.
+- A grouped split's time and memory with many categories and parts. test/many_parts.stet times it.
+- In a plain split, each part's size is less than one from its exact share, and so are the counts after splitting equally in stages.
 - A sample is the start of the shuffle, and a larger weighted sample begins with the smaller one.
 - How often each call copies a record, wherever it is in the list.
 - A weighted sample is only refused for the reasons above, names the first bad weight, and says rightly how many records can be drawn.

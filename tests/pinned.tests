@@ -30,3 +30,10 @@ test "a seed gives the grouped split that it always has" {
   parts = shuffle.grouped_split_indexes(categories, groups, [7, 3, 1], 42)
   expect fingerprint(parts.flatten()) == 1417525009149694656
 }
+
+test "the README's grouped split is what it says" {
+  findings = ["well", "well", "ill", "ill", "well", "well"]
+  patients = ["Ann", "Bo", "Ann", "Cy", "Di", "Cy"]
+  expect shuffle.grouped_split([10, 11, 12, 13, 14, 15], findings, patients, [50, 50], 7)
+    == [[13, 14, 15], [10, 11, 12]]
+}
