@@ -6,6 +6,7 @@
 pub module
 
 import parallel
+import ./core/batches { Schedule }
 import ./core/buckets { Layout }
 import ./core/census { stripe_size_for }
 import ./core/counting { are_at, is_drawn_from, joined }
@@ -55,6 +56,28 @@ GroupedSplitError is Shown {
   }
 }
 
+// Why a worker's batches were refused.
+pub type BatchError =
+  | bad_size
+  | bad_batch_size
+  | bad_worker_count
+  | bad_worker
+  | too_few_records
+  | uneven_records
+
+BatchError is Shown {
+  fn text(self) -> Text {
+    match self {
+      :bad_size => "the number of records is negative, or more than a list can hold"
+      :bad_batch_size => "the batch size has to be at least 1"
+      :bad_worker_count => "the number of workers has to be at least 1"
+      :bad_worker => "the worker's number isn't among the workers, which count from 0"
+      :too_few_records => "there are fewer records than workers, so a batch would be empty"
+      :uneven_records => "with batches of one, the records have to divide evenly among the workers"
+    }
+  }
+}
+
 // Puts the records in a random order. While it works, it holds a copy of about half of a large
 // list.
 pub fn in_place<T: Copy + Owned>(edit records: [T], seed: u64) uses nothing {
@@ -80,6 +103,27 @@ pub fn order(size: Size, seed: u64) -> List<Int> uses nothing {
   var indexes = parallel.filled_by(size, index => index)
   in_place(edit indexes, seed)
   indexes
+}
+
+// Returns one worker's batches of indexes, one for each step of training. In each step the workers
+// take the next batches of `order(size, seed)` in turn, from worker 0. No record is dropped or
+// repeated, so if they don't fill the last step, the last batches are short, though never empty.
+pub fn worker_batches(
+  size: Int,
+  batch_size: Int,
+  worker_count: Int,
+  worker: Int,
+  seed: u64,
+) -> List<List<Int>> fails BatchError uses nothing {
+  valid_size = Size.of(size) else fail :bad_size
+  if batch_size < 1 { fail :bad_batch_size }
+  if worker_count < 1 { fail :bad_worker_count }
+  if not (0 <= worker < worker_count) { fail :bad_worker }
+  if 0 < size < worker_count { fail :too_few_records }
+  schedule = Schedule.of(valid_size, batch_size, worker_count) else fail :uneven_records
+
+  indexes = order(valid_size, seed)
+  parallel.filled_by(schedule.step_count, step => schedule.batch(indexes, step, worker).list())
 }
 
 // Draws `count` records without replacement. They're the first ones that `shuffled` would give, so
