@@ -41,6 +41,7 @@ fn index_outcomes(count: Size) -> List<List<Int>> {
   ]
     + shuffle.split_indexes(categories_for(count), shares, seed)
     + shuffle.grouped_split_indexes(categories_for(count), groups_for(count), shares, seed)
+    + shuffle.worker_batches(count, 500, 3, 2, seed)
 }
 
 // Returns the name of a call whose records aren't the ones at the `index_outcomes`, if there's one.
@@ -69,7 +70,7 @@ fn wrong_call<T: Copy + Owned + Equal>(records: [T], wanted: [List<Int>]) -> Str
 
   groups = groups_for(count).map(group => "group {group}, which is on the heap")
   grouped_parts = shuffle.grouped_split(records, names, groups, shares, seed)
-  for at, indexes in wanted[6..] {
+  for at, indexes in wanted[6..9] {
     if not are_at(grouped_parts[at], indexes, records) { return "grouped_split" }
   }
 

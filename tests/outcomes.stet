@@ -108,6 +108,20 @@ fn grouped_splits() -> Fingerprint {
   print
 }
 
+// Most of these sizes don't fill the last step, so this records where the short batches are cut.
+fn batches() -> Fingerprint {
+  var print = Fingerprint {}
+  for size in sizes.filter(size => size >= 3) {
+    for batch_size in [2, 32, 1 << 62] {
+      for worker in 0..3 {
+        for batch in shuffle.worker_batches(size, batch_size, 3, worker, 7) { print.add(batch) }
+      }
+    }
+  }
+
+  print
+}
+
 fn report(job: Str, print: Fingerprint) { Console.print("{print.hash.hex(16)} {job}") }
 
 fn main() {
@@ -120,4 +134,5 @@ fn main() {
   report("refusals", refusals())
   report("splits", splits())
   report("grouped splits", grouped_splits())
+  report("batches", batches())
 }
