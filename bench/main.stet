@@ -24,6 +24,10 @@ fn time<E>(name: Str, work: fn() -> u64 fails E) {
   Console.print("{name.pad_end(36)} {"{best.ms()}".pad_start(6)} ms  (check {check})")
 }
 
+fn first_batched(size: Size, batch_size: Int, worker_count: Int) -> u64 {
+  u64(shuffle.worker_batches(size, batch_size, worker_count, 0, 1)[0][0])
+}
+
 fn main() {
   [argument] = Env.args() else fail Usage {}
   size = argument.to_int() else fail Usage {}
@@ -34,6 +38,9 @@ fn main() {
   time("copy, on all threads", () => parallel.map(records, record => record)[size / 2])
   time("shuffled", () => shuffle.shuffled(records, 1)[0])
   time("order", () => u64(shuffle.order(size, 1)[0]))
+  time("worker_batches of 500, 1 of 8", () => first_batched(size, 500, 8))
+  time("worker_batches of 500, alone", () => first_batched(size, 500, 1))
+  time("worker_batches of 4, 1 of 8", () => first_batched(size, 4, 8))
   time("sample of 1%", () => shuffle.sample(records, size / 100, 1)[0])
   time("sample of 50%", () => shuffle.sample(records, size / 2, 1)[0])
 
