@@ -1,7 +1,36 @@
-// A generic call is proved for the types that the project gives it. The other programs give it
-// numbers and records, and these add text, as records, categories and groups.
+// Calls that are made only so that something is proved of them.
 
+import ./core/batches { taken_by }
 import ./shuffle
+
+// Each worker makes its own call, and between them they train on exactly the seed's order.
+pub fn batches_in_turn(size: Size, batch_size: Int, worker_count: Int, seed: u64) -> List<Int>
+    fails shuffle.BatchError {
+  spec order = shuffle.order(size, seed)
+  claim if succeeds {
+    result == order and is_permutation(result, range_list(0, size))
+  }
+
+  step_count = shuffle.worker_batches(size, batch_size, worker_count, 0, seed).size
+  spec count = step_count * worker_count
+  var taken = List<Int>()
+  for step in 0..step_count {
+    invariant taken.size == taken_by(size, batch_size, count, step * worker_count)
+    invariant order.starts_with(taken)
+
+    for worker in 0..worker_count {
+      invariant taken.size == taken_by(size, batch_size, count, step * worker_count + worker)
+      invariant order.starts_with(taken)
+
+      taken.extend(shuffle.worker_batches(size, batch_size, worker_count, worker, seed)[step])
+    }
+  }
+
+  taken
+}
+
+// A generic call is proved for the types that the project gives it. The other programs give it
+// numbers and records, and the rest of these add text, as records, categories and groups.
 
 pub fn shuffled_texts(texts: [Text], seed: u64) -> List<Text> { shuffle.shuffled(texts, seed) }
 

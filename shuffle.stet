@@ -6,7 +6,7 @@
 pub module
 
 import parallel
-import ./core/batches { Schedule }
+import ./core/batches { Schedule, can_be_cut, fewest_steps, may_be_short, nth_batch }
 import ./core/buckets { Layout }
 import ./core/census { stripe_size_for }
 import ./core/counting { are_at, is_drawn_from, joined }
@@ -115,6 +115,39 @@ pub fn worker_batches(
   worker: Int,
   seed: u64,
 ) -> List<List<Int>> fails BatchError uses nothing {
+  spec is_valid = Size.of(size) is not none and batch_size >= 1 and 0 <= worker < worker_count
+  claim succeeds == (is_valid and can_be_cut(size, batch_size, worker_count))
+  claim if fails :bad_size { Size.of(size) is none }
+  claim if fails :bad_batch_size { batch_size < 1 }
+  claim if fails :bad_worker_count { worker_count < 1 }
+  claim if fails :bad_worker { worker_count >= 1 and not (0 <= worker < worker_count) }
+  claim if fails :too_few_records { 0 < size < worker_count }
+  claim if fails :uneven_records { batch_size == 1 and size % worker_count != 0 }
+
+  // No worker runs out early, or gets a batch that it can't use.
+  claim if succeeds { result.size == fewest_steps(size, batch_size, worker_count) }
+  claim if succeeds {
+    every batch in result { 1 <= batch.size <= batch_size }
+  }
+
+  // Batches are short only in the last two steps, and only if the records don't fill the last one.
+  claim if succeeds {
+    every step, batch in result {
+      batch.size == batch_size or may_be_short(size, batch_size, worker_count, step)
+    }
+  }
+
+  claim if succeeds {
+    every step, batch in result {
+      batch == nth_batch(
+        order(size, seed),
+        batch_size,
+        result.size * worker_count,
+        step * worker_count + worker,
+      )
+    }
+  }
+
   valid_size = Size.of(size) else fail :bad_size
   if batch_size < 1 { fail :bad_batch_size }
   if worker_count < 1 { fail :bad_worker_count }
