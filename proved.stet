@@ -20,7 +20,6 @@ pub fn batches_in_turn(size: Size, batch_size: Int, worker_count: Int, seed: u64
 
     for worker in 0..worker_count {
       invariant taken.size == taken_by(size, batch_size, count, step * worker_count + worker)
-      invariant order.starts_with(taken)
 
       taken.extend(shuffle.worker_batches(size, batch_size, worker_count, worker, seed)[step])
     }

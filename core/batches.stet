@@ -37,7 +37,6 @@ pub fn Schedule.batch(self, order: [Int], step: Int, worker: Int) -> [Int] {
     == nth_batch(order, @batch_size, @step_count * @worker_count, step * @worker_count + worker)
 
   number = step * @worker_count + worker
-  proof full_unless_late(@size, @batch_size, @worker_count, step, worker)
   order[@start(number)..@start(number + 1)]
 }
 

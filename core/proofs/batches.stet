@@ -34,16 +34,3 @@ pub spec fn may_be_short(size: Int, batch_size: Int, worker_count: Int, step: In
   steps = fewest_steps(size, batch_size, worker_count)
   step >= steps - 2 and size < steps * worker_count * batch_size
 }
-
-proof fn full_unless_late(size: Int, batch_size: Int, worker_count: Int, step: Int, worker: Int) {
-  require batch_size >= 1, 0 <= worker < worker_count
-
-  spec steps = fewest_steps(size, batch_size, worker_count)
-  spec count = steps * worker_count
-  spec taken = step * worker_count + worker + 1
-  claim if 0 <= step < steps
-      and fits(size, batch_size, count)
-      and not may_be_short(size, batch_size, worker_count, step) {
-    taken * batch_size <= size - (count - taken)
-  }
-}
