@@ -2,7 +2,7 @@
 
 ## Open questions
 1. **May workers' batches drop or repeat records when those don't fill the last step?** The ticket doesn't say, and batches can't all be full otherwise. I took rule 1 to forbid it, so the last batches are short. Where even that can't meet rule 9, the request is refused: there are some records but fewer than workers, or batches of one don't divide evenly among the workers.
-2. **Should the short batches be few, or even?** "Batches should be full", so as many as possible are, and that can leave batches of one record. Ten records for two workers in batches of four end with 1 and 1, and 14 end with 4 and 2, not 3 and 3. Rule 2 makes this hard to change once it's in use.
+2. **Should the short batches be few, or even?** "Batches should be full", so as many as possible are, and that can leave batches of one record. With two workers and batches of four, 12 records end with batches of 3 and 1, and not 2 and 2. Rule 2 makes this hard to change once it's in use.
 
 ## Rules that must always hold
 1. A shuffle loses nothing and repeats nothing. Nor do the workers' batches: taken in turn, worker 0 first in each step, they're exactly the seed's order.

@@ -25,6 +25,11 @@ fn main() {
   patients = ["Ann", "Bo", "Ann", "Cy", "Di", "Cy"]
   parts = shuffle.grouped_split(ids, findings, patients, [50, 50], seed)
   Console.print("{parts}")  // [[13, 14, 15], [10, 11, 12]]
+
+  // Three workers train on 12 records in batches of two, and this is worker 1.
+  Console.print("{shuffle.order(12, seed)}")  // [10, 6, 8, 2, 7, 5, 11, 4, 3, 0, 1, 9]
+  batches = shuffle.worker_batches(12, batch_size: 2, worker_count: 3, worker: 1, seed: seed)
+  Console.print("{batches}")  // [[8, 2], [3, 0]]
 }
 ```
 
@@ -37,6 +42,7 @@ demo/main.stet prepares a small experiment. Build and run it with `stet build de
 | `weighted_sample(records, weights, count, seed)` | Draws without replacement, each time in proportion to the weights that are left. Records come in the order drawn. | `weighted_indexes(weights, count, seed)` |
 | `split(records, categories, shares, seed)` | Makes one part for each share, with each category's proportion in every part. A part keeps the input's order, so shuffle it before you train on it. | `split_indexes(categories, shares, seed)` |
 | `grouped_split(records, categories, groups, shares, seed)` | Splits without breaking up a group, such as one patient's scans. Its parts keep the input's order too. | `grouped_split_indexes(categories, groups, shares, seed)` |
+| `worker_batches(size, batch_size, worker_count, worker, seed)` | Gives one worker its batches of that seed's order, one for each step of training. | It returns indexes. |
 
 - An outcome doesn't depend on the records' type, so columns that are given the same seed stay aligned. Use the indexes for records that are on disk, that borrow, or that are costly to copy.
 - Shares are whole numbers, such as `[80, 10, 10]`. If they add up to the number of records, they're a plain split's exact sizes. A category or a group is anything that can be a Map's key.
@@ -54,6 +60,20 @@ A group's records may be anywhere in the list, and they all go to one part.
 Two things aren't promised:
 - **Part sizes** are only right on average. Each category is shared out by itself, so their errors can add up. With few groups, a part may be empty.
 - **The counts of a category whose records are in groups that count under another.** If most well scans belong to patients who also have an ill one, they go wherever those patients do, and a part may get far from its share of them.
+
+## Workers' batches
+In each step, the workers take the next batches of `order(size, seed)` in turn, starting with worker 0. Each makes its own call, and needs nothing from the others.
+- **Every worker gets the same number of batches,** and none is empty or larger than the batch size. No records give no batches.
+- **No record is dropped or repeated.** If the records don't fill the last step, each batch is as full as it can be while leaving one record for every later batch. Only the last two steps can have short batches, and those may have just one record, so weight a batch's loss by its size.
+- **A request is refused if those can't both hold.** That's when there are some records but fewer than workers, or when batches of one don't divide evenly among the workers. Every worker gets the same refusal, so none is left waiting.
+- It also fails if the number of records is negative or more than a list can hold, if the batch size or the number of workers is below one, or if the worker's number isn't from 0 to `worker_count - 1`.
+
+| Records, for two workers with batches of four | Worker 0's batch sizes | Worker 1's |
+|-:|-|-|
+| 16 | 4, 4 | 4, 4 |
+| 14 | 4, 4 | 4, 2 |
+| 10 | 4, 1 | 4, 1 |
+| 9 | 4, 1 | 3, 1 |
 
 ## Speed
 The shuffle deals each record to a bucket that the seed and its position pick, and then shuffles the buckets in parallel, each in cache. These times are for 200 million 8-byte records on four shared cores of a 2 GHz Xeon. Each is the median of five runs, which differed from it by up to a quarter.
@@ -74,11 +94,14 @@ The shuffle deals each record to a bucket that the seed and its position pick, a
 
 There, copying the list takes 0.4 s on one thread and 0.2 s on all four, and a plain Fisher-Yates shuffle takes 3.5 s. On one core, `in_place` takes 1.3 s. With AVX2 and no AVX-512, the jobs together take about a tenth longer. A third to a half of a split's time goes to looking up each record's category.
 
+`worker_batches` gets the whole order, and copies the worker's batches out of it. For one of eight workers, with batches of 32 or 500, it takes up to a quarter longer than `order`. A lone worker copies everything, and takes up to twice as long. Each batch is a list of its own, so tiny ones cost more: batches of one take about twice as long as `order` for one of eight workers, and four times for a lone worker.
+
 To get your own times, run `stet build bench/experiment.stet -o tmp/bench && tmp/bench 200000000`, which takes 4.4 GB. bench/main.stet takes the same argument, and times the jobs beside a copy. bench/grouped.stet also takes the number of groups.
 
 | While it works, besides its result | Holds about |
 |-|-|
 | A shuffle | a copy of half of the records, or up to all of them if there are under ten million |
+| A worker's batches | the whole order, at 8 bytes for each record, and what shuffling it holds |
 | A sample | 16 bytes for each record drawn |
 | A weighted sample | 24 bytes for each record drawn |
 | A split | 4 to 6 bytes for each record, or up to 12 with over 256 parts. Then 1 or 4, and a copy of two million records, or more with thousands of parts |
@@ -99,6 +122,7 @@ These are claims on the calls in shuffle.stet, and hold at any size, for every c
 - **A weighted sample** has the same guarantees for the records that it returns, and draws only those with a positive weight. It's never drawn if any weight is negative, infinite or not a number, and a weight that it calls bad is one of those. That it accepts every request that it can meet is only tested.
 - **A plain split** has each record in exactly one part, in the input's order. Each category's count in each part is less than one from its exact share. It's refused just when the shares are bad or the lists differ in size.
 - **A grouped split** has each record in exactly one part, in the input's order, and never breaks up a group. For each category, each part's number of the records that count under it differs from its exact share by less than the largest of their groups. That includes finding each group's rarest category, and settling ties. It's refused just when the shares are bad or the lists differ in size, and it blames the groups just when their list is the wrong size.
+- **A worker's batches** are as many as every other worker's, and none is empty or larger than the batch size. Taken in turn, all the workers' batches are exactly the seed's order, so they lose and repeat nothing (in proved.stet). Each is as full as it can be while leaving a record for every later one. They're all full if the records fill the last step, and otherwise only the last two steps have short ones. A request is refused just when one of its numbers is out of range or no number of steps fits the records, and the reason that it gives is true.
 
 Where the proofs stop:
 - They don't say which order, sample or split comes out. A shuffle that moved nothing would meet them.
@@ -119,6 +143,7 @@ On every plain split, each category's allotted counts are checked to add up to i
 - A share of zero gives an empty part in a grouped split, and renaming its groups or categories doesn't change it.
 - A grouped split's time and memory with many categories and parts. test/many_parts.stet times it.
 - In a plain split, each part's size is less than one from its exact share, and so are the counts after splitting equally in stages.
+- The wording of a refusal of batches, and which reason it gives if there are several. test/large_batches.stet checks one worker's batches of 40 million records.
 - A sample is the start of the shuffle, and a larger weighted sample begins with the smaller one.
 - How often each call copies a record, wherever it is in the list.
 - A weighted sample is only refused for the reasons above, names the first bad weight, and says rightly how many records can be drawn.

@@ -37,3 +37,8 @@ test "the README's grouped split is what it says" {
   expect shuffle.grouped_split([10, 11, 12, 13, 14, 15], findings, patients, [50, 50], 7)
     == [[13, 14, 15], [10, 11, 12]]
 }
+
+test "the README's batches are what it says" {
+  expect shuffle.worker_batches(12, batch_size: 2, worker_count: 3, worker: 1, seed: 7)
+    == [[8, 2], [3, 0]]
+}
