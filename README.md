@@ -119,13 +119,15 @@ A grouped split has no cost for each pair of a category or a group and a part. T
 These are claims on the calls in shuffle.stet, and hold at any size, for every call that returns.
 - **A shuffle** loses and repeats nothing.
 - **A sample** has exactly as many records as were asked for, all from the list, and none more often than the list has it. So no index is drawn twice. It's refused just when there are too few records.
-- **A weighted sample** has the same guarantees for the records that it returns, and draws only those with a positive weight. It's never drawn if any weight is negative, infinite or not a number, and a weight that it calls bad is one of those. That it accepts every request that it can meet is only tested.
+- **A weighted sample** has exactly as many records as were asked for, all with a positive weight, and none more often than the list has it. It's refused if any weight is negative, infinite or not a number, and a weight that it calls bad is one of those. That it accepts every request that it can meet is only tested.
 - **A plain split** has each record in exactly one part, in the input's order. Each category's count in each part is less than one from its exact share. It's refused just when the shares are bad or the lists differ in size.
-- **A grouped split** has each record in exactly one part, in the input's order, and never breaks up a group. For each category, each part's number of the records that count under it differs from its exact share by less than the largest of their groups. That includes finding each group's rarest category, and settling ties. It's refused just when the shares are bad or the lists differ in size, and it blames the groups just when their list is the wrong size.
-- **A worker's batches** are as many as every other worker's, and none is empty or larger than the batch size. Taken in turn, all the workers' batches are exactly the seed's order, so they lose and repeat nothing (in proved.stet). Each is as full as it can be while leaving a record for every later one. They're all full if the records fill the last step, and otherwise only the last two steps have short ones. A request is refused just when one of its numbers is out of range or no number of steps fits the records, and the reason that it gives is true.
+- **A grouped split** has each record in exactly one part, in the input's order, and never breaks up a group. Each group counts under its rarest category, with ties settled as above. The records that count under a category are shared out with an error smaller than the largest of their groups. It's refused just when the shares are bad or the lists differ in size, and it blames the groups just when their list is the wrong size.
+- **Every worker gets the same number of batches,** and none is empty or larger than the batch size. A request is refused just in the cases under "Workers' batches", and the reason that it gives is true.
+- **The workers' batches, taken in turn, are exactly the seed's order,** so they lose and repeat nothing (in proved.stet). They're all full if the records fill the last step. Otherwise only the last two steps have short ones, and each is as full as it can be while leaving a record for every later batch.
 
 Where the proofs stop:
-- They don't say which order, sample or split comes out. A shuffle that moved nothing would meet them.
+- They don't say that a seed gives the same outcome on another machine or in another version. That's only tested, and the workers rely on it: if two got different orders, they would repeat some records and miss others, with no warning.
+- They don't say which order, sample or split comes out, or that chance is fair. A shuffle that moved nothing would meet them, and so would a weighted sample that treated all positive weights alike.
 - They don't say that a call returns, or doesn't panic, or how much time or memory it takes.
 - The generic calls are proved for the types that this project gives them, which include integers, Text (in proved.stet) and a few records. To have one proved for your own type, put a claim on your function that calls it.
 - They assume the claims of Stet's standard library, that a parallel loop gives a plain loop's result, and that vector instructions do what their source says. The scripts below test the last two.
