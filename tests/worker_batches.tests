@@ -26,6 +26,23 @@ test "batches can have one record each" {
   expect by_worker(6, 1, 3, 7) == [[[1], [5]], [[0], [4]], [[3], [2]]]
 }
 
+test "the last two steps share the remaining records evenly, larger batches first" {
+  expect by_worker(12, 4, 2, 7) == [[[10, 6, 8], [11, 4, 3]], [[2, 7, 5], [0, 1, 9]]]
+  expect worker_batches(12, 5, 1, 0, 7) == [[10, 6, 8, 2, 7], [5, 11, 4, 3], [0, 1, 9]]
+}
+
+test "a single step shares all the records evenly" {
+  expect by_worker(12, 32, 5, 7) == [[[10, 6, 8]], [[2, 7, 5]], [[11, 4]], [[3, 0]], [[1, 9]]]
+}
+
+test "an epoch doesn't end with batches of one record" {
+  worker = each(0..8)
+  expect worker_batches(60_000, 64, 8, worker, 7).map(batch => batch.size)
+    == List.filled(116, 64) + [38, 38]
+  expect worker_batches(1025, 64, 8, worker, 7).map(batch => batch.size)
+    == [64, if worker == 0 { 33 } else { 32 }, 32]
+}
+
 test "no records give no batches" { expect worker_batches(0, 32, 4, each(0..4), 7).is_empty() }
 
 test "a bad request is refused, even with no records" {
@@ -45,6 +62,7 @@ test "every worker is refused if the records can't be shared out" {
   worker = each(0..3)
   expect worker_batches(2, each(1, 32), 3, worker, 7) fails :too_few_records
   expect worker_batches(7, 1, 3, worker, 7) fails :uneven_records
+  expect worker_batches(1_281_167, 1, 8, worker, 7) fails :uneven_records
 }
 
 test "a refusal says what was wrong" {
