@@ -28,6 +28,30 @@ pub fn batches_in_turn(size: Size, batch_size: Int, worker_count: Int, seed: u64
   taken
 }
 
+// Of any two batches in the last two steps, the one that's taken first is as large or one larger.
+pub fn batches_of_two_workers(
+  size: Int,
+  batch_size: Int,
+  worker_count: Int,
+  worker: Int,
+  other: Int,
+  seed: u64,
+) -> (List<List<Int>>, List<List<Int>>) fails shuffle.BatchError {
+  claim if succeeds {
+    (own, others) = result
+    every step in max(own.size - 2, 0)..own.size {
+      every later in step..others.size {
+        if later > step or other >= worker { 0 <= own[step].size - others[later].size <= 1 }
+      }
+    }
+  }
+
+  (
+    shuffle.worker_batches(size, batch_size, worker_count, worker, seed),
+    shuffle.worker_batches(size, batch_size, worker_count, other, seed),
+  )
+}
+
 // A generic call is proved for the types that the project gives it. The other programs give it
 // numbers and records, and the rest of these add text, as records, categories and groups.
 

@@ -130,6 +130,11 @@ pub fn worker_batches(
     every batch in result { 1 <= batch.size <= batch_size }
   }
 
+  // No record counts for far more than the others, by being in a tiny batch among full ones.
+  claim if succeeds and result.size >= 2 {
+    every batch in result { batch.size >= batch_size / 2 }
+  }
+
   // Batches are short only in the last two steps, and only if the records don't fill the last one.
   claim if succeeds {
     every step, batch in result {
