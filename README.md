@@ -64,16 +64,20 @@ Two things aren't promised:
 ## Workers' batches
 In each step, the workers take the next batches of `order(size, seed)` in turn, starting with worker 0. Each makes its own call, and needs nothing from the others.
 - **Every worker gets the same number of batches,** and none is empty or larger than the batch size. No records give no batches.
-- **No record is dropped or repeated.** If the records don't fill the last step, each batch is as full as it can be while leaving one record for every later batch. Only the last two steps can have short batches, and those may have just one record, so weight a batch's loss by its size.
-- **A request is refused if those can't both hold.** That's when there are some records but fewer than workers, or when batches of one don't divide evenly among the workers. Every worker gets the same refusal, so none is left waiting.
+- **No record is dropped or repeated.** Every step before the last two is full.
+- **The last two steps share the remaining records evenly.** Their batches differ in size by one at most, and the larger ones are taken first. So no batch has fewer records than half the batch size, rounded down, unless there's only one step, whose batches share all the records in the same way.
+- **A request is refused if those can't all hold.** That's when there are some records but fewer than workers, or when batches of one don't divide evenly among the workers. Every worker gets the same refusal, so none is left waiting.
 - It also fails if the number of records is negative or more than a list can hold, if the batch size or the number of workers is below one, or if the worker's number isn't from 0 to `worker_count - 1`.
 
 | Records, for two workers with batches of four | Worker 0's batch sizes | Worker 1's |
 |-:|-|-|
 | 16 | 4, 4 | 4, 4 |
-| 14 | 4, 4 | 4, 2 |
-| 10 | 4, 1 | 4, 1 |
-| 9 | 4, 1 | 3, 1 |
+| 14 | 4, 3 | 4, 3 |
+| 9 | 3, 2 | 2, 2 |
+| 18 | 4, 3, 2 | 4, 3, 2 |
+| 5 | 3 | 2 |
+
+**The last two steps changed in January 2027.** Earlier versions filled their batches as far as they could, which left some with one record. So if the records don't fill the last step, a seed may now give other batches in those steps, and all of a run's workers need the same version. The order and the earlier steps are as they were. This is the one exception to the rule that a seed's outcome holds in later versions.
 
 ## Speed
 The shuffle deals each record to a bucket that the seed and its position pick, and then shuffles the buckets in parallel, each in cache. These times are for 200 million 8-byte records on four shared cores of a 2 GHz Xeon. Each is the median of five runs, which differed from it by up to a quarter.
@@ -123,7 +127,8 @@ These are claims on the calls in shuffle.stet, and hold at any size, for every c
 - **A plain split** has each record in exactly one part, in the input's order. Each category's count in each part is less than one from its exact share. It's refused just when the shares are bad or the lists differ in size.
 - **A grouped split** has each record in exactly one part, in the input's order, and never breaks up a group. Each group counts under its rarest category, with ties settled as above. The records that count under a category are shared out with an error smaller than the largest of their groups. It's refused just when the shares are bad or the lists differ in size, and it blames the groups just when their list is the wrong size.
 - **Every worker gets the same number of batches,** and none is empty or larger than the batch size. A request is refused just in the cases under "Workers' batches", and the reason that it gives is true.
-- **The workers' batches, taken in turn, are exactly the seed's order,** so they lose and repeat nothing (in proved.stet). They're all full if the records fill the last step. Otherwise only the last two steps have short ones, and each is as full as it can be while leaving a record for every later batch.
+- **The workers' batches, taken in turn, are exactly the seed's order,** so they lose and repeat nothing (in proved.stet). They're all full if the records fill the last step. Otherwise only the last two steps have short ones.
+- **The batches of the last two steps differ in size by one at most,** across all the workers, and the larger ones come first (in proved.stet). With two steps or more, no batch has fewer records than half the batch size, rounded down.
 
 Where the proofs stop:
 - They don't say that a seed gives the same outcome on another machine or in another version. That's only tested, and the workers rely on it: if two got different orders, they would repeat some records and miss others, with no warning.

@@ -12,14 +12,13 @@ pub fn batches_in_turn(size: Size, batch_size: Int, worker_count: Int, seed: u64
   }
 
   step_count = shuffle.worker_batches(size, batch_size, worker_count, 0, seed).size
-  spec count = step_count * worker_count
   var taken = List<Int>()
   for step in 0..step_count {
-    invariant taken.size == taken_by(size, batch_size, count, step * worker_count)
+    invariant taken.size == taken_by(size, batch_size, worker_count, step * worker_count)
     invariant order.starts_with(taken)
 
     for worker in 0..worker_count {
-      invariant taken.size == taken_by(size, batch_size, count, step * worker_count + worker)
+      invariant taken.size == taken_by(size, batch_size, worker_count, step * worker_count + worker)
 
       taken.extend(shuffle.worker_batches(size, batch_size, worker_count, worker, seed)[step])
     }

@@ -107,7 +107,7 @@ pub fn order(size: Size, seed: u64) -> List<Int> uses nothing {
 
 // Returns one worker's batches of indexes, one for each step of training. In each step the workers
 // take the next batches of `order(size, seed)` in turn, from worker 0. No record is dropped or
-// repeated, so if they don't fill the last step, the last batches are short, though never empty.
+// repeated, so if they don't fill the last step, the last two steps share their records evenly.
 pub fn worker_batches(
   size: Int,
   batch_size: Int,
@@ -144,12 +144,7 @@ pub fn worker_batches(
 
   claim if succeeds {
     every step, batch in result {
-      batch == nth_batch(
-        order(size, seed),
-        batch_size,
-        result.size * worker_count,
-        step * worker_count + worker,
-      )
+      batch == nth_batch(order(size, seed), batch_size, worker_count, step * worker_count + worker)
     }
   }
 

@@ -5,15 +5,16 @@ fn sizes(size: Size, batch_size: Int, worker_count: Int) -> List<Int>? {
   List.filled_by(count, number => schedule.start(number + 1) - schedule.start(number))
 }
 
-test "records that don't fill the last step shorten the last batches" {
+test "records that don't fill the last step shorten the last two steps evenly" {
   expect sizes(16, 4, 2) == [4, 4, 4, 4]
-  expect sizes(14, 4, 2) == [4, 4, 4, 2]
-  expect sizes(12, 4, 2) == [4, 4, 3, 1]
-  expect sizes(10, 4, 2) == [4, 4, 1, 1]
+  expect sizes(14, 4, 2) == [4, 4, 3, 3]
+  expect sizes(12, 4, 2) == [3, 3, 3, 3]
+  expect sizes(10, 4, 2) == [3, 3, 2, 2]
+  expect sizes(18, 4, 2) == [4, 4, 3, 3, 2, 2]
 }
 
 test "a last step with fewer records than workers takes some from the step before" {
-  expect sizes(9, 4, 2) == [4, 3, 1, 1]
+  expect sizes(9, 4, 2) == [3, 2, 2, 2]
   expect sizes(7, 2, 3) == [2, 1, 1, 1, 1, 1]
 }
 
@@ -27,7 +28,7 @@ test "there's a schedule just when some number of steps fits the records" {
 
 test "the largest numbers don't overflow" {
   (most, size) = (Int.max_value(), 1 << 56)
-  expect sizes(5, most, 3) == [3, 1, 1]
+  expect sizes(5, most, 3) == [2, 2, 1]
   expect sizes(5, most, most) is none
   expect sizes(0, most, most) == []
 

@@ -1,6 +1,6 @@
 #!/bin/sh
 # One seed has to give one outcome on any machine. This builds tests/outcomes.stet with each kind of
-# vector code, and compares what it prints with tests/outcomes.txt, which the first version printed.
+# vector code, and compares what it prints with tests/outcomes.txt, which users' experiments rely on.
 # If they differ, undo the change to the code.
 
 set -eu

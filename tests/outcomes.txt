@@ -7,4 +7,4 @@ d3a4737588a981fa samples by mixed weights
 7b6266375de793ac refusals
 e9ef5806dc5389a3 splits
 7992dd8f3d6b3450 grouped splits
-99aebf254ab9dee0 batches
+e4a2ae9cdf5189f4 batches

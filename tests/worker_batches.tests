@@ -76,22 +76,26 @@ test "a refusal says what was wrong" {
 
 test "the batch size and the number of workers can be as large as an Int" {
   most = Int.max_value()
-  expect by_worker(6, most, 2, 7) == [[[1, 0, 3, 5, 4]], [[2]]]
+  expect by_worker(6, most, 2, 7) == [[[1, 0, 3]], [[5, 4, 2]]]
   expect worker_batches(0, most, most, most - 1, 7).is_empty()
   expect worker_batches(6, most, most, most - 1, 7) fails :too_few_records
 }
 
 // Returns the size of each batch in turn, or none if there's no way to cut the records. It adds
-// steps of full batches until there's room, and then shrinks batches from the last one back.
+// steps of full batches until there's room, and then empties the last two steps and deals their
+// records out one at a time.
 fn plain_sizes(size: Int, batch_size: Int, worker_count: Int) -> List<Int>? {
   var sizes = List<Int>()
   while sizes.sum() < size { sizes.grow_by(worker_count, batch_size) }
-  while sizes.sum() > size {
-    last = try sizes.find_last_where(it => it > 1)
-    sizes[last] -= 1
+  first = max(sizes.size - 2 * worker_count, 0)
+  sizes[first..].fill(0)
+  var next = first
+  while sizes.sum() < size {
+    sizes[next] += 1
+    next = if next + 1 < sizes.size { next + 1 } else { first }
   }
 
-  sizes
+  if sizes.has(0) { none } else { sizes }
 }
 
 test "every small request matches a plain version, and loses and repeats nothing" {
@@ -111,6 +115,7 @@ test "every small request matches a plain version, and loses and repeats nothing
   expect in_turn.flatten() == order(size, 3)
   expect in_turn.map(batch => batch.size) == sizes
   expect in_turn.all(batch => 1 <= batch.size <= batch_size)
+  expect step_count < 2 or in_turn.all(batch => batch.size >= batch_size / 2)
 
   // Only the last two steps can be short.
   expect in_turn.first_items(max(step_count - 2, 0) * worker_count).all(it => it.size == batch_size)
