@@ -1,0 +1,35 @@
+#!/bin/sh
+# People size their machines by README.md, so this measures the peak memory of tests/peak.stet's jobs.
+
+set -eu
+work=$(mktemp -d)
+trap 'rm -rf "$work"' EXIT
+stet build tests/peak.stet -o "$work/peak" >"$work/log" 2>&1 || { cat "$work/log"; exit 1; }
+status=0
+
+# Runs a job, and sets $peak and $outcome.
+run() {
+  job=$*
+  STET_CORES=4 "$work/peak" "$@" >"$work/printed" || { echo "$job: exited with $?"; exit 1; }
+  read -r peak outcome <"$work/printed"
+}
+
+at_most() {
+  [ "$peak" -le "$1" ] || { echo "$job: peaked at $peak bytes, which is over $1"; status=1; }
+}
+
+# If one of these changes, undo the change to the code.
+gives() { [ "$outcome" = "$1" ] || { echo "$job: the outcome changed to $outcome"; status=1; }; }
+
+# A list that begins in order takes at most a fifth more than one that's all scattered.
+run start grouped 0; gives f1e951c7a5ef3d70; at_most 420000000
+limit=$((peak * 6 / 5))
+run start grouped 8192; gives 0a92a33dc3a309b4; at_most $limit
+run start grouped 2000000; gives 9177f9cdf1b60066; at_most $limit
+
+run start plain 0; gives c243b2115211f276; at_most 420000000
+limit=$((peak * 6 / 5))
+run start plain 8192; gives ce6c37d104dc7aa0; at_most $limit
+run start plain 2000000; gives 0f081fc2dee42a08; at_most $limit
+
+exit $status
