@@ -21,15 +21,21 @@ at_most() {
 # If one of these changes, undo the change to the code.
 gives() { [ "$outcome" = "$1" ] || { echo "$job: the outcome changed to $outcome"; status=1; }; }
 
-# A list that begins in order takes at most a fifth more than one that's all scattered.
+drawn_lists() {
+  for seed in $(seq "$2" "$3"); do run drawn "$1" "$seed"; at_most "$limit"; done
+}
+
+# A list that's partly in order takes at most a fifth more than one that's all scattered.
 run start grouped 0; gives f1e951c7a5ef3d70; at_most 420000000
 limit=$((peak * 6 / 5))
 run start grouped 8192; gives 0a92a33dc3a309b4; at_most $limit
 run start grouped 2000000; gives 9177f9cdf1b60066; at_most $limit
+drawn_lists grouped 1 16
 
 run start plain 0; gives c243b2115211f276; at_most 420000000
 limit=$((peak * 6 / 5))
 run start plain 8192; gives ce6c37d104dc7aa0; at_most $limit
 run start plain 2000000; gives 0f081fc2dee42a08; at_most $limit
+drawn_lists plain 17 32
 
 exit $status

@@ -1,6 +1,7 @@
 // Runs one job, and prints its peak memory in bytes and a fingerprint of its outcome. A process has
 // only one peak, so test/memory.sh starts this once for each job.
 
+import random
 import shuffle
 import unix { Process }
 
@@ -29,6 +30,28 @@ fn ordered_start(ordered: Int) -> List<u32> {
   })
 }
 
+// Draws a list of stretches, each scattered or in order. The seed decides how long they can be, how
+// many are in order, and how long a group's run is in those.
+fn partly_ordered(seed: u64) -> List<u32> {
+  var rng = random.new(seed), groups = List<u32>()
+  longest = size >> rng.below(12)
+  eighths_ordered = 1 + rng.below(7)
+  run_size = [10, 100, 10_000][rng.below(3)]
+
+  groups.reserve_exact(size)
+  while groups.size < size {
+    end = min(groups.size + 1 + rng.below(longest), size)
+    is_ordered = rng.below(8) < eighths_ordered
+    for index in groups.size..end {
+      groups.push(
+        if is_ordered { u32(index / run_size % group_count) } else { random_group(index) }
+      )
+    }
+  }
+
+  groups
+}
+
 fn split(kind: Str, groups: [u32]) -> List<List<Int>> {
   categories = List.filled_by(size, index => u8(scrambled(index, 2).mul_high(10)))
   match kind {
@@ -43,6 +66,7 @@ fn number(word: Str) -> Size { Size.of(word.to_int() else fail Usage {}) else fa
 fn main() {
   outcome = match Env.args().map(word => "{word}") {
     ["start", kind, ordered] => split(kind, ordered_start(number(ordered)))
+    ["drawn", kind, seed] => split(kind, partly_ordered(u64(number(seed))))
     else => fail Usage {}
   }
 
