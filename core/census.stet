@@ -3,6 +3,7 @@
 
 import parallel
 import ./counting { begins }
+import ./streams { Stream }
 
 part proofs/census, proofs/appearance
 
@@ -103,13 +104,33 @@ pub spec fn Census.has_ranks(self, categories: [K], stripe_size: Int) -> Bool {
   }
 }
 
-// Each stripe has to learn the categories for itself, so there are fewer if those seem to be many.
+// It costs little for every stripe to learn this many categories.
+const few_categories = 2048
+
+// Each stripe has to learn its categories for itself, so there are fewer if those seem to be many.
 pub fn stripe_size_for<K: Key + Copy>(categories: [K]) -> StripeSize {
   least = 1 << 16
   if categories.size <= 16 * least { return least }
 
-  stripes = if Set.of(categories[..8192]).size > 2048 { 16 } else { 64 }
+  begins_with_many = Set.of(categories[..8192]).size > few_categories
+  stripes = if begins_with_many or are_many_scattered(categories) { 16 } else { 64 }
   categories.size.ceil_div(stripes).clamp(least, (1 << 32) - 1)
+}
+
+// Whether probes along the whole list meet many categories, and come back to one that they've left,
+// which they never do if it's all in order. Two probes share a category as two people do a
+// birthday, so a few times the square root of the size is enough to find a large scattered stretch.
+fn are_many_scattered<K: Key + Copy>(categories: [K]) -> Bool {
+  spacing = categories.size.isqrt() / 4
+
+  // A random probe can't fall in step with a pattern. No outcome depends on these numbers.
+  var offsets = Stream.new(0, :splitting)
+  var runs = List.filled_by(categories.size / spacing, number => {
+    categories[number * spacing + offsets.below(spacing)]
+  })
+
+  runs.dedup()
+  few_categories < Set.of(runs).size < runs.size
 }
 
 pub fn Census.of(categories: [K], stripe_size: StripeSize) -> Census<K> {

@@ -36,3 +36,16 @@ test "there are fewer stripes for many categories" {
   expect stripe_size_for(List<u16>.filled(size, 7)) == size / 64
   expect stripe_size_for(List.filled_by(size, at => u16(at % 5000))) == size / 16
 }
+
+test "there are fewer stripes for many scattered categories, though the list begins in order" {
+  size = 1 << 22
+  (ordered, count) = (each(8192, size / 2), each(5000, size / 16))
+  categories = List.filled_by(size, at => if at < ordered { at / 100 } else { at * 7919 % count })
+  expect stripe_size_for(categories) == size / 16
+}
+
+test "a list keeps its many stripes if it's all in order, or its scattered categories are few" {
+  size = 1 << 22
+  expect stripe_size_for(List.filled_by(size, at => u32(at / 100))) == size / 64
+  expect stripe_size_for(List.filled_by(size, at => u16(at % 1000))) == size / 64
+}
