@@ -111,7 +111,7 @@ To get your own times, run `stet build bench/experiment.stet -o tmp/bench && tmp
 | A split | 4 to 6 bytes for each record, or up to 12 with over 256 parts. Then 1 or 4, and a copy of two million records, or more with thousands of parts |
 | A grouped split | 4 to 8 bytes for each record, and 100 for each group or category, or about 1,000 if its records are scattered. Then what a split ends with. The scattered jobs above peak at 2.7 and 5.6 GB |
 
-A list that's partly in order, such as a sorted file followed by an unsorted one, takes about as much memory to split as one that's all scattered, or less.
+A list that's partly in order, such as a sorted file followed by an unsorted one, takes about as much time and memory to split as one that's all scattered, or less.
 
 A sample copies only the records that it returns, once each. A shuffle or a split copies each record up to five times, and if records own memory, as a Text does, it may hold one more copy of that memory. For those, or records of 64 bytes or more, it can be two or three times as fast to get the indexes and copy each record once.
 
@@ -151,7 +151,7 @@ On every plain split, each category's allotted counts are checked to add up to i
 - **Chance is fair,** by chi-squared tests. Every order is equally likely, weighted draws follow the weights, each record's chance of a part is that part's share, and plain splits that have the same counts are equally likely. In a grouped split, like groups are interchangeable.
 - A share of zero gives an empty part in a grouped split, and renaming its groups or categories doesn't change it.
 - A grouped split's time and memory with many categories and parts. test/many_parts.stet times it.
-- The memory of a split whose list is partly in order. test/memory.sh compares its peak with a scattered list's.
+- The memory of a split whose list is partly in order. test/memory.sh compares its peak with a scattered list's. No test times it, but bench/grouped.stet does.
 - In a plain split, each part's size is less than one from its exact share, and so are the counts after splitting equally in stages.
 - The wording of a refusal of batches, and which reason it gives if there are several. test/large_batches.stet checks one worker's batches of 40 million records.
 - A sample is the start of the shuffle, and a larger weighted sample begins with the smaller one.

@@ -46,4 +46,6 @@ fn main() {
   compare("adjacent", records, categories, groups)
   shuffle.in_place(edit groups, 2)
   compare("scattered", records, categories, groups)
+  for index, edit group in groups[..size / 10] { group = u32(index * count / size) }
+  compare("a tenth adjacent", records, categories, groups)
 }

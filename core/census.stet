@@ -281,8 +281,7 @@ fn merge<K: Key + Copy>(stripes: [Map<K, u32>]) -> Census<K> {
   first = stripes.first()
     else return Census { labels: [], ranks: [], sizes: [], names: proof_only(Names { all: [] }) }
 
-  // The first stripe has usually seen most categories, and all threads can look those up at once.
-  var ranks = parallel.map(stripes, counts => looked_up(counts, first))
+  var ranks = List<List<Rank>>(), is_repeating = false
   var roll: Roll<K> = Roll {
     sizes: List.filled(first.size, 0),
     later: Map(),
@@ -291,17 +290,13 @@ fn merge<K: Key + Copy>(stripes: [Map<K, u32>]) -> Census<K> {
 
   proof first_are_met(roll.names.all, stripes)
   for stripe, counts in stripes {
-    invariant ranks.size == stripes.size and roll.has_names(first)
+    invariant ranks.size == stripe and roll.has_names(first)
     invariant every number, name in roll.names.all {
       roll.sizes[number] == total_in(stripes[..stripe], name)
     }
 
     invariant every earlier in 0..stripe {
       are_merged(ranks[earlier], ranks[earlier].size, stripes, earlier, roll.names.all)
-    }
-
-    invariant every later in stripe..stripes.size {
-      are_looked_up(ranks[later], 0, stripes[later], first)
     }
 
     invariant every earlier in stripes[..stripe] {
@@ -311,7 +306,12 @@ fn merge<K: Key + Copy>(stripes: [Map<K, u32>]) -> Census<K> {
     invariant are_met_in_order(roll.names.all, stripes, max(stripe, 1))
 
     spec known = roll.names.all
+    known_count = roll.sizes.size
+    ranks.push(roll.look_up(counts, first, tries_later: is_repeating))
     roll.add(counts, first, edit ranks[stripe])
+
+    // Where a list is in order, nearly every category is new, and `later` isn't worth trying.
+    is_repeating = roll.sizes.size - known_count < counts.size / 2
     proof more_are_met(known, roll.names.all, stripes, stripe)
     prove every number in known.size..roll.names.all.size {
       total_in(stripes[..stripe], roll.names.all[number]) == 0
@@ -325,23 +325,30 @@ fn merge<K: Key + Copy>(stripes: [Map<K, u32>]) -> Census<K> {
   Census { labels: [], ranks, sizes: take roll.sizes, names: roll.names }
 }
 
-fn looked_up<K: Key + Copy>(counts: Map<K, u32>, first: Map<K, u32>) -> List<Rank> {
-  claim are_looked_up(result, 0, counts, first)
-
-  List.filled_by(counts.size, label => Rank {
-    category: first.position(counts.key_at(label)) else first.size,
-    earlier: 0,
-  })
-}
-
 // The categories so far. `later` has those that the first stripe didn't.
 type Roll<K: Key + Copy> { sizes: List<Size>, later: Map<K, ()>, names: ProofOnly<Names<K>> }
+
+// Starts a stripe's ranks. Earlier stripes have usually seen most of its categories, and all
+// threads can look those up at once. The others get `first.size`, which leaves them for `add`.
+fn Roll.look_up(self, counts: Map<K, u32>, first: Map<K, u32>, tries_later: Bool) -> List<Rank> {
+  claim if @has_names(first) { are_looked_up(result, 0, counts, first, @names.all) }
+
+  parallel.filled_by(counts.size, label => {
+    name = counts.key_at(label)
+    category = first.position(name) else {
+      if tries_later and @later.position(name) is some(at) { first.size + at } else { first.size }
+    }
+
+    Rank { category, earlier: 0 }
+  })
+}
 
 // Adds a stripe's counts, and completes its ranks.
 fn Roll.add(edit self, counts: Map<K, u32>, first: Map<K, u32>, edit ranks: [Rank]) {
   from counts
 
-  spec is_ready = (old self).has_names(first) and are_looked_up(old ranks, 0, counts, first)
+  spec is_ready =
+    (old self).has_names(first) and are_looked_up(old ranks, 0, counts, first, old @names.all)
   claim if is_ready {
     @has_names(first) and @has_added(old self, counts, ranks, ranks.size)
   }
@@ -352,7 +359,7 @@ fn Roll.add(edit self, counts: Map<K, u32>, first: Map<K, u32>, edit ranks: [Ran
 
   for label, edit rank in ranks {
     invariant if is_ready {
-      @has_names(first) and are_looked_up(ranks, label, counts, first)
+      @has_names(first) and are_looked_up(ranks, label, counts, first, @names.all)
     }
 
     invariant if is_ready { @has_added(old self, counts, ranks, label) }

@@ -26,6 +26,12 @@ test "stripes of any size count as one plain pass does" (
   expect agrees_with_plain_count(numbers.map(number => "{number % 8}"), stripe_size)
 }
 
+test "stripes that repeat categories which the first one lacks count as one plain pass does" {
+  ordered = each(100, 150, 450)
+  categories = List.filled_by(1000, at => if at < ordered { at / 10 } else { at * 7919 % 61 })
+  expect agrees_with_plain_count(categories, 100)
+}
+
 test "a stripe can have more categories than narrow labels can number" {
   count = each(65_536, 65_537, 70_000)
   expect agrees_with_plain_count(List.filled_by(90_000, at => at * 7919 % count), 80_000)

@@ -176,15 +176,22 @@ spec fn are_merged<K: Key>(
 
 spec fn names_in<K: Key, V>(map: Map<K, V>) -> [K] { map.entry_list().map(entry => entry.key) }
 
-// Whether the ranks from `start` on have their categories' positions in `first`, or else its size.
+// Whether the ranks from `start` on have their categories. One that `first` lacks may have its
+// size.
 spec fn are_looked_up<K: Key>(
   ranks: [Rank],
   start: Int,
   counts: Map<K, u32>,
   first: Map<K, u32>,
+  names: [K],
 ) -> Bool {
   ranks.size == counts.size and every label in max(start, 0)..ranks.size {
-    ranks[label].category == (first.position(counts.entry_list()[label].key) else first.size)
+    (name, category) = (counts.entry_list()[label].key, ranks[label].category)
+    if category == first.size {
+      not first.has(name)
+    } else {
+      category < names.size and names[category] == name
+    }
   }
 }
 
