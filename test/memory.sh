@@ -38,4 +38,17 @@ run start plain 8192; gives ce6c37d104dc7aa0; at_most $limit
 run start plain 2000000; gives 0f081fc2dee42a08; at_most $limit
 drawn_lists plain 17 32
 
+# Prints the number that comes just before these words in README.md, or 0 if it gives none.
+figure() { grep -o "[0-9][0-9]* $1" README.md | awk 'NR == 1 { n = $1 } END { print n + 0 }'; }
+
+# README.md's figures are round ones, and the process takes a few megabytes of its own.
+at_most_about() { at_most $(($1 * 11 / 10 + 4000000)); }
+
+# A lone worker holds the order, at 8 bytes for each record, and its batches, at up to 10 more.
+size=20000000
+for batch_size in 1 2 3 9 33 500; do
+  run batches $size $batch_size
+  at_most_about $((18 * size + $(figure "bytes for each batch") * size / batch_size))
+done
+
 exit $status

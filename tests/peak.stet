@@ -67,6 +67,8 @@ fn main() {
   outcome = match Env.args().map(word => "{word}") {
     ["start", kind, ordered] => split(kind, ordered_start(number(ordered)))
     ["drawn", kind, seed] => split(kind, partly_ordered(u64(number(seed))))
+    ["batches", count, batch_size] =>
+      shuffle.worker_batches(number(count), number(batch_size), 1, 0, 7)
     else => fail Usage {}
   }
 
