@@ -98,14 +98,23 @@ The shuffle deals each record to a bucket that the seed and its position pick, a
 
 There, copying the list takes 0.4 s on one thread and 0.2 s on all four, and a plain Fisher-Yates shuffle takes 3.5 s. On one core, `in_place` takes 1.3 s. With AVX2 and no AVX-512, the jobs together take about a tenth longer. A third to a half of a split's time goes to looking up each record's category.
 
-`worker_batches` gets the whole order, and copies the worker's batches out of it. For one of eight workers, with batches of 32 or 500, it takes up to a quarter longer than `order`. A lone worker copies everything, and takes up to twice as long. Each batch is a list of its own, so tiny ones cost more: batches of one take about twice as long as `order` for one of eight workers, and four times for a lone worker.
+`worker_batches` gets the whole order, and copies the worker's batches out of it. Each batch is a list of its own, so tiny ones cost much more. On top of the order, a worker takes about 18 ns and 32 bytes for each batch that it gets, and 1 ns and 8 to 10 bytes for each record in them. A lone worker's batches of one take seven or eight times as long as the order.
+
+| For 200 million records | Seconds | Peak GB, with the result |
+|-|-:|-:|
+| `order` | 0.6 | 2.5 |
+| One of eight workers, with batches of 32 or 500 | 0.6 | 2.6 |
+| One of eight workers, with batches of one | 1.0 | 2.6 |
+| A lone worker, with batches of 32 or 500 | 0.9 | 3.4 |
+| A lone worker, with batches of four | 1.5 | 4.4 |
+| A lone worker, with batches of one | 4.2 | 9.6 |
 
 To get your own times, run `stet build bench/experiment.stet -o tmp/bench && tmp/bench 200000000`, which takes 4.4 GB. bench/main.stet takes the same argument, and times the jobs beside a copy. bench/grouped.stet also takes the number of groups.
 
 | While it works, besides its result | Holds about |
 |-|-|
 | A shuffle | a copy of half of the records, or up to all of them if there are under ten million |
-| A worker's batches | the whole order, at 8 bytes for each record, and what shuffling it holds |
+| A worker's batches | the whole order, at 8 bytes for each record, and what shuffling it holds. With tiny batches the result is larger than that, as above |
 | A sample | 16 bytes for each record drawn |
 | A weighted sample | 24 bytes for each record drawn |
 | A split | 4 to 6 bytes for each record, or up to 12 with over 256 parts. Then 1 or 4, and a copy of two million records, or more with thousands of parts |

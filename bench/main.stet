@@ -41,6 +41,7 @@ fn main() {
   time("worker_batches of 500, 1 of 8", () => first_batched(size, 500, 8))
   time("worker_batches of 500, alone", () => first_batched(size, 500, 1))
   time("worker_batches of 4, 1 of 8", () => first_batched(size, 4, 8))
+  time("worker_batches of 1, alone", () => first_batched(size, 1, 1))
   time("sample of 1%", () => shuffle.sample(records, size / 100, 1)[0])
   time("sample of 50%", () => shuffle.sample(records, size / 2, 1)[0])
 
