@@ -51,4 +51,13 @@ for batch_size in 1 2 3 9 33 500; do
   at_most_about $((18 * size + $(figure "bytes for each batch") * size / batch_size))
 done
 
+# A sample holds 16 bytes for each record drawn, and more for those that it's drawn from.
+per_thousand=$(figure "bytes for every thousand records")
+for size in 200000000 1000000000 20000000000; do
+  for count in 10 20000000; do
+    run sample $size $count
+    at_most_about $((16 * count + per_thousand * size / 1000))
+  done
+done
+
 exit $status

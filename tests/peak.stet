@@ -69,6 +69,7 @@ fn main() {
     ["drawn", kind, seed] => split(kind, partly_ordered(u64(number(seed))))
     ["batches", count, batch_size] =>
       shuffle.worker_batches(number(count), number(batch_size), 1, 0, 7)
+    ["sample", from, count] => [shuffle.sample_indexes(number(from), number(count), 7)]
     else => fail Usage {}
   }
 
