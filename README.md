@@ -115,7 +115,7 @@ To get your own times, run `stet build bench/experiment.stet -o tmp/bench && tmp
 |-|-|
 | A shuffle | a copy of half of the records, or up to all of them if there are under ten million |
 | A worker's batches | the whole order, at 8 bytes for each record, and what shuffling it holds. With tiny batches the result is larger than that, as above |
-| A sample | 16 bytes for each record drawn |
+| A sample | 16 bytes for each record drawn, and 7 bytes for every thousand records that it draws from, or a few MB if those are under a billion |
 | A weighted sample | 24 bytes for each record drawn |
 | A split | 4 to 6 bytes for each record, or up to 12 with over 256 parts. Then 1 or 4, and a copy of two million records, or more with thousands of parts |
 | A grouped split | 4 to 8 bytes for each record, and 100 for each group or category, or about 1,000 if its records are scattered. Then what a split ends with. The scattered jobs above peak at 2.7 and 5.6 GB |
@@ -126,7 +126,7 @@ A sample copies only the records that it returns, once each. A shuffle or a spli
 
 Two costs don't follow from how many records come out:
 - **A plain split is slow if it has both many categories and many parts,** however few records there are. Each pair of a category and a part takes 10 bytes, and up to a microsecond or more on one thread. Two million records in 100,000 categories take 0.2 s to split in 10, 3.5 s in 100, and 86 s in 1,000. To make many equal parts, split in stages, with a new seed for each call. Three stages of 10 take 4 s there, and every count is still within one of its share. A category also takes from 60 bytes to a few thousand, so 20 million one-record categories take 6 s and 2 GB.
-- **A sample passes over every position,** however few it draws. Ten indexes out of ten billion take half a second.
+- **A sample passes over every position,** however few it draws, and holds a few of the shuffle's buckets. So its time grows in proportion to the number of records that it draws from, and past half a billion so does its memory. Ten indexes take 4 MB out of 200 million, half a second and 63 MB out of ten billion, 4.4 s and 690 MB out of 100 billion, and 48 s and 6.3 GB out of a trillion. The list that `sample_indexes` returns keeps about a third of that memory, so if you collect many, keep a copy of each, as `indexes[..].list()` makes.
 
 A grouped split has no cost for each pair of a category or a group and a part. Two million one-record groups in 100,000 categories take 0.4 s to split in 1,000. It does look up each record's category as well as its group, so many categories add to its time: the 2 million adjacent groups above take 2.9 s with 100,000 scattered categories, and 8 s with 2 million.
 
@@ -160,7 +160,7 @@ On every plain split, each category's allotted counts are checked to add up to i
 - **Chance is fair,** by chi-squared tests. Every order is equally likely, weighted draws follow the weights, each record's chance of a part is that part's share, and plain splits that have the same counts are equally likely. In a grouped split, like groups are interchangeable.
 - A share of zero gives an empty part in a grouped split, and renaming its groups or categories doesn't change it.
 - A grouped split's time and memory with many categories and parts. test/many_parts.stet times it.
-- The memory of a split whose list is partly in order. test/memory.sh compares its peak with a scattered list's. No test times it, but bench/grouped.stet does.
+- Peak memory. test/memory.sh holds batches and samples to the figures above, and compares splits of partly ordered lists with a scattered one's. No test checks their times.
 - In a plain split, each part's size is less than one from its exact share, and so are the counts after splitting equally in stages.
 - The wording of a refusal of batches, and which reason it gives if there are several. test/large_batches.stet checks one worker's batches of 40 million records.
 - A sample is the start of the shuffle, and a larger weighted sample begins with the smaller one.
