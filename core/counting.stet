@@ -51,6 +51,7 @@ pub proof fn drawn_in_turn<T: Exact>(drawn: [T], middle: [T], whole: [T]) {
   require is_drawn_from(drawn, middle), is_drawn_from(middle, whole)
   claim is_drawn_from(drawn, whole)
 
+  // A record's count can only grow, from `drawn` to `middle` and then to `whole`.
   prove every record in drawn { drawn.count_of(record) <= whole.count_of(record) } by {
     drawn_count(drawn, middle, record)
     drawn_count(middle, whole, record)

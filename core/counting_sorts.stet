@@ -67,6 +67,7 @@ pub proof fn place_next<T: Exact>(out: [T], tops: [Int], items: [T], keys: [Int]
   prove every other in 0..tops.size {
     other == key or top < start_of(keys, other) or top >= tops[other]
   } by {
+    // An earlier key's items all end before this key's start.
     later_start(keys, other, key)
   }
 }

@@ -67,6 +67,8 @@ pub inline fn deal_finishers(
   for first in start..end by piece_size {
     // The records before `passed` have been dealt or ruled out, and the heat has only later ones.
     invariant start <= passed and are_entered(heat.indexes, size, weights, passed, min(first, end))
+
+    // Only records with some weight have been dealt, and none of them twice.
     invariant if is_ready {
       dealer.spills(piles)
         and is_drawn_from(indexes_of(dealer.ledger.dealt), drawable(weights, start, passed))

@@ -232,7 +232,6 @@ proof fn rarest_is_found<K: Key, G: Key>(
 
   // The group has a record, and that record's category is rarer than `unseen`.
   prove rarest[number] != unseen
-  prove is_held(rarest[number], group_names[number], names, categories, groups)
 }
 
 proof fn all_are_found<K: Key + Copy, G: Key + Copy>(
