@@ -1,4 +1,4 @@
-// The grouped split's rules and the ticket's cases, as a caller sees them.
+// The grouped split's rules, as a caller sees them.
 
 import shuffle { GroupedSplitError, grouped_split, grouped_split_indexes }
 import sim

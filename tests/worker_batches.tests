@@ -1,4 +1,4 @@
-// The rules for workers' batches and the ticket's cases, as a caller sees them.
+// The rules for workers' batches, as a caller sees them.
 
 import shuffle { BatchError, order, worker_batches }
 
