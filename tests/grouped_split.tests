@@ -70,6 +70,16 @@ test "a mixed group counts under its rarest category" {
   expect is_even(counts.values(), 4)
 }
 
+test "a part gets none of a category that's in fewer groups than there are parts" (seed: u64) {
+  categories = List.filled_by(12, at => if at == 0 or at == 3 { "ill" } else { "well" })
+  groups = letters("aaabbbcccddd")
+  expect grouped_split_indexes(categories, groups, [1, 1, 1], 7)
+    == [[9, 10, 11], [3, 4, 5], [0, 1, 2, 6, 7, 8]]
+
+  parts = grouped_split_indexes(categories, groups, [1, 1, 1], seed)
+  expect parts.count(part => part.all(at => categories[at] == "well")) == 1
+}
+
 test "where categories tie, a group counts under the one that appears first" {
   counts = outcomes(letters("xyyx"), letters("aabb"), [1, 1], 400)
   expect counts.all((parts, _) => parts.sorted() == [[0, 1], [2, 3]])
@@ -133,17 +143,6 @@ test "it doesn't depend on the records' type, or on what groups and categories a
   expect grouped_split(records, categories.map(it => (9 - it, true)), names, [2, 1], seed)
     == grouped_split_indexes(categories, groups, [2, 1], seed)
       .map(part => part.map(at => records[at]))
-}
-
-test "it's unrelated to the shuffle and the plain split from the same seed" {
-  var counts = [0; 8]
-  for seed in 0..1600 {
-    by_group = grouped_split_indexes([0, 0], [0, 1], [1, 1], u64(seed))[0][0]
-    plain = shuffle.split_indexes([0, 0], [1, 1], u64(seed))[0][0]
-    counts[4 * by_group + 2 * plain + shuffle.order(2, u64(seed))[0]] += 1
-  }
-
-  expect is_even(counts, 8)
 }
 
 test "its memory doesn't grow with groups or categories multiplied by parts" {

@@ -13,6 +13,11 @@ test "a seed gives the order that it always has" {
   expect fingerprint(shuffle.order(100_000, 42)) == 7114981222007091806
 }
 
+test "the least and the greatest seed give the orders that they always have" {
+  expect shuffle.order(10, 0) == [5, 2, 0, 7, 1, 8, 3, 9, 6, 4]
+  expect shuffle.order(10, u64.max_value()) == [1, 0, 2, 5, 3, 9, 8, 4, 6, 7]
+}
+
 test "a seed gives the weighted sample that it always has" {
   weights = List.filled_by(100_000, index => F64(index % 7))
   expect fingerprint(shuffle.weighted_indexes(weights, 10_000, 42)) == 6535471729164656770
@@ -29,6 +34,16 @@ test "a seed gives the grouped split that it always has" {
   groups = List.filled_by(100_000, index => index * index % 30_011)
   parts = shuffle.grouped_split_indexes(categories, groups, [7, 3, 1], 42)
   expect fingerprint(parts.flatten()) == 1417525009149694656
+}
+
+test "the README's shuffle, samples and split are what it says" {
+  ids = [10, 11, 12, 13, 14, 15]
+  expect shuffle.shuffled(ids, 7) == [11, 10, 13, 15, 14, 12]
+  expect shuffle.sample(ids, 2, 7) == [11, 10]
+  expect shuffle.weighted_sample(ids, [1.0, 0.0, 5.0, 1.0, 0.0, 2.0], 3, 7) == [12, 10, 15]
+
+  animals = ["cat", "cat", "owl", "cat", "owl", "cat"]
+  expect shuffle.split(ids, animals, [50, 50], 7) == [[11, 13, 14], [10, 12, 15]]
 }
 
 test "the README's grouped split is what it says" {

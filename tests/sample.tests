@@ -53,6 +53,13 @@ test "the least weight beats zero, and loses to the greatest" (seed: u64) {
   expect weighted_sample([10, 11, 12, 13, 14], weights, 3, seed) == [13, 14, 11]
 }
 
+test "if every weight is zero, only an empty sample can be drawn" {
+  (records, weights) = ([10, 11, 12], [0.0, -0.0, 0.0])
+  expect weighted_sample(records, weights, 0, 7).is_empty()
+  expect weighted_sample(records, weights, 1, 7) fails :too_few_records(0)
+  expect "{SampleError.too_few_records(0)}" == "the sample is too large: only 0 can be drawn"
+}
+
 test "a larger weighted sample begins with the smaller one" (seed: u64) {
   weights = List.filled_by(50, index => F64(index % 5))
   expect weighted_indexes(weights, 30, seed).starts_with(weighted_indexes(weights, 7, seed))

@@ -23,6 +23,17 @@ test "a split has each record once, and keeps each category's share of each part
   }
 }
 
+test "shares that add up to the number of records are the parts' sizes" (seed: u64) {
+  categories = [0, 0, 0, 0, 0, 0, 1, 1, 1, 1]
+  expect split_indexes(categories, [5, 3, 2], seed).map(part => part.size) == [5, 3, 2]
+}
+
+test "reordering the shares doesn't just reorder the parts" {
+  categories = [0, 0, 0, 0, 0, 0, 1, 1, 1, 1]
+  expect split_indexes(categories, [5, 3, 2], 7) == [[0, 1, 2, 7, 9], [4, 5, 8], [3, 6]]
+  expect split_indexes(categories, [2, 3, 5], 7) == [[1, 7], [0, 2, 9], [3, 4, 5, 6, 8]]
+}
+
 // The first category can be divided in 6 ways, and the second in 6, 3 for each way of rounding it.
 test "with one category to round, either way by halves, every way to split is equally likely" {
   var counts = Map<List<Int>, Int>()

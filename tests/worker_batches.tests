@@ -31,6 +31,10 @@ test "the last two steps share the remaining records evenly, larger batches firs
   expect worker_batches(12, 5, 1, 0, 7) == [[10, 6, 8, 2, 7], [5, 11, 4, 3], [0, 1, 9]]
 }
 
+test "batches of two can end with batches of one" {
+  expect by_worker(7, 2, 3, 7) == [[[1, 6], [4]], [[3], [5]], [[2], [0]]]
+}
+
 test "a single step shares all the records evenly" {
   expect by_worker(12, 32, 5, 7) == [[[10, 6, 8]], [[2, 7, 5]], [[11, 4]], [[3, 0]], [[1, 9]]]
 }
