@@ -3,14 +3,8 @@
 
 import parallel
 import shuffle
-
-type Usage {}
-
-Usage is Shown {
-  fn text(self) -> Text {
-    "give one argument, the number of records, which is at least 1000"
-  }
-}
+import /tests/helpers/arguments
+import /tests/helpers/scrambling { scrambled }
 
 data WideRecord { id: u64, features: [F64; 7] }
 
@@ -33,18 +27,13 @@ fn fingerprint<T>(records: [T], id: pure fn(T) -> u64) -> u64 {
     records.size,
     64,
     u64(0),
-    (edit sum, at) => { sum = sum +% id(records[at]) *% scrambled(at, 0) },
+    (edit sum, at) => { sum = sum +% id(records[at]) *% scrambled(at) },
     (edit sum, take later) => { sum = sum +% later },
   )
 }
 
 fn of_list(records: List<u64>) -> u64 { fingerprint(records, record => record) }
 fn of_parts(parts: List<List<u64>>) -> u64 { of_list(parts.map(of_list)) }
-
-fn scrambled(index: Int, column: u64) -> u64 {
-  once = (u64(index) +% (column << 40) +% 1) *% 0x9e37_79b9_7f4a_7c15
-  (once ^ (once >> 32)) *% 0xd6e8_feb8_6659_fd93
-}
 
 // Returns a number that's strictly between 0 and 1.
 fn uniform(index: Int, column: u64) -> F64 {
@@ -109,10 +98,7 @@ fn time_samples(edit watch: Stopwatch, records: [u64]) {
 }
 
 fn main() {
-  [argument] = Env.args() else fail Usage {}
-  size = argument.to_int() else fail Usage {}
-  if size < 1000 { fail Usage {} }
-
+  size = arguments.record_count()
   var watch = Stopwatch {}, records = parallel.filled_by(size, index => u64(index))
   time_epochs(edit watch, edit records)
   time_wide_shuffle(edit watch, size / 8)

@@ -3,19 +3,11 @@
 
 import parallel
 import shuffle
+import /tests/helpers/arguments { Usage }
+import /tests/helpers/scrambling { scrambled }
 
-type Usage {}
-
-Usage is Shown {
-  fn text(self) -> Text { "give two arguments, the numbers of records and of groups" }
-}
-
+const usage = Usage { advice: "give two arguments, the numbers of records and of groups" }
 const shares: List<Int> = [80, 10, 10]
-
-fn scrambled(index: Int, column: u64) -> u64 {
-  once = (u64(index) +% (column << 40) +% 1) *% 0x9e37_79b9_7f4a_7c15
-  (once ^ (once >> 32)) *% 0xd6e8_feb8_6659_fd93
-}
 
 fn time<E>(name: Str, job: fn() -> List<List<u64>> fails E) {
   start = Clock.monotonic()
@@ -33,10 +25,9 @@ fn compare(arrangement: Str, records: [u64], categories: [u8], groups: [u32]) {
 }
 
 fn main() {
-  [first, second] = Env.args() else fail Usage {}
-  size = first.to_int() else fail Usage {}
-  count = second.to_int() else fail Usage {}
-  if not (1 <= count <= size) { fail Usage {} }
+  [first, second] = Env.args() else fail usage
+  (size, count) = (usage.number("{first}"), usage.number("{second}"))
+  if not (1 <= count <= size) { fail usage }
 
   // Each category is half as common as the one before, and most groups hold several.
   records = parallel.filled_by(size, index => u64(index))

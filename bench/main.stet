@@ -3,14 +3,7 @@
 import parallel
 import random
 import shuffle
-
-type Usage {}
-
-Usage is Shown {
-  fn text(self) -> Text {
-    "give one argument, the number of records, which is at least 1000"
-  }
-}
+import /tests/helpers/arguments
 
 // Prints the best of three runs. `work` returns part of its result, so that it can't be skipped.
 fn time<E>(name: Str, work: fn() -> u64 fails E) {
@@ -29,10 +22,7 @@ fn first_batched(size: Size, batch_size: Int, worker_count: Int) -> u64 {
 }
 
 fn main() {
-  [argument] = Env.args() else fail Usage {}
-  size = argument.to_int() else fail Usage {}
-  if size < 1000 { fail Usage {} }
-
+  size = arguments.record_count()
   var records = parallel.filled_by(size, index => u64(index))
   time("copy, on one thread", () => records.list()[size / 2])
   time("copy, on all threads", () => parallel.map(records, record => record)[size / 2])

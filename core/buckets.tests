@@ -1,4 +1,4 @@
-import ../tests/statistics { is_even, numbers_below }
+import /tests/helpers/statistics { is_even, numbers_below }
 import ./decks { shuffle_deck }
 
 type SmallBits = Int where 0 <= it <= 4

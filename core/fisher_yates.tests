@@ -1,4 +1,4 @@
-import ../tests/statistics { is_even, numbers_below }
+import /tests/helpers/statistics { is_even, numbers_below }
 import ./swaps { last_batched }
 
 test "nothing is lost or repeated" (records: List<u8>, seed: u64) {

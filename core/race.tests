@@ -1,4 +1,4 @@
-import ../tests/statistics { numbers_below }
+import /tests/helpers/statistics { numbers_below }
 
 // Works out every record's time as a plain float, and sorts them all.
 fn plain_winners(weights: [F64], count: Size, stream: Stream) -> List<Int> {

@@ -1,4 +1,4 @@
-import ../tests/statistics { fits }
+import /tests/helpers/statistics { fits }
 
 type Side = Int where 1 <= it <= 8
 type Denominator = Int where 1 <= it <= 12

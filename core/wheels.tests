@@ -1,4 +1,4 @@
-import /tests/statistics { fits, is_even }
+import /tests/helpers/statistics { fits, is_even }
 
 fn parts_for(groups: [Group], amounts: [Int], seed: u64) -> List<Int> {
   shares = Shares.of(amounts) else panic("the test's shares are valid")

@@ -3,6 +3,7 @@
 
 import parallel
 import shuffle
+import /tests/helpers/fingerprints { fingerprint }
 
 const size = 200_000_000
 
@@ -18,12 +19,7 @@ fn check(holds: Bool, rule: Str) {
 
 // If one of these changes, undo the change to the code.
 fn check_pinned(lists: [List<Int>], wanted: u64, job: Str) {
-  var hash: u64 = 0
-  for indexes in lists {
-    for index in indexes { hash = hash *% 1_000_003 +% u64(index) }
-  }
-
-  check(hash == wanted, "a seed gives the {job} that it always has")
+  check(fingerprint(lists) == wanted, "a seed gives the {job} that it always has")
 }
 
 // Whether the lists have this many indexes in all, and none of them twice.

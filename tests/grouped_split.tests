@@ -2,7 +2,7 @@
 
 import shuffle { GroupedSplitError, grouped_split, grouped_split_indexes }
 import sim
-import ./statistics { fits, is_even, numbers_below }
+import ./helpers/statistics { fits, is_even, numbers_below }
 
 fn letters(text: Str) -> List<Char> { text.char_list() }
 

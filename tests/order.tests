@@ -1,7 +1,7 @@
 // The shuffle's rules, as a caller sees them.
 
 import shuffle { in_place, order, shuffled }
-import ./statistics { is_even, numbers_below }
+import ./helpers/statistics { is_even, numbers_below }
 
 test "a shuffle keeps every record, even equal ones" (records: List<Text>, seed: u64) {
   expect shuffled(records, seed).sorted() == records.sorted()

@@ -2,37 +2,29 @@
 // test/machines.sh builds it for several kinds of machine, and compares each with outcomes.txt.
 
 import shuffle
+import ./helpers/fingerprints { Fingerprint }
+import ./helpers/scrambling { scrambled }
 
 // They're on both sides of a vector's row, a word of marks, a piece, and the use of buckets.
 const sizes: List<Size> = [
   0, 1, 7, 8, 9, 63, 64, 65, 255, 256, 257, 1023, 1025, 4099, 65_535, 65_536, 65_539, 1_000_003,
 ]
 
-type Fingerprint { hash: u64 = 0 }
-
-fn Fingerprint.add(edit self, indexes: [Int]) {
-  @hash = @hash *% 1_000_003 +% u64(indexes.size)
-  for index in indexes { @hash = @hash *% 1_000_003 +% u64(index) }
-}
-
-fn scrambled(index: Int) -> u64 {
-  once = u64(index + 1) *% 0x9e37_79b9_7f4a_7c15
-  (once ^ (once >> 32)) *% 0xd6e8_feb8_6659_fd93
-}
-
 fn orders() -> Fingerprint {
-  var print = Fingerprint {}
-  for size in sizes { print.add(shuffle.order(size, 1)) }
+  var print = Fingerprint.new()
+  for size in sizes { print.add_with_size(shuffle.order(size, 1)) }
 
   // In about one of these in ten, the vector code leaves a doubtful word to the plain code.
-  for seed in 0..60 { print.add(shuffle.order(65_535, u64(seed))) }
+  for seed in 0..60 { print.add_with_size(shuffle.order(65_535, u64(seed))) }
   print
 }
 
 fn samples() -> Fingerprint {
-  var print = Fingerprint {}
+  var print = Fingerprint.new()
   for size in sizes {
-    for count in [size / 100, size / 2, size] { print.add(shuffle.sample_indexes(size, count, 2)) }
+    for count in [size / 100, size / 2, size] {
+      print.add_with_size(shuffle.sample_indexes(size, count, 2))
+    }
   }
 
   print
@@ -55,11 +47,11 @@ fn weight_at(scale: Scale, index: Int) -> F64 {
 }
 
 fn weighted_samples(scale: Scale) -> Fingerprint {
-  var print = Fingerprint {}
+  var print = Fingerprint.new()
   for size in sizes {
     weights = List.filled_by(size, index => weight_at(scale, index))
     for count in [size / 100, weights.count(weight => weight > 0.0)] {
-      print.add(shuffle.weighted_indexes(weights, count, 3))
+      print.add_with_size(shuffle.weighted_indexes(weights, count, 3))
     }
   }
 
@@ -68,11 +60,13 @@ fn weighted_samples(scale: Scale) -> Fingerprint {
 
 // Vector code checks the weights too, so this puts a bad one in each lane.
 fn refusals() -> Fingerprint {
-  var print = Fingerprint {}
+  var print = Fingerprint.new()
   for bad in [-1.0, -F64.from_bits(1), 0.0 / 0.0, F64.infinity()] {
     for at in 0..330 {
       weights = List.filled_by(330, index => if index == at { bad } else { 1.0 })
-      _ = shuffle.weighted_indexes(weights, 1, 4) catch :bad_weight(index) { print.add([index]) }
+      _ = shuffle.weighted_indexes(weights, 1, 4) catch :bad_weight(index) {
+        print.add_with_size([index])
+      }
     }
   }
 
@@ -81,12 +75,12 @@ fn refusals() -> Fingerprint {
 
 // Vectors count up to 16 parts, and over 256 need wider cards.
 fn splits() -> Fingerprint {
-  var print = Fingerprint {}
+  var print = Fingerprint.new()
   for size in sizes {
     categories = List.filled_by(size, index => scrambled(index).leading_zeros())
     for part_count in [1, 3, 16, 17, 257] {
       shares = List.filled_by(part_count, part => 1 + part % 3)
-      for part in shuffle.split_indexes(categories, shares, 5) { print.add(part) }
+      for part in shuffle.split_indexes(categories, shares, 5) { print.add_with_size(part) }
     }
   }
 
@@ -95,13 +89,15 @@ fn splits() -> Fingerprint {
 
 // With the most records, there are enough groups to be shuffled in buckets.
 fn grouped_splits() -> Fingerprint {
-  var print = Fingerprint {}
+  var print = Fingerprint.new()
   for size in sizes {
     categories = List.filled_by(size, index => scrambled(index).leading_zeros())
     groups = List.filled_by(size, index => (scrambled(index) >> 8) % u64(1 + size / 5))
     for part_count in [3, 257] {
       shares = List.filled_by(part_count, part => (1 + part % 3) << 50)
-      for part in shuffle.grouped_split_indexes(categories, groups, shares, 6) { print.add(part) }
+      for part in shuffle.grouped_split_indexes(categories, groups, shares, 6) {
+        print.add_with_size(part)
+      }
     }
   }
 
@@ -110,11 +106,13 @@ fn grouped_splits() -> Fingerprint {
 
 // Most of these sizes don't fill the last step, so this records where the short batches are cut.
 fn batches() -> Fingerprint {
-  var print = Fingerprint {}
+  var print = Fingerprint.new()
   for size in sizes.filter(size => size >= 3) {
     for batch_size in [2, 32, 1 << 62] {
       for worker in 0..3 {
-        for batch in shuffle.worker_batches(size, batch_size, 3, worker, 7) { print.add(batch) }
+        for batch in shuffle.worker_batches(size, batch_size, 3, worker, 7) {
+          print.add_with_size(batch)
+        }
       }
     }
   }

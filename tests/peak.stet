@@ -4,20 +4,13 @@
 import random
 import shuffle
 import unix { Process }
+import ./helpers/arguments { Usage }
+import ./helpers/fingerprints { fingerprint }
+import ./helpers/scrambling { scrambled }
 
-type Usage {}
-
-Usage is Shown {
-  fn text(self) -> Text { "test/memory.sh shows the arguments" }
-}
-
+const usage = Usage { advice: "test/memory.sh shows the arguments" }
 const size = 20_000_000
 const group_count = 200_000
-
-fn scrambled(index: Int, column: u64) -> u64 {
-  once = (u64(index) +% (column << 40) +% 1) *% 0x9e37_79b9_7f4a_7c15
-  (once ^ (once >> 32)) *% 0xd6e8_feb8_6659_fd93
-}
 
 fn random_group(index: Int) -> u32 { u32(scrambled(index, 1).mul_high(group_count)) }
 
@@ -57,27 +50,21 @@ fn split(kind: Str, groups: [u32]) -> List<List<Int>> {
   match kind {
     "grouped" => shuffle.grouped_split_indexes(categories, groups, [8, 1, 1], 7)
     "plain" => shuffle.split_indexes(groups, [8, 1, 1], 7)
-    else => fail Usage {}
+    else => fail usage
   }
 }
 
-fn number(word: Str) -> Size { Size.of(word.to_int() else fail Usage {}) else fail Usage {} }
-
 fn main() {
   outcome = match Env.args().map(word => "{word}") {
-    ["start", kind, ordered] => split(kind, ordered_start(number(ordered)))
-    ["drawn", kind, seed] => split(kind, partly_ordered(u64(number(seed))))
+    ["start", kind, ordered] => split(kind, ordered_start(usage.number(ordered)))
+    ["drawn", kind, seed] => split(kind, partly_ordered(u64(usage.number(seed))))
     ["batches", count, batch_size] =>
-      shuffle.worker_batches(number(count), number(batch_size), 1, 0, 7)
-    ["sample", from, count] => [shuffle.sample_indexes(number(from), number(count), 7)]
-    else => fail Usage {}
+      shuffle.worker_batches(usage.number(count), usage.number(batch_size), 1, 0, 7)
+    ["sample", from, count] => [shuffle.sample_indexes(usage.number(from), usage.number(count), 7)]
+    else => fail usage
   }
 
-  var hash: u64 = 0
-  for indexes in outcome {
-    for index in indexes { hash = hash *% 1_000_003 +% u64(index) }
-  }
-
+  hash = fingerprint(outcome)
   :ok(_, _, peak) = Process.resource_usage() else panic("the system doesn't report memory")
   Console.print("{peak} {hash.hex(16)}")
 }

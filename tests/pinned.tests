@@ -1,16 +1,11 @@
 // Outcomes that users' experiments depend on. If one changes, undo the change to the code.
 
 import shuffle
-
-fn fingerprint(numbers: [Int]) -> u64 {
-  var hash: u64 = 0
-  for number in numbers { hash = hash *% 1_000_003 +% u64(number) }
-  hash
-}
+import ./helpers/fingerprints { fingerprint }
 
 test "a seed gives the order that it always has" {
   expect shuffle.order(10, 42) == [0, 2, 5, 3, 8, 7, 1, 6, 9, 4]
-  expect fingerprint(shuffle.order(100_000, 42)) == 7114981222007091806
+  expect fingerprint([shuffle.order(100_000, 42)]) == 7114981222007091806
 }
 
 test "the least and the greatest seed give the orders that they always have" {
@@ -20,20 +15,20 @@ test "the least and the greatest seed give the orders that they always have" {
 
 test "a seed gives the weighted sample that it always has" {
   weights = List.filled_by(100_000, index => F64(index % 7))
-  expect fingerprint(shuffle.weighted_indexes(weights, 10_000, 42)) == 6535471729164656770
+  expect fingerprint([shuffle.weighted_indexes(weights, 10_000, 42)]) == 6535471729164656770
 }
 
 test "a seed gives the split that it always has" {
   categories = List.filled_by(100_000, index => if index % 4 > 0 { -1 } else { index % 101 })
   parts = shuffle.split_indexes(categories, [7, 3, 1], 42)
-  expect fingerprint(parts.flatten()) == 16105447101091721314
+  expect fingerprint(parts) == 16105447101091721314
 }
 
 test "a seed gives the grouped split that it always has" {
   categories = List.filled_by(100_000, index => if index % 4 > 0 { -1 } else { index % 101 })
   groups = List.filled_by(100_000, index => index * index % 30_011)
   parts = shuffle.grouped_split_indexes(categories, groups, [7, 3, 1], 42)
-  expect fingerprint(parts.flatten()) == 1417525009149694656
+  expect fingerprint(parts) == 1417525009149694656
 }
 
 test "the README's shuffle, samples and split are what it says" {

@@ -1,7 +1,7 @@
 // The rules for samples, plain and weighted, as a caller sees them.
 
 import shuffle { SampleError, sample, sample_indexes, shuffled, weighted_indexes, weighted_sample }
-import ./statistics { fits, numbers_below }
+import ./helpers/statistics { fits, numbers_below }
 
 test "a sample is the start of the shuffle" {
   records = numbers_below(each(10, 70_000)).map(number => "{number}")

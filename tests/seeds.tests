@@ -1,7 +1,7 @@
 // Calls of different kinds can be given one seed, and their outcomes are unrelated.
 
 import shuffle { grouped_split_indexes, order, split_indexes, weighted_indexes }
-import ./statistics { is_even }
+import ./helpers/statistics { is_even }
 
 test "a grouped split is unrelated to the shuffle and the plain split from the same seed" {
   var counts = [0; 8]

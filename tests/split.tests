@@ -1,7 +1,7 @@
 // The plain split's rules, as a caller sees them.
 
 import shuffle { SplitError, order, split, split_indexes }
-import ./statistics { fits, is_even, numbers_below }
+import ./helpers/statistics { fits, is_even, numbers_below }
 
 test "a split has each record once, and keeps each category's share of each part" (
   numbers: List<u8>,
