@@ -1,28 +1,16 @@
 // Prepares an experiment's data as a caller would, and times each job. Its argument is the number
-// of records. Each job's whole outcome is fingerprinted, so that two builds can be compared.
+// of records. Each job's whole outcome has a checksum, so that two builds can be compared.
 
 import parallel
 import shuffle
 import /tests/helpers/arguments
 import /tests/helpers/scrambling { scrambled }
+import ./stopwatch { Stopwatch, timed }
 
 data WideRecord { id: u64, features: [F64; 7] }
 
-type Stopwatch { total: Duration = 0s }
-
-// Runs a job, and prints its time beside a fingerprint of its outcome, which isn't timed.
-fn Stopwatch.time<R: Owned, E>(edit self, name: Str, job: fn() -> R fails E, check: fn(R) -> u64) {
-  start = Clock.monotonic()
-  outcome = job()
-  @report(name, Clock.monotonic() - start, check(outcome))
-}
-
-fn Stopwatch.report(edit self, name: Str, elapsed: Duration, check: u64) {
-  @total += elapsed
-  Console.print("{name.pad_end(32)} {"{elapsed.ms()}".pad_start(6)} ms  {check.hex(16)}")
-}
-
-fn fingerprint<T>(records: [T], id: pure fn(T) -> u64) -> u64 {
+// It reads the records on all threads, which the tests' fingerprint can't.
+fn checksum<T>(records: [T], id: pure fn(T) -> u64) -> u64 {
   parallel.fold(
     records.size,
     64,
@@ -32,8 +20,11 @@ fn fingerprint<T>(records: [T], id: pure fn(T) -> u64) -> u64 {
   )
 }
 
-fn of_list(records: List<u64>) -> u64 { fingerprint(records, record => record) }
-fn of_parts(parts: List<List<u64>>) -> u64 { of_list(parts.map(of_list)) }
+fn of_list(records: List<u64>) -> Text { checksum(records, record => record).hex(16) }
+
+fn of_parts(parts: List<List<u64>>) -> Text {
+  of_list(parts.map(part => checksum(part, record => record)))
+}
 
 // Returns a number that's strictly between 0 and 1.
 fn uniform(index: Int, column: u64) -> F64 {
@@ -56,12 +47,10 @@ fn long_tailed_weights(size: Size) -> List<F64> {
   })
 }
 
-fn time_epochs(edit watch: Stopwatch, edit records: [u64]) {
+fn time_epochs(edit watch: Stopwatch, edit records: List<u64>) {
   for epoch in 1..=8 {
-    start = Clock.monotonic()
-    shuffle.in_place(edit records, u64(epoch))
-    elapsed = Clock.monotonic() - start
-    watch.report("epoch {epoch}, in place", elapsed, fingerprint(records, record => record))
+    (_, elapsed) = timed(() => shuffle.in_place(edit records, u64(epoch)))
+    watch.report("epoch {epoch}, in place", elapsed, of_list(records))
   }
 
   for epoch in 9..=10 {
@@ -71,10 +60,8 @@ fn time_epochs(edit watch: Stopwatch, edit records: [u64]) {
 
 fn time_wide_shuffle(edit watch: Stopwatch, size: Size) {
   var records = parallel.filled_by(size, at => WideRecord { id: u64(at), features: [F64(at); 7] })
-  start = Clock.monotonic()
-  shuffle.in_place(edit records, 11)
-  elapsed = Clock.monotonic() - start
-  watch.report("64-byte records, in place", elapsed, fingerprint(records, record => record.id))
+  (_, elapsed) = timed(() => shuffle.in_place(edit records, 11))
+  watch.report("64-byte records, in place", elapsed, checksum(records, record => record.id).hex(16))
 }
 
 fn time_split(edit watch: Stopwatch, records: [u64], category_count: Size, shares: [Int]) {
@@ -99,11 +86,11 @@ fn time_samples(edit watch: Stopwatch, records: [u64]) {
 
 fn main() {
   size = arguments.record_count()
-  var watch = Stopwatch {}, records = parallel.filled_by(size, index => u64(index))
+  var watch = Stopwatch.new(), records = parallel.filled_by(size, index => u64(index))
   time_epochs(edit watch, edit records)
   time_wide_shuffle(edit watch, size / 8)
   time_split(edit watch, records, 1000, [80, 10, 10])
   time_split(edit watch, records, 100_000, [1; 10])
   time_samples(edit watch, records)
-  Console.print("{"all jobs".pad_end(32)} {"{watch.total.ms()}".pad_start(6)} ms")
+  watch.print_total()
 }

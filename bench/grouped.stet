@@ -5,23 +5,21 @@ import parallel
 import shuffle
 import /tests/helpers/arguments { Usage }
 import /tests/helpers/scrambling { scrambled }
+import ./stopwatch { Stopwatch }
 
 const usage = Usage { advice: "give two arguments, the numbers of records and of groups" }
 const shares: List<Int> = [80, 10, 10]
 
-fn time<E>(name: Str, job: fn() -> List<List<u64>> fails E) {
-  start = Clock.monotonic()
-  parts = job()
-  elapsed = Clock.monotonic() - start
-  Console.print("{name.pad_end(32)} {"{elapsed.ms()}".pad_start(6)} ms  {parts.map(it => it.size)}")
-}
+fn sizes(parts: List<List<u64>>) -> Text { "{parts.map(part => part.size)}" }
 
 fn compare(arrangement: Str, records: [u64], categories: [u8], groups: [u32]) {
-  time(
+  var watch = Stopwatch.new()
+  watch.time(
     "{arrangement}, grouped",
     () => shuffle.grouped_split(records, categories, groups, shares, 1),
+    sizes,
   )
-  time("{arrangement}, plain", () => shuffle.split(records, groups, shares, 1))
+  watch.time("{arrangement}, plain", () => shuffle.split(records, groups, shares, 1), sizes)
 }
 
 fn main() {

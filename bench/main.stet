@@ -4,17 +4,17 @@ import parallel
 import random
 import shuffle
 import /tests/helpers/arguments
+import ./stopwatch { print_line, timed }
 
 // Prints the best of three runs. `work` returns part of its result, so that it can't be skipped.
 fn time<E>(name: Str, work: fn() -> u64 fails E) {
   var best = 24h, check: u64 = 0
   for _ in 0..3 {
-    start = Clock.monotonic()
-    check = work()
-    best = min(best, Clock.monotonic() - start)
+    (outcome, elapsed) = timed(work)
+    (best, check) = (min(best, elapsed), outcome)
   }
 
-  Console.print("{name.pad_end(36)} {"{best.ms()}".pad_start(6)} ms  (check {check})")
+  print_line(name, best, "(check {check})")
 }
 
 fn first_batched(size: Size, batch_size: Int, worker_count: Int) -> u64 {
