@@ -1,3 +1,5 @@
+import ./split_helpers { ShortStripe }
+
 // Whether each record's label leads to its category's number and its rank there, as one plain pass
 // finds them.
 fn agrees_with_plain_count<K: Key + Copy>(categories: [K], stripe_size: StripeSize) -> Bool {
@@ -16,8 +18,6 @@ fn agrees_with_plain_count<K: Key + Copy>(categories: [K], stripe_size: StripeSi
 
   at == categories.size and census.sizes == sizes.values()
 }
-
-type ShortStripe = Int where 1 <= it <= 10
 
 test "stripes of any size count as one plain pass does" (
   numbers: List<u8>,

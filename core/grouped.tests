@@ -1,23 +1,15 @@
-type ShortStripe = Int where 1 <= it <= 10
+import ./split_helpers { ShortStripe, plain_classify, plain_members }
 
-// Spins the same wheels, but finds the groups in the ticket's words, with no stripes or blocks.
+// Spins the same wheels, but classifies the groups by the plain rule, with no stripes or blocks.
 fn plain_split(
   categories: [Int],
   groups: [Int],
   shares: Shares,
   stream: Stream,
 ) -> List<List<Int>> {
-  var sizes = Map<Int, Int>()
-  for category in categories { sizes.increment(category) }
-  members = List.filled_by(groups.size, at => at).group_by(at => groups[at]).values()
-  classified = members.map(indexes => {
-    held = indexes.map(at => sizes.position(categories[at]) else panic("it was counted"))
-    rarest = held.min_by(number => (sizes.value_at(number), number)) else panic("it has a record")
-    Group { category: rarest, size: indexes.size }
-  })
-
+  (members, classified) = (plain_members(groups), plain_classify(categories, groups))
   var parts = List.filled(shares.amounts.size, List<Int>())
-  for group, part in share_out(classified, sizes.size, shares, stream) {
+  for group, part in share_out(classified, Set.of(categories).size, shares, stream) {
     parts[part].extend(members[group])
   }
 

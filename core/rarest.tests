@@ -1,13 +1,4 @@
-// The ticket's rule, with no stripes or labels.
-fn plain_classify(categories: [Int], groups: [Int]) -> List<Group> {
-  var sizes = Map<Int, Int>()
-  for category in categories { sizes.increment(category) }
-  List.filled_by(groups.size, at => at).group_by(at => groups[at]).values().map(members => {
-    held = members.map(at => sizes.position(categories[at]) else panic("it was counted"))
-    rarest = held.min_by(number => (sizes.value_at(number), number)) else panic("it has a record")
-    Group { category: rarest, size: members.size }
-  })
-}
+import ./split_helpers { ShortStripe, plain_classify }
 
 fn classified(categories: [Int], groups: [Int], stripe_size: StripeSize) -> List<Group> {
   classes = classify(categories, groups, Census.of(groups, stripe_size), stripe_size)
@@ -23,8 +14,6 @@ test "a category is rare by its records in the whole list, and not in the group"
   expect classified([7, 7, 8, 8, 8], [0, 0, 0, 1, 1], each(1, 2, 5))
     == [Group { category: 0, size: 3 }, Group { category: 1, size: 2 }]
 }
-
-type ShortStripe = Int where 1 <= it <= 10
 
 test "stripes of any size find what the plain rule does" (
   numbers: List<u8>,

@@ -1,6 +1,5 @@
 import ./census { stripe_size_for }
-
-type SmallPiece = Int where 1 <= it <= 10
+import ./split_helpers { ShortStripe }
 
 // Splits by the same quotas and decks, but a category at a time, with no stripes or blocks.
 fn plain_split<K: Key + Copy>(categories: [K], shares: Shares, stream: Stream) -> List<List<Int>> {
@@ -21,7 +20,7 @@ test "stripes of any size give the plain version's split" (
   numbers: List<u8>,
   amounts: List<u8>,
   seed: u64,
-  stripe_size: SmallPiece,
+  stripe_size: ShortStripe,
 ) {
   categories = numbers.map(number => number % 4)
   shares = Shares.of(amounts.map(amount => Int(amount)) + [1]) else panic("the shares are valid")
