@@ -2,6 +2,19 @@
 # People size their machines by README.md, so this measures the peak memory of tests/peak.stet's jobs.
 
 set -eu
+
+# Prints the number that comes just before these words in README.md, which has to give just one.
+figure() {
+  found=$(grep -o "[0-9][0-9.,]* $1" README.md | cut -d ' ' -f 1 | sort -u)
+  case $found in
+    '' | *[!0-9]*) echo "README.md has to give one whole number of \"$1\"" >&2; return 1 ;;
+    *) echo "$found" ;;
+  esac
+}
+
+per_batch=$(figure "bytes for each batch")
+per_thousand=$(figure "bytes for every thousand records")
+
 work=$(mktemp -d)
 trap 'rm -rf "$work"' EXIT
 stet build tests/peak.stet -o "$work/peak" >"$work/log" 2>&1 || { cat "$work/log"; exit 1; }
@@ -38,9 +51,6 @@ run start plain 8192; gives ce6c37d104dc7aa0; at_most $limit
 run start plain 2000000; gives 0f081fc2dee42a08; at_most $limit
 drawn_lists plain 17 32
 
-# Prints the number that comes just before these words in README.md, or 0 if it gives none.
-figure() { grep -o "[0-9][0-9]* $1" README.md | awk 'NR == 1 { n = $1 } END { print n + 0 }'; }
-
 # README.md's figures are round ones, and the process takes a few megabytes of its own.
 at_most_about() { at_most $(($1 * 11 / 10 + 4000000)); }
 
@@ -48,11 +58,10 @@ at_most_about() { at_most $(($1 * 11 / 10 + 4000000)); }
 size=20000000
 for batch_size in 1 2 3 9 33 500; do
   run batches $size $batch_size
-  at_most_about $((18 * size + $(figure "bytes for each batch") * size / batch_size))
+  at_most_about $((18 * size + per_batch * size / batch_size))
 done
 
 # A sample holds 16 bytes for each record drawn, and more for those that it's drawn from.
-per_thousand=$(figure "bytes for every thousand records")
 for size in 200000000 1000000000 20000000000; do
   for count in 10 20000000; do
     run sample $size $count
