@@ -180,7 +180,7 @@ pub fn Census.of(categories: [K], stripe_size: StripeSize) -> Census<K> {
   }
 
   proof met_in_order(counts, labels, names, categories, stripe_size)
-  Census { ..merged, labels }
+  Census { labels, ranks: take merged.ranks, sizes: take merged.sizes, names: merged.names }
 }
 
 // Returns each category's count. A record's label is its category's position in that map, so one
@@ -268,8 +268,14 @@ fn label_known<K: Key + Copy>(
   categories.size
 }
 
-// Returns a census that lacks only its labels.
-fn merge<K: Key + Copy>(stripes: [Map<K, u32>]) -> Census<K> {
+// What a census learns from all of its stripes' counts together.
+data Merged<K: Key + Copy> {
+  ranks: List<List<Rank>>,
+  sizes: List<Size>,
+  names: ProofOnly<Names<K>>,
+}
+
+fn merge<K: Key + Copy>(stripes: [Map<K, u32>]) -> Merged<K> {
   claim result.sizes.size == result.names.all.size and result.names.all.all_distinct(name => name)
   claim every number, name in result.names.all { result.sizes[number] == total_in(stripes, name) }
   claim result.ranks.size == stripes.size and every stripe, own in result.ranks {
@@ -279,18 +285,12 @@ fn merge<K: Key + Copy>(stripes: [Map<K, u32>]) -> Census<K> {
   claim are_met_in_order(result.names.all, stripes, stripes.size)
 
   first = stripes.first()
-    else return Census { labels: [], ranks: [], sizes: [], names: proof_only(Names { all: [] }) }
+    else return Merged { ranks: [], sizes: [], names: proof_only(Names { all: [] }) }
 
-  var ranks = List<List<Rank>>(), is_repeating = false
-  var roll: Roll<K> = Roll {
-    sizes: List.filled(first.size, 0),
-    later: Map(),
-    names: proof_only(Names { all: names_in(first) }),
-  }
-
+  var roll = Roll.new(first), ranks = List<List<Rank>>(), is_repeating = false
   proof first_are_met(roll.names.all, stripes)
   for stripe, counts in stripes {
-    invariant ranks.size == stripe and roll.has_names(first)
+    invariant ranks.size == stripe and roll.has_names()
     invariant every number, name in roll.names.all {
       roll.sizes[number] == total_in(stripes[..stripe], name)
     }
@@ -307,8 +307,8 @@ fn merge<K: Key + Copy>(stripes: [Map<K, u32>]) -> Census<K> {
 
     spec known = roll.names.all
     known_count = roll.sizes.size
-    ranks.push(roll.look_up(counts, first, tries_later: is_repeating))
-    roll.add(counts, first, edit ranks[stripe])
+    ranks.push(roll.look_up(counts, tries_later: is_repeating))
+    roll.add(counts, edit ranks[stripe])
 
     // Where a list is in order, nearly every category is new, and `later` isn't worth trying.
     is_repeating = roll.sizes.size - known_count < counts.size / 2
@@ -322,21 +322,39 @@ fn merge<K: Key + Copy>(stripes: [Map<K, u32>]) -> Census<K> {
     prove every entry in counts.entry_list() { roll.names.all.has(entry.key) }
   }
 
-  Census { labels: [], ranks, sizes: take roll.sizes, names: roll.names }
+  Merged { ranks, sizes: take roll.sizes, names: roll.names }
 }
 
-// The categories so far. `later` has those that the first stripe didn't.
-type Roll<K: Key + Copy> { sizes: List<Size>, later: Map<K, ()>, names: ProofOnly<Names<K>> }
+// Numbers the categories that the stripes so far have had, and adds up their sizes. The first
+// stripe's own map gives the first numbers, which saves copying it, and `later` gives the rest.
+type Roll<K: Key + Copy> {
+  first: read Map<K, u32>,
+  later: Map<K, ()>,
+  sizes: List<Size>,
+  names: ProofOnly<Names<K>>,
+}
+
+fn Roll.new(first: Map<K, u32>) -> Roll<K> {
+  Roll {
+    first,
+    later: Map(),
+    sizes: List.filled(first.size, 0),
+    names: proof_only(Names { all: names_in(first) }),
+  }
+}
+
+// Marks a rank that `look_up` has left for `add`. No list has enough categories to reach it.
+const unnumbered: Size = 1 << 56
 
 // Starts a stripe's ranks. Earlier stripes have usually seen most of its categories, and all
-// threads can look those up at once. The others get `first.size`, which leaves them for `add`.
-fn Roll.look_up(self, counts: Map<K, u32>, first: Map<K, u32>, tries_later: Bool) -> List<Rank> {
-  claim if @has_names(first) { are_looked_up(result, 0, counts, first, @names.all) }
+// threads can look those up at once. The others are left `unnumbered`.
+fn Roll.look_up(self, counts: Map<K, u32>, tries_later: Bool) -> List<Rank> {
+  claim if @has_names() { are_looked_up(result, 0, counts, @first, @names.all) }
 
   parallel.filled_by(counts.size, label => {
     name = counts.key_at(label)
-    category = first.position(name) else {
-      if tries_later and @later.position(name) is some(at) { first.size + at } else { first.size }
+    category = @first.position(name) else {
+      if tries_later and @later.position(name) is some(at) { @first.size + at } else { unnumbered }
     }
 
     Rank { category, earlier: 0 }
@@ -344,13 +362,13 @@ fn Roll.look_up(self, counts: Map<K, u32>, first: Map<K, u32>, tries_later: Bool
 }
 
 // Adds a stripe's counts, and completes its ranks.
-fn Roll.add(edit self, counts: Map<K, u32>, first: Map<K, u32>, edit ranks: [Rank]) {
+fn Roll.add(edit self, counts: Map<K, u32>, edit ranks: [Rank]) {
   from counts
 
   spec is_ready =
-    (old self).has_names(first) and are_looked_up(old ranks, 0, counts, first, old @names.all)
+    (old self).has_names() and are_looked_up(old ranks, 0, counts, old @first, old @names.all)
   claim if is_ready {
-    @has_names(first) and @has_added(old self, counts, ranks, ranks.size)
+    @has_names() and @has_added(old self, counts, ranks, ranks.size)
   }
 
   claim if is_ready {
@@ -359,7 +377,7 @@ fn Roll.add(edit self, counts: Map<K, u32>, first: Map<K, u32>, edit ranks: [Ran
 
   for label, edit rank in ranks {
     invariant if is_ready {
-      @has_names(first) and are_looked_up(ranks, label, counts, first, @names.all)
+      @has_names() and are_looked_up(ranks, label, counts, @first, @names.all)
     }
 
     invariant if is_ready { @has_added(old self, counts, ranks, label) }
@@ -367,20 +385,20 @@ fn Roll.add(edit self, counts: Map<K, u32>, first: Map<K, u32>, edit ranks: [Ran
       are_new_in_order(@names.all, old @names.all.size, counts, label)
     }
 
-    if rank.category == first.size {
-      rank.category += @later.position_or_insert(counts.key_at(label), ())
+    if rank.category == unnumbered {
+      rank.category = @first.size + @later.position_or_insert(counts.key_at(label), ())
     }
 
     if rank.category == @sizes.size {
       @sizes.push(0)
-      @names = proof_only(Names { all: names_in(first) + names_in(@later) })
+      @names = proof_only(Names { all: names_in(@first) + names_in(@later) })
     }
 
     prove if is_ready {
       rank.category < @names.all.size and @names.all[rank.category] == counts.key_at(label)
     }
 
-    prove if is_ready { @has_names(first) }
+    prove if is_ready { @has_names() }
     rank.earlier = @sizes[rank.category]
     @sizes[rank.category] += counts.value_at(label)
   }

@@ -176,8 +176,8 @@ spec fn are_merged<K: Key>(
 
 spec fn names_in<K: Key, V>(map: Map<K, V>) -> [K] { map.entry_list().map(entry => entry.key) }
 
-// Whether the ranks from `start` on have their categories. One that `first` lacks may have its
-// size.
+// Whether the ranks from `start` on have their categories. One that `first` lacks may be
+// `unnumbered`.
 spec fn are_looked_up<K: Key>(
   ranks: [Rank],
   start: Int,
@@ -187,7 +187,7 @@ spec fn are_looked_up<K: Key>(
 ) -> Bool {
   ranks.size == counts.size and every label in max(start, 0)..ranks.size {
     (name, category) = (counts.entry_list()[label].key, ranks[label].category)
-    if category == first.size {
+    if category == unnumbered {
       not first.has(name)
     } else {
       category < names.size and names[category] == name
@@ -195,12 +195,12 @@ spec fn are_looked_up<K: Key>(
   }
 }
 
-spec fn Roll.has_names(self, first: Map<K, u32>) -> Bool {
+spec fn Roll.has_names(self) -> Bool {
   @sizes.size == @names.all.size
-    and @names.all.size == first.size + @later.size
-    and (every at, entry in first.entry_list() { identical(@names.all[at], entry.key) })
+    and @names.all.size == @first.size + @later.size
+    and (every at, entry in @first.entry_list() { identical(@names.all[at], entry.key) })
     and (every at, entry in @later.entry_list() {
-      identical(@names.all[first.size + at], entry.key)
+      identical(@names.all[@first.size + at], entry.key)
     })
     and @names.all.all_distinct(name => name)
 }
