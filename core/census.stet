@@ -3,6 +3,7 @@
 
 import parallel
 import ./counting { begins }
+import ./narrow { can_number }
 import ./streams { Stream }
 
 part proofs/census, proofs/appearance
@@ -107,14 +108,30 @@ pub spec fn Census.has_ranks(self, categories: [K], stripe_size: Int) -> Bool {
 // It costs little for every stripe to learn this many categories.
 const few_categories = 2048
 
-// Each stripe has to learn its categories for itself, so there are fewer if those seem to be many.
-pub fn stripe_size_for<K: Key + Copy>(categories: [K]) -> StripeSize {
-  least = 1 << 16
-  if categories.size <= 16 * least { return least }
+// Each stripe has to learn its categories for itself, so a list with many of those gets few
+// stripes. Any other list gets more, which share the work more evenly among threads.
+const few_stripes = 16
+const many_stripes = 64
 
-  begins_with_many = Set.of(categories[..8192]).size > few_categories
-  stripes = if begins_with_many or are_many_scattered(categories) { 16 } else { 64 }
-  categories.size.ceil_div(stripes).clamp(least, (1 << 32) - 1)
+const least_stripe_size = 1 << 16
+
+// This many records at a list's start are enough to show that it has more than a few categories.
+const start_size = 4 * few_categories
+
+// No outcome depends on the stripes, so a wrong guess here only costs time or memory.
+pub fn stripe_size_for<K: Key + Copy>(categories: [K]) -> StripeSize {
+  if categories.size <= few_stripes * least_stripe_size { return least_stripe_size }
+
+  // Each test finds lists that the other misses. The start says nothing of what follows a stretch
+  // that's in order. Probes miss categories that never come back, such as groups of one record,
+  // and those take a little less memory in few stripes.
+  has_many = begins_with_many(categories) or are_many_scattered(categories)
+  stripes = if has_many { few_stripes } else { many_stripes }
+  categories.size.ceil_div(stripes).clamp(least_stripe_size, u32.max_value())
+}
+
+fn begins_with_many<K: Key + Copy>(categories: [K]) -> Bool {
+  Set.of(categories[..start_size]).size > few_categories
 }
 
 // Whether probes along the whole list meet many categories, and come back to one that they've left,
@@ -196,7 +213,7 @@ fn tally<K: Key + Copy>(categories: [K], edit labels: Labels) -> Map<K, u32> {
       is_tally(counts, labels.all(), categories[..min(start, categories.size)])
     }
 
-    invariant if is_ready { labels.wide.is_empty() or counts.size > 1 << 16 }
+    invariant if is_ready { labels.wide.is_empty() or not can_number<u16>(counts.size) }
 
     piece = categories[start..].first_items(piece_size)
     edit found = buffer[..piece.size]
@@ -231,7 +248,7 @@ fn tally<K: Key + Copy>(categories: [K], edit labels: Labels) -> Map<K, u32> {
       }
     }
 
-    if counts.size <= 1 << 16 {
+    if can_number<u16>(counts.size) {
       if labels.narrow.is_empty() { labels.narrow.reserve_exact(categories.size) }
       for done, label in found {
         invariant if is_ready { labels.all() == earlier + found[..done] }

@@ -50,6 +50,12 @@ test "there are fewer stripes for many scattered categories, though the list beg
   expect stripe_size_for(categories) == size / 16
 }
 
+test "there are fewer stripes if each record has its own category, which probes don't show" {
+  categories = List.filled_by(1 << 22, at => u32(at))
+  expect not are_many_scattered(categories)
+  expect stripe_size_for(categories) == categories.size / 16
+}
+
 test "a list keeps its many stripes if it's all in order, or its scattered categories are few" {
   size = 1 << 22
   expect stripe_size_for(List.filled_by(size, at => u32(at / 100))) == size / 64

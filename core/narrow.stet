@@ -1,6 +1,7 @@
 // A split keeps a small number or two for each record, and stores them as narrowly as they allow.
 
 pub trait Narrow: Plain {
+  // It holds the numbers from 0 to `limit - 1`.
   const limit: Int
 
   narrowed(number: Int) -> Self uses nothing
@@ -34,6 +35,9 @@ u32 is Narrow {
   fn widened(self) -> Int { self }
   fn is_same(self, other: u32) -> Bool { self == other }
 }
+
+// Whether this type has a number for each of `count` things.
+pub inline fn can_number<Number: Narrow>(count: Int) -> Bool { count <= Number.limit }
 
 pub spec fn widened<Number: Narrow>(numbers: [Number]) -> [Int] {
   numbers.map(number => number.widened())
