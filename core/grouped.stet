@@ -149,15 +149,15 @@ fn follow_groups<G: Key + Copy, Part: Narrow>(
 
 fn follow_stripe<Part: Narrow>(
   labels: Labels,
-  ranks: [Rank],
+  group_ranks: [Rank],
   group_parts: [Int],
   edit parts: [Part],
 ) {
-  claim are_by_label(widened(parts), labels.all(), ranks, group_parts)
+  claim are_by_label(widened(parts), labels.all(), group_ranks, group_parts)
 
-  by_label = ranks.map(rank => Part.narrowed(group_parts[rank.category]))
+  by_label = group_ranks.map(rank => Part.narrowed(group_parts[rank.number]))
   for at in 0..parts.size {
-    invariant are_by_label(widened(parts[..at]), labels.all(), ranks, group_parts)
+    invariant are_by_label(widened(parts[..at]), labels.all(), group_ranks, group_parts)
 
     parts[at] = by_label[labels.at(at)]
   }

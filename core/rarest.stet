@@ -104,20 +104,21 @@ fn rarest_by_label(
   groups: Labels,
   group_count: Size,
   categories: Labels,
-  ranks: [Rank],
+  category_ranks: [Rank],
   sizes: [Size],
 ) -> List<Rarity> {
-  spec keys = groups.all()
-  spec labels = categories.all()
-  claim result.size == group_count and are_rarest(result, keys, labels, ranks, sizes, keys.size)
+  spec group_labels = groups.all()
+  spec category_labels = categories.all()
+  claim result.size == group_count
+    and are_rarest(result, group_labels, category_labels, category_ranks, sizes, group_labels.size)
 
-  rarities = ranks.map(rank => Rarity { size: sizes[rank.category], category: rank.category })
+  rarities = category_ranks.map(rank => Rarity { size: sizes[rank.number], category: rank.number })
   var rarest = List.filled(group_count, unseen)
   for at in 0..groups.size() {
-    invariant are_rarest(rarest, keys, labels, ranks, sizes, at)
+    invariant are_rarest(rarest, group_labels, category_labels, category_ranks, sizes, at)
 
     (group, label) = (groups.at(at), categories.at(at))
-    prove group == keys[at] and label == labels[at]
+    prove group == group_labels[at] and label == category_labels[at]
     rarest[group] = rarer(rarities[label], rarest[group])
   }
 
@@ -125,15 +126,20 @@ fn rarest_by_label(
 }
 
 // Returns the rarest of what the stripes found for each group.
-fn rarest_by_group(stripes: [List<Rarity>], ranks: [List<Rank>], count: Size) -> List<Rarity> {
-  claim result.size == count and are_merged(result, stripes, ranks, stripes.size, 0)
+fn rarest_by_group(
+  stripes: [List<Rarity>],
+  group_ranks: [List<Rank>],
+  count: Size,
+) -> List<Rarity> {
+  claim result.size == count and are_merged(result, stripes, group_ranks, stripes.size, 0)
 
   var rarest = List.filled(count, unseen)
   for stripe, found in stripes {
-    for label, rank in ranks[stripe] {
-      invariant are_merged(rarest, stripes, ranks, stripe, label)
+    for label, rank in group_ranks[stripe] {
+      invariant are_merged(rarest, stripes, group_ranks, stripe, label)
 
-      rarest[rank.category] = rarer(found[label], rarest[rank.category])
+      group = rank.number
+      rarest[group] = rarer(found[label], rarest[group])
     }
   }
 

@@ -198,7 +198,7 @@ fn deal_stripe<Card: Narrow>(
 ) {
   claim are_next_cards(widened(drawn), labels.all(), first_cards(ranks, bounds), widened(cards))
 
-  var next_card = ranks.map(rank => bounds[rank.category] + rank.earlier)
+  var next_card = ranks.map(rank => bounds[rank.number] + rank.earlier)
   prove next_card == first_cards(ranks, bounds)
   draw_cards(labels.narrow, edit next_card, cards, edit drawn[..labels.narrow.size])
   spec after_narrow = next_card

@@ -1,12 +1,12 @@
-// Terms and lemmas for proving that a census numbers the categories as they first appear.
+// Terms and lemmas for proving that a census numbers the keys as they first appear.
 
 part of census
 
 // Whether a map's keys are in the order that they first appear, which none does after `end`.
-spec fn has_met<K: Key>(counts: Map<K, u32>, categories: [K], end: Int) -> Bool {
+spec fn has_met<K: Key>(counts: Map<K, u32>, keys: [K], end: Int) -> Bool {
   every later, entry in counts.entry_list() {
-    first_at(categories, entry.key) <= min(end, categories.size - 1) and every earlier in 0..later {
-      first_at(categories, counts.entry_list()[earlier].key) < first_at(categories, entry.key)
+    first_at(keys, entry.key) <= min(end, keys.size - 1) and every earlier in 0..later {
+      first_at(keys, counts.entry_list()[earlier].key) < first_at(keys, entry.key)
     }
   }
 }
@@ -15,17 +15,17 @@ proof fn meet_next<K: Key>(
   earlier: Map<K, u32>,
   counts: Map<K, u32>,
   labels: [Int],
-  categories: [K],
+  keys: [K],
   at: Int,
 ) {
-  require 0 <= at < categories.size, is_tally(earlier, labels, categories[..at])
-  require has_met(earlier, categories, at), not earlier.has(categories[at])
-  require counts.size == earlier.size + 1, counts.entry_list()[earlier.size].key == categories[at]
+  require 0 <= at < keys.size, is_tally(earlier, labels, keys[..at])
+  require has_met(earlier, keys, at), not earlier.has(keys[at])
+  require counts.size == earlier.size + 1, counts.entry_list()[earlier.size].key == keys[at]
   require every label, entry in earlier.entry_list() {
     identical(counts.entry_list()[label].key, entry.key)
   }
 
-  claim has_met(counts, categories, at)
+  claim has_met(counts, keys, at)
 }
 
 spec fn first_stripe<K: Key>(stripes: [Map<K, u32>], name: K) -> Int {
@@ -80,10 +80,10 @@ proof fn more_are_met<K: Key>(known: [K], names: [K], stripes: [Map<K, u32>], st
   claim are_met_in_order(names, stripes, stripe + 1)
 }
 
-spec fn stripe_of<K: Key>(categories: [K], stripe: Int, stripe_size: Int) -> [K] {
+spec fn stripe_of<K: Key>(keys: [K], stripe: Int, stripe_size: Int) -> [K] {
   start = stripe * stripe_size
-  if 0 <= start <= categories.size and stripe_size > 0 {
-    categories[start..min(start + stripe_size, categories.size)]
+  if 0 <= start <= keys.size and stripe_size > 0 {
+    keys[start..min(start + stripe_size, keys.size)]
   } else {
     []
   }
@@ -92,12 +92,12 @@ spec fn stripe_of<K: Key>(categories: [K], stripe: Int, stripe_size: Int) -> [K]
 spec fn are_tallies<K: Key>(
   counts: [Map<K, u32>],
   labels: [Labels],
-  categories: [K],
+  keys: [K],
   stripe_size: Int,
 ) -> Bool {
   labels.size == counts.size and stripe_size > 0 and every stripe in 0..counts.size {
-    own = stripe_of(categories, stripe, stripe_size)
-    is_stripe_tally(counts[stripe], labels[stripe].all(), categories, stripe, stripe_size)
+    own = stripe_of(keys, stripe, stripe_size)
+    is_stripe_tally(counts[stripe], labels[stripe].all(), keys, stripe, stripe_size)
       and has_met(counts[stripe], own, own.size)
   }
 }
@@ -105,18 +105,17 @@ spec fn are_tallies<K: Key>(
 proof fn is_not_met<K: Key>(
   counts: [Map<K, u32>],
   labels: [Labels],
-  categories: [K],
+  keys: [K],
   stripe_size: Int,
   name: K,
   stripes: Int,
 ) {
-  require are_tallies(counts, labels, categories, stripe_size),
-    0 <= stripes <= first_stripe(counts, name)
-  claim first_at(categories, name) >= min(stripes * stripe_size, categories.size)
+  require are_tallies(counts, labels, keys, stripe_size), 0 <= stripes <= first_stripe(counts, name)
+  claim first_at(keys, name) >= min(stripes * stripe_size, keys.size)
 
   if stripes > 0 {
-    is_not_met(counts, labels, categories, stripe_size, name, stripes - 1)
-    own = stripe_of(categories, stripes - 1, stripe_size)
+    is_not_met(counts, labels, keys, stripe_size, name, stripes - 1)
+    own = stripe_of(keys, stripes - 1, stripe_size)
     prove is_tally(counts[stripes - 1], labels[stripes - 1].all(), own)
   }
 }
@@ -124,53 +123,51 @@ proof fn is_not_met<K: Key>(
 proof fn first_in_stripe<K: Key>(
   counts: [Map<K, u32>],
   labels: [Labels],
-  categories: [K],
+  keys: [K],
   stripe_size: Int,
   name: K,
 ) {
   spec stripe = first_stripe(counts, name)
-  spec own = stripe_of(categories, stripe, stripe_size)
+  spec own = stripe_of(keys, stripe, stripe_size)
 
-  require are_tallies(counts, labels, categories, stripe_size), stripe < counts.size
+  require are_tallies(counts, labels, keys, stripe_size), stripe < counts.size
 
   claim first_at(own, name) < own.size <= stripe_size
-  claim first_at(categories, name) == stripe * stripe_size + first_at(own, name) < categories.size
+  claim first_at(keys, name) == stripe * stripe_size + first_at(own, name) < keys.size
 
-  is_not_met(counts, labels, categories, stripe_size, name, stripe)
+  is_not_met(counts, labels, keys, stripe_size, name, stripe)
 }
 
 proof fn met_before<K: Key>(
   counts: [Map<K, u32>],
   labels: [Labels],
-  categories: [K],
+  keys: [K],
   stripe_size: Int,
   name: K,
   other: K,
 ) {
-  require are_tallies(counts, labels, categories, stripe_size)
+  require are_tallies(counts, labels, keys, stripe_size)
   require is_met_before(counts, name, other), first_stripe(counts, other) < counts.size
-  claim first_at(categories, name) < first_at(categories, other)
+  claim first_at(keys, name) < first_at(keys, other)
 
-  first_in_stripe(counts, labels, categories, stripe_size, name)
-  first_in_stripe(counts, labels, categories, stripe_size, other)
+  first_in_stripe(counts, labels, keys, stripe_size, name)
+  first_in_stripe(counts, labels, keys, stripe_size, other)
 }
 
 proof fn met_in_order<K: Key>(
   counts: [Map<K, u32>],
   labels: [Labels],
   names: [K],
-  categories: [K],
+  keys: [K],
   stripe_size: Int,
 ) {
-  require are_tallies(counts, labels, categories, stripe_size),
+  require are_tallies(counts, labels, keys, stripe_size),
     are_met_in_order(names, counts, counts.size)
-  claim are_in_order(names, categories)
+  claim are_in_order(names, keys)
 
   prove every later, name in names {
-    every earlier in 0..later {
-      first_at(categories, names[earlier]) < first_at(categories, name)
-    }
+    every earlier in 0..later { first_at(keys, names[earlier]) < first_at(keys, name) }
   } by {
-    met_before(counts, labels, categories, stripe_size, names[earlier], name)
+    met_before(counts, labels, keys, stripe_size, names[earlier], name)
   }
 }

@@ -10,9 +10,9 @@ spec fn have_followed<G: Key>(part_of: [Int], groups: [G], names: [G], group_par
   }
 }
 
-spec fn are_by_label(parts: [Int], labels: [Int], ranks: [Rank], group_parts: [Int]) -> Bool {
+spec fn are_by_label(parts: [Int], labels: [Int], group_ranks: [Rank], group_parts: [Int]) -> Bool {
   parts.size <= labels.size and every at, part in parts {
-    0 <= labels[at] < ranks.size and group_parts.get(ranks[labels[at]].category) == part
+    0 <= labels[at] < group_ranks.size and group_parts.get(group_ranks[labels[at]].number) == part
   }
 }
 

@@ -7,30 +7,37 @@ spec fn Rarity.is_at_most(self, size: Int, category: Int) -> Bool {
 }
 
 // The rarity of the category of a stripe's record.
-spec fn rarity_at(labels: [Int], ranks: [Rank], sizes: [Size], at: Int) -> Rarity {
-  label = labels.get(at) else return unseen
-  rank = ranks.get(label) else return unseen
-  size = sizes.get(rank.category) else return unseen
-  Rarity { size, category: rank.category }
+spec fn rarity_at(
+  category_labels: [Int],
+  category_ranks: [Rank],
+  sizes: [Size],
+  at: Int,
+) -> Rarity {
+  label = category_labels.get(at) else return unseen
+  rank = category_ranks.get(label) else return unseen
+  size = sizes.get(rank.number) else return unseen
+  Rarity { size, category: rank.number }
 }
 
-// Whether each key has the rarest category of its records, among a stripe's first `done`.
+// Whether each group's label has the rarest category of its records, among a stripe's first `done`.
 spec fn are_rarest(
   rarest: [Rarity],
-  keys: [Int],
-  labels: [Int],
-  ranks: [Rank],
+  group_labels: [Int],
+  category_labels: [Int],
+  category_ranks: [Rank],
   sizes: [Size],
   done: Int,
 ) -> Bool {
-  done <= keys.size
+  done <= group_labels.size
     and (every at in 0..done {
-      own = rarity_at(labels, ranks, sizes, at)
-      0 <= keys[at] < rarest.size and rarest[keys[at]].is_at_most(own.size, own.category)
+      own = rarity_at(category_labels, category_ranks, sizes, at)
+      0 <= group_labels[at] < rarest.size
+        and rarest[group_labels[at]].is_at_most(own.size, own.category)
     })
-    and every key, rarity in rarest {
+    and every label, rarity in rarest {
       rarity == unseen or any at in 0..done {
-        keys[at] == key and rarity == rarity_at(labels, ranks, sizes, at)
+        group_labels[at] == label
+          and rarity == rarity_at(category_labels, category_ranks, sizes, at)
       }
     }
 }
@@ -39,31 +46,31 @@ spec fn are_rarest(
 spec fn are_merged(
   rarest: [Rarity],
   stripes: [[Rarity]],
-  ranks: [[Rank]],
+  group_ranks: [[Rank]],
   stripe: Int,
   label: Int,
 ) -> Bool {
   (every earlier, found in stripes {
     every at, rarity in found {
       if (earlier < stripe or (earlier == stripe and at < label))
-          and group_of(ranks, earlier, at) >= 0 {
-        group_of(ranks, earlier, at) < rarest.size
-          and rarest[group_of(ranks, earlier, at)].is_at_most(rarity.size, rarity.category)
+          and group_of(group_ranks, earlier, at) >= 0 {
+        group_of(group_ranks, earlier, at) < rarest.size
+          and rarest[group_of(group_ranks, earlier, at)].is_at_most(rarity.size, rarity.category)
       }
     }
   })
     and every group, rarity in rarest {
       rarity == unseen or any earlier in 0..stripes.size {
         any at in 0..stripes[earlier].size {
-          group_of(ranks, earlier, at) == group and stripes[earlier][at] == rarity
+          group_of(group_ranks, earlier, at) == group and stripes[earlier][at] == rarity
         }
       }
     }
 }
 
-spec fn group_of(ranks: [[Rank]], stripe: Int, label: Int) -> Int {
-  if 0 <= stripe < ranks.size and 0 <= label < ranks[stripe].size {
-    ranks[stripe][label].category
+spec fn group_of(group_ranks: [[Rank]], stripe: Int, label: Int) -> Int {
+  if 0 <= stripe < group_ranks.size and 0 <= label < group_ranks[stripe].size {
+    group_ranks[stripe][label].number
   } else {
     -1
   }
@@ -95,7 +102,7 @@ spec fn is_as_rare<K: Key>(rarity: Rarity, name: K, names: [K], categories: [K])
 // Whether a stripe found the rarest category of each group among its records.
 spec fn is_found<K: Key, G: Key>(
   found: [Rarity],
-  ranks: [Rank],
+  group_ranks: [Rank],
   group_names: [G],
   names: [K],
   categories: [K],
@@ -103,18 +110,18 @@ spec fn is_found<K: Key, G: Key>(
   start: Int,
   end: Int,
 ) -> Bool {
-  found.size == ranks.size
+  found.size == group_ranks.size
     and 0 <= start
     and end <= groups.size == categories.size
     and (every label, rarity in found {
       rarity == unseen
-        or (ranks[label].category < group_names.size
-          and is_held(rarity, group_names[ranks[label].category], names, categories, groups))
+        or (group_ranks[label].number < group_names.size
+          and is_held(rarity, group_names[group_ranks[label].number], names, categories, groups))
     })
     and every at in start..end {
       any label in 0..found.size {
-        ranks[label].category < group_names.size
-          and group_names[ranks[label].category] == groups[at]
+        group_ranks[label].number < group_names.size
+          and group_names[group_ranks[label].number] == groups[at]
           and is_as_rare(found[label], categories[at], names, categories)
       }
     }
@@ -122,10 +129,10 @@ spec fn is_found<K: Key, G: Key>(
 
 proof fn stripe_is_found<K: Key, G: Key>(
   found: [Rarity],
-  keys: [Int],
+  group_labels: [Int],
   group_ranks: [Rank],
-  labels: [Int],
-  ranks: [Rank],
+  category_labels: [Int],
+  category_ranks: [Rank],
   sizes: [Size],
   group_names: [G],
   names: [K],
@@ -136,15 +143,15 @@ proof fn stripe_is_found<K: Key, G: Key>(
 ) {
   require groups.size == categories.size, found.size == group_ranks.size, sizes.size == names.size
   require every number, name in names { sizes[number] == count_in(categories, name) }
-  require are_ranked(keys, group_ranks, group_names, groups, start, end),
-    are_ranked(labels, ranks, names, categories, start, end)
-  require are_rarest(found, keys, labels, ranks, sizes, keys.size)
+  require are_ranked(group_labels, group_ranks, group_names, groups, start, end),
+    are_ranked(category_labels, category_ranks, names, categories, start, end)
+  require are_rarest(found, group_labels, category_labels, category_ranks, sizes, group_labels.size)
   claim is_found(found, group_ranks, group_names, names, categories, groups, start, end)
 }
 
 spec fn are_found<K: Key, G: Key>(
   stripes: [[Rarity]],
-  ranks: [[Rank]],
+  group_ranks: [[Rank]],
   group_names: [G],
   names: [K],
   categories: [K],
@@ -154,10 +161,10 @@ spec fn are_found<K: Key, G: Key>(
   stripe_size > 0
     and groups.size == categories.size <= stripes.size * stripe_size
     and every stripe, found in stripes {
-      stripe < ranks.size
+      stripe < group_ranks.size
         and is_found(
           found,
-          ranks[stripe],
+          group_ranks[stripe],
           group_names,
           names,
           categories,
@@ -171,7 +178,7 @@ spec fn are_found<K: Key, G: Key>(
 proof fn none_is_rarer<K: Key, G: Key>(
   rarest: [Rarity],
   stripes: [[Rarity]],
-  ranks: [[Rank]],
+  group_ranks: [[Rank]],
   group_names: [G],
   names: [K],
   categories: [K],
@@ -180,8 +187,8 @@ proof fn none_is_rarer<K: Key, G: Key>(
   number: Int,
   at: Int,
 ) {
-  require are_found(stripes, ranks, group_names, names, categories, groups, stripe_size)
-  require are_merged(rarest, stripes, ranks, stripes.size, 0),
+  require are_found(stripes, group_ranks, group_names, names, categories, groups, stripe_size)
+  require are_merged(rarest, stripes, group_ranks, stripes.size, 0),
     group_names.all_distinct(name => name)
   require 0 <= number < rarest.size == group_names.size,
     0 <= at < groups.size,
@@ -191,7 +198,7 @@ proof fn none_is_rarer<K: Key, G: Key>(
   stripe = at / stripe_size
   prove is_found(
     stripes[stripe],
-    ranks[stripe],
+    group_ranks[stripe],
     group_names,
     names,
     categories,
@@ -204,7 +211,7 @@ proof fn none_is_rarer<K: Key, G: Key>(
 proof fn rarest_is_found<K: Key, G: Key>(
   rarest: [Rarity],
   stripes: [[Rarity]],
-  ranks: [[Rank]],
+  group_ranks: [[Rank]],
   group_names: [G],
   names: [K],
   categories: [K],
@@ -212,8 +219,8 @@ proof fn rarest_is_found<K: Key, G: Key>(
   stripe_size: Int,
   number: Int,
 ) {
-  require are_found(stripes, ranks, group_names, names, categories, groups, stripe_size)
-  require are_merged(rarest, stripes, ranks, stripes.size, 0),
+  require are_found(stripes, group_ranks, group_names, names, categories, groups, stripe_size)
+  require are_merged(rarest, stripes, group_ranks, stripes.size, 0),
     group_names.all_distinct(name => name)
   require 0 <= number < rarest.size == group_names.size, count_in(groups, group_names[number]) > 0
   require are_in_order(names, categories), categories.size < unseen.size
@@ -226,7 +233,7 @@ proof fn rarest_is_found<K: Key, G: Key>(
     }
   } by {
     none_is_rarer(
-      rarest, stripes, ranks, group_names, names, categories, groups, stripe_size, number, at,
+      rarest, stripes, group_ranks, group_names, names, categories, groups, stripe_size, number, at,
     )
   }
 

@@ -241,11 +241,7 @@ spec fn are_next_cards(drawn: [Int], labels: [Int], first_card: [Int], cards: [I
 }
 
 spec fn first_cards(ranks: [Rank], bounds: [Int]) -> [Int] {
-  ranks.map(rank => if rank.category < bounds.size {
-    bounds[rank.category] + rank.earlier
-  } else {
-    0
-  })
+  ranks.map(rank => if rank.number < bounds.size { bounds[rank.number] + rank.earlier } else { 0 })
 }
 
 proof fn stripe_has_drawn<K: Key>(
