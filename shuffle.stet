@@ -14,7 +14,8 @@ import ./core/grouped { is_within_a_group, keeps_groups }
 import ./core/heats { drawable, is_bad, with_weight }
 import ./core/quotas { Shares }
 import ./core/race
-import ./core/strata { Split, are_parts, is_stratified, keep_proportions }
+import ./core/splits { Split, are_parts }
+import ./core/strata { is_stratified, keep_proportions }
 import ./core/streams { Stream }
 
 // Why a sample was refused. Records with zero weight don't count as available.
@@ -282,7 +283,7 @@ pub fn split<T: Copy + Owned, K: Key + Copy>(
 
   if categories.size != records.size { fail :sizes_differ }
   drawn = draw_split(categories, shares, seed, index => records[index])
-  proof strata.parts_keep_all(drawn.parts, records, drawn.part_of)
+  proof splits.parts_keep_all(drawn.parts, records, drawn.part_of)
   drawn.parts
 }
 
@@ -306,7 +307,7 @@ pub fn split_indexes<K: Key + Copy>(categories: [K], shares: [Int], seed: u64) -
   proof {
     all = range_list(0, categories.size)
     prove identical(all.map(index => index), all)
-    strata.parts_keep_all(drawn.parts, all, drawn.part_of)
+    splits.parts_keep_all(drawn.parts, all, drawn.part_of)
     strata.indexes_keep_proportions(drawn.parts, categories, shares, drawn.part_of)
   }
 
@@ -359,7 +360,7 @@ pub fn grouped_split<T: Copy + Owned, K: Key + Copy, G: Key + Copy>(
   if groups.size != records.size { fail :groups_differ }
   if categories.size != records.size { fail :sizes_differ }
   drawn = draw_grouped_split(categories, groups, shares, seed, index => records[index])
-  proof strata.parts_keep_all(drawn.parts, records, drawn.part_of)
+  proof splits.parts_keep_all(drawn.parts, records, drawn.part_of)
   drawn.parts
 }
 
@@ -396,7 +397,7 @@ pub fn grouped_split_indexes<K: Key + Copy, G: Key + Copy>(
   drawn = draw_grouped_split(categories, groups, shares, seed, index => index)
   proof {
     prove identical(all.map(index => index), all)
-    strata.parts_keep_all(drawn.parts, all, drawn.part_of)
+    splits.parts_keep_all(drawn.parts, all, drawn.part_of)
     grouped.share_no_group(drawn.parts, groups, drawn.part_of)
   }
 

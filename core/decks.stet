@@ -1,4 +1,4 @@
-// Shuffles a split's decks, which have many equal cards.
+// Shuffles a split's decks, which have many equal cards. A card is the number of a part.
 
 import parallel
 import ./buckets { Layout, bucket_stream, each_piece, shuffle }
@@ -10,8 +10,8 @@ part proofs/decks
 
 // Fills the deck with `quotas[0]` zeros, `quotas[1]` ones and so on, in the order that `shuffle`
 // would give. Equal cards needn't be dealt, so it only counts how many go to each bucket.
-pub fn shuffle_deck<Card: Narrow>(
-  edit deck: [Card],
+pub fn shuffle_deck<Part: Narrow>(
+  edit deck: [Part],
   quotas: [Int],
   stream: Stream,
   layout: Layout,
@@ -78,7 +78,7 @@ pub spec fn is_deck(cards: [Int], quotas: [Int]) -> Bool {
 }
 
 // Lays out each kind's cards in turn.
-fn fill_deck<Card: Narrow>(edit deck: [Card], quotas: [Int]) {
+fn fill_deck<Part: Narrow>(edit deck: [Part], quotas: [Int]) {
   claim if quotas.sum() == deck.size { is_deck(widened(deck), quotas) }
 
   var filled = 0
@@ -87,7 +87,7 @@ fn fill_deck<Card: Narrow>(edit deck: [Card], quotas: [Int]) {
     invariant is_deck(widened(deck[..filled]), quotas[..kind])
 
     spec earlier = widened(deck[..filled])
-    deck[filled..filled + quota].fill(Card.narrowed(kind))
+    deck[filled..filled + quota].fill(Part.narrowed(kind))
     prove widened(deck[..filled + quota]) == earlier + widened(deck[filled..filled + quota])
     filled += quota
   }
@@ -161,8 +161,8 @@ fn count_buckets(stretch: Stretch, stream: Stream, layout: Layout) -> Tally {
 }
 
 // Gives a bucket its cards, shuffled.
-fn fill_bucket<Card: Narrow>(
-  edit cards: [Card],
+fn fill_bucket<Part: Narrow>(
+  edit cards: [Part],
   tallies: [Tally],
   bucket: Size,
   kinds: Size,

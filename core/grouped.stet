@@ -3,11 +3,10 @@
 import parallel
 import ./census { Census, Labels, Rank, StripeSize, count_in, first_at }
 import ./counting_sorts { having }
-import ./narrow { Narrow, widened }
-import ./partition { Rounds, partition }
+import ./narrow { Narrow, can_number, widened }
 import ./quotas { Shares }
 import ./rarest { are_classified, classify, counts_under }
-import ./strata { Split, are_parts }
+import ./splits { Assignment, Split, are_parts }
 import ./streams { Stream }
 import ./wheels {
   Group, going, is_close, is_shared_out, is_within, records_going, records_under, share_out,
@@ -58,7 +57,6 @@ pub spec fn is_within_a_group<K: Key, G: Key>(
   }
 }
 
-// Returns each part's records, in their original order. Proofs also get each record's part.
 pub fn split<T: Copy + Owned, K: Key + Copy, G: Key + Copy>(
   categories: [K],
   groups: [G],
@@ -75,29 +73,24 @@ pub fn split<T: Copy + Owned, K: Key + Copy, G: Key + Copy>(
   claim keeps_groups(result.part_of, groups, shares.amounts.size)
   claim is_within_a_group(result.part_of, categories, groups, shares.amounts)
 
-  rounds = Rounds.for_parts(shares.amounts.size)
-  if shares.amounts.size <= 256 {
-    (parts, sizes) = draw_parts<K, G, u8>(categories, groups, shares, stream, stripe_size)
-    Split { parts: partition(parts, sizes, rounds, record_at), part_of: proof_only(widened(parts)) }
+  if can_number<u8>(shares.amounts.size) {
+    draw_parts<K, G, u8>(categories, groups, shares, stream, stripe_size).split(record_at)
   } else {
-    (parts, sizes) = draw_parts<K, G, u32>(categories, groups, shares, stream, stripe_size)
-    Split { parts: partition(parts, sizes, rounds, record_at), part_of: proof_only(widened(parts)) }
+    draw_parts<K, G, u32>(categories, groups, shares, stream, stripe_size).split(record_at)
   }
 }
 
-// Returns each record's part, and each part's size.
 fn draw_parts<K: Key + Copy, G: Key + Copy, Part: Narrow>(
   categories: [K],
   groups: [G],
   shares: Shares,
   stream: Stream,
   stripe_size: StripeSize,
-) -> (List<Part>, List<Int>) {
+) -> Assignment<Part> {
   require groups.size == categories.size
-  claim keeps_groups(widened(result.0), groups, shares.amounts.size)
-  claim is_within_a_group(widened(result.0), categories, groups, shares.amounts)
-  claim result.1.size == shares.amounts.size
-    and every part, size in result.1 { size == widened(result.0).count_of(part) }
+  claim keeps_groups(widened(result.part_of), groups, shares.amounts.size)
+  claim is_within_a_group(widened(result.part_of), categories, groups, shares.amounts)
+  claim result.has_sizes(shares.amounts.size)
 
   by_group = Census.of(groups, stripe_size)
   classes = classify(categories, groups, by_group, stripe_size)
@@ -114,7 +107,7 @@ fn draw_parts<K: Key + Copy, G: Key + Copy, Part: Narrow>(
     sizes_add_up(part_of, groups, group_names, by_group.sizes, group_parts, part)
   }
 
-  (parts, part_sizes(by_group.sizes, group_parts, shares.amounts.size))
+  Assignment { part_of: parts, sizes: part_sizes(by_group.sizes, group_parts, shares.amounts.size) }
 }
 
 // Returns the part of each record's group.

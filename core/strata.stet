@@ -5,19 +5,16 @@
 import parallel
 import ./buckets { Layout }
 import ./census { Census, Labels, Rank, StripeSize, are_ranked, count_in }
-import ./counting { joined }
-import ./counting_sorts { by_keys, having }
+import ./counting_sorts { having }
 import ./decks { are_quotas, is_deck, shuffle_deck }
-import ./narrow { Narrow, widened }
-import ./partition { Rounds, partition }
+import ./narrow { Narrow, can_number, widened }
 import ./quotas { Shares, allot, is_within_one }
+import ./splits { Assignment, Split, are_parts }
 import ./streams { Stream }
 
 part proofs/strata
 
 const batch_size = 256
-
-pub data Split<T: Owned> { parts: List<List<T>>, part_of: ProofOnly<List<Int>> }
 
 // How many of the first `end` records are of this category, and go to this part.
 pub spec fn count_going<K: Key>(
@@ -49,12 +46,6 @@ pub spec fn is_stratified<K: Key>(part_of: [Int], categories: [K], shares: [Int]
     }
 }
 
-// Whether each list has just the records that `part_of` gives it, in their original order.
-pub spec fn are_parts<T: Exact>(lists: [[T]], records: [T], part_of: [Int]) -> Bool {
-  records.size == part_of.size
-    and every part, list in lists { identical(list, having(records, part_of, part)) }
-}
-
 // Whether each list's count of each category's indexes is less than one from its exact share.
 pub spec fn keep_proportions<K: Key>(lists: [[Int]], categories: [K], shares: [Int]) -> Bool {
   lists.size == shares.size and every name in categories {
@@ -69,7 +60,6 @@ pub spec fn keep_proportions<K: Key>(lists: [[Int]], categories: [K], shares: [I
   }
 }
 
-// Returns each part's records, in their original order. Proofs also get each record's part.
 pub fn split<T: Copy + Owned, K: Key + Copy>(
   categories: [K],
   shares: Shares,
@@ -82,32 +72,27 @@ pub fn split<T: Copy + Owned, K: Key + Copy>(
     and are_parts(result.parts, records, result.part_of)
   claim is_stratified(result.part_of, categories, shares.amounts)
 
-  rounds = Rounds.for_parts(shares.amounts.size)
-  if shares.amounts.size <= 256 {
-    (parts, sizes) = draw_parts<K, u8>(categories, shares, stream, stripe_size)
-    Split { parts: partition(parts, sizes, rounds, record_at), part_of: proof_only(widened(parts)) }
+  if can_number<u8>(shares.amounts.size) {
+    draw_parts<K, u8>(categories, shares, stream, stripe_size).split(record_at)
   } else {
-    (parts, sizes) = draw_parts<K, u32>(categories, shares, stream, stripe_size)
-    Split { parts: partition(parts, sizes, rounds, record_at), part_of: proof_only(widened(parts)) }
+    draw_parts<K, u32>(categories, shares, stream, stripe_size).split(record_at)
   }
 }
 
-// Returns each record's part, and each part's size.
-fn draw_parts<K: Key + Copy, Card: Narrow>(
+fn draw_parts<K: Key + Copy, Part: Narrow>(
   categories: [K],
   shares: Shares,
   stream: Stream,
   stripe_size: StripeSize,
-) -> (List<Card>, List<Int>) {
-  claim is_stratified(widened(result.0), categories, shares.amounts)
-  claim result.1.size == shares.amounts.size
-    and every part, size in result.1 { size == widened(result.0).count_of(part) }
+) -> Assignment<Part> {
+  claim is_stratified(widened(result.part_of), categories, shares.amounts)
+  claim result.has_sizes(shares.amounts.size)
 
   census = Census.of(categories, stripe_size)
   deck_bounds = running_totals(census.sizes)
   quotas = allot(census.sizes, shares, stream.child(0))
 
-  cards = shuffled_decks<Card>(quotas, deck_bounds, stream.child(1))
+  cards = shuffled_decks<Part>(quotas, deck_bounds, stream.child(1))
   parts = deal_cards(census, categories, stripe_size, cards, deck_bounds)
   proof quotas_are_met(
     categories,
@@ -125,7 +110,7 @@ fn draw_parts<K: Key + Copy, Card: Narrow>(
     sizes_add_up(categories, census.names.all, widened(parts), quotas, shares.amounts.size, part)
   }
 
-  (parts, column_sums(quotas, shares.amounts.size))
+  Assignment { part_of: parts, sizes: column_sums(quotas, shares.amounts.size) }
 }
 
 fn column_sums(rows: [List<Int>], columns: Size) -> List<Int> {
@@ -140,13 +125,13 @@ fn column_sums(rows: [List<Int>], columns: Size) -> List<Int> {
 }
 
 // Returns the card that each record draws.
-fn deal_cards<K: Key + Copy, Card: Narrow>(
+fn deal_cards<K: Key + Copy, Part: Narrow>(
   census: Census<K>,
   categories: [K],
   stripe_size: StripeSize,
-  cards: [Card],
+  cards: [Part],
   bounds: [Int],
-) -> List<Card> {
+) -> List<Part> {
   spec is_ready = census.has_ranks(categories, stripe_size)
     and census.names.all.all_distinct(name => name)
     and census.names.all.size < bounds.size
@@ -155,7 +140,7 @@ fn deal_cards<K: Key + Copy, Card: Narrow>(
     have_drawn(widened(result), 0, categories, census.names.all, widened(cards), bounds)
   }
 
-  var parts = List.filled(categories.size, Card.narrowed(0))
+  var parts = List.filled(categories.size, Part.narrowed(0))
   parallel.each_index(categories.size.ceil_div(stripe_size), stripe => {
     invariant if is_ready {
       have_drawn(
@@ -189,12 +174,12 @@ fn deal_cards<K: Key + Copy, Card: Narrow>(
   parts
 }
 
-fn deal_stripe<Card: Narrow>(
+fn deal_stripe<Part: Narrow>(
   labels: Labels,
   ranks: [Rank],
-  cards: [Card],
+  cards: [Part],
   bounds: [Int],
-  edit drawn: [Card],
+  edit drawn: [Part],
 ) {
   claim are_next_cards(widened(drawn), labels.all(), first_cards(ranks, bounds), widened(cards))
 
@@ -217,11 +202,11 @@ fn deal_stripe<Card: Narrow>(
 
 // Gives each record the next card for its label. A rare category's cards are seldom still in cache,
 // so it finds and prefetches a batch of cards before it reads any.
-fn draw_cards<Label: Narrow, Card: Narrow>(
+fn draw_cards<Label: Narrow, Part: Narrow>(
   labels: [Label],
   edit next_card: [Int],
-  cards: [Card],
-  edit drawn: [Card],
+  cards: [Part],
+  edit drawn: [Part],
 ) {
   require drawn.size == labels.size
   claim are_next_cards(widened(drawn), widened(labels), old next_card, widened(cards))
@@ -269,7 +254,7 @@ fn draw_cards<Label: Narrow, Card: Narrow>(
 }
 
 // Returns the categories' decks, one after another.
-fn shuffled_decks<Card: Narrow>(quotas: [List<Int>], bounds: [Int], stream: Stream) -> List<Card> {
+fn shuffled_decks<Part: Narrow>(quotas: [List<Int>], bounds: [Int], stream: Stream) -> List<Part> {
   spec is_ready = bounds.size == quotas.size + 1
     and bounds[0] == 0
     and every category, counts in quotas {
@@ -278,7 +263,7 @@ fn shuffled_decks<Card: Narrow>(quotas: [List<Int>], bounds: [Int], stream: Stre
 
   claim if is_ready { are_decks(widened(result), bounds, quotas, quotas.size) }
 
-  var cards = List.filled(bounds[quotas.size], Card.narrowed(0))
+  var cards = List.filled(bounds[quotas.size], Part.narrowed(0))
   spec var filled = widened(cards[..0])
 
   // allow(slow-guard): it checks the bounds once, and there is only one for each category.

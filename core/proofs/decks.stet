@@ -2,7 +2,7 @@
 
 part of decks
 
-proof fn reordered_deck<Card: Narrow>(cards: [Card], earlier: [Card], quotas: [Int]) {
+proof fn reordered_deck<Part: Narrow>(cards: [Part], earlier: [Part], quotas: [Int]) {
   require is_permutation(cards, earlier), is_deck(widened(earlier), quotas)
   claim is_deck(widened(cards), quotas)
 }

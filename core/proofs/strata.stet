@@ -2,17 +2,6 @@
 
 part of strata
 
-pub proof fn parts_keep_all<T: Exact>(lists: [[T]], records: [T], part_of: [Int]) {
-  require are_parts(lists, records, part_of), every part in part_of { 0 <= part < lists.size }
-  claim is_permutation(joined(lists), records)
-
-  prove every count in 0..=lists.size {
-    identical(joined(lists[..count]), by_keys(records, part_of, count))
-  }
-
-  counting_sorts.keeps_all(records, part_of, lists.size)
-}
-
 pub proof fn indexes_keep_proportions<K: Key>(
   lists: [[Int]],
   categories: [K],
