@@ -20,9 +20,9 @@ pub type Schedule {
   claim @batch_size >= 1 and @worker_count >= 1
   claim @step_count == fewest_steps(@size, @batch_size, @worker_count)
   claim fits(@size, @batch_size, @step_count * @worker_count)
-  claim @full_count == early_count(@size, @batch_size, @worker_count)
-  claim @even_size == late_size(@size, @batch_size, @worker_count)
-  claim @larger_count == left_over(@size, @batch_size, @worker_count)
+  claim @full_count == full_count_for(@size, @batch_size, @worker_count)
+  claim @even_size == even_size_for(@size, @batch_size, @worker_count)
+  claim @larger_count == larger_count_for(@size, @batch_size, @worker_count)
   claim if @step_count >= 2 { @even_size >= @batch_size / 2 }
 
 // Returns none if the records can't be cut so that every worker has a batch in each step.
@@ -37,11 +37,11 @@ pub fn Schedule.of(size: Size, batch_size: Int, worker_count: Int) -> Schedule? 
 
   full_count = max(step_count - 2, 0) * worker_count
   remaining = size - full_count * batch_size
-  sharing = if step_count >= 2 { 2 * worker_count } else { worker_count }
+  even_count = if step_count >= 2 { 2 * worker_count } else { worker_count }
   prove step_count == fewest_steps(size, batch_size, worker_count)
-  prove full_count == early_count(size, batch_size, worker_count)
-  prove sharing == late_count(size, batch_size, worker_count)
-  (even_size, larger_count) = (remaining / sharing, remaining % sharing)
+  prove full_count == full_count_for(size, batch_size, worker_count)
+  prove even_count == even_count_for(size, batch_size, worker_count)
+  (even_size, larger_count) = (remaining / even_count, remaining % even_count)
   Schedule { size, batch_size, worker_count, step_count, full_count, even_size, larger_count }
 }
 

@@ -54,7 +54,7 @@ pub spec fn first_at<K: Key>(keys: [K], name: K) -> Int {
 }
 
 // Whether the names all appear, and are in the order that they first do.
-pub spec fn are_in_order<K: Key>(names: [K], keys: [K]) -> Bool {
+pub spec fn are_as_they_appear<K: Key>(names: [K], keys: [K]) -> Bool {
   every later, name in names {
     first_at(keys, name) < keys.size
       and every earlier in 0..later { first_at(keys, names[earlier]) < first_at(keys, name) }
@@ -147,7 +147,7 @@ fn are_many_scattered<K: Key + Copy>(keys: [K]) -> Bool {
 
 pub fn Census.of(keys: [K], stripe_size: StripeSize) -> Census<K> {
   claim result.has_sizes(keys) and result.has_ranks(keys, stripe_size)
-  claim are_in_order(result.names.all, keys)
+  claim are_as_they_appear(result.names.all, keys)
 
   stripe_count = keys.size.ceil_div(stripe_size)
   var labels = List.filled(stripe_count, Labels {})

@@ -255,17 +255,17 @@ pub fn Dealer.finish(take self, _home: [T] = []) -> Piles<T> {
   var starts = List<u32>.filled(count + 1, 0)
   for number, pile in @owners {
     invariant starts[0] == 0
-    invariant every other in 0..count { starts[other + 1] == runs_of(@owners[..number], other) }
+    invariant every other in 0..count { starts[other + 1] == run_count(@owners[..number], other) }
 
     starts[Int(pile) + 1] += 1
   }
 
   for pile in 0..count {
     invariant every other in 0..pile {
-      starts[other + 1] == starts[other] + runs_of(@owners, other)
+      starts[other + 1] == starts[other] + run_count(@owners, other)
     }
 
-    invariant every other in pile..count { starts[other + 1] == runs_of(@owners, other) }
+    invariant every other in pile..count { starts[other + 1] == run_count(@owners, other) }
     invariant starts[pile] == @owners.count(owner => owner < pile)
     invariant every other in 0..=pile { starts[other] <= starts[pile] }
     invariant every later in 0..=pile {
@@ -279,7 +279,7 @@ pub fn Dealer.finish(take self, _home: [T] = []) -> Piles<T> {
   for number, pile in @owners {
     invariant spills == spills_in(@owners[..number], @staying)
     invariant every other in 0..count {
-      next[other] == starts[other] + runs_of(@owners[..number], other)
+      next[other] == starts[other] + run_count(@owners[..number], other)
     }
 
     invariant every other in 0..count { next[other] <= starts[other + 1] }
@@ -296,7 +296,7 @@ pub fn Dealer.finish(take self, _home: [T] = []) -> Piles<T> {
       }
     }
 
-    prove runs_of(@owners[..number], pile) < runs_of(@owners, pile)
+    prove run_count(@owners[..number], pile) < run_count(@owners, pile)
     stays = Int(pile) < @staying
     places[next[pile]] = u32(if stays { number } else { spills })
     next[pile] += 1

@@ -2,7 +2,7 @@
 
 import parallel
 import ./census {
-  Census, Labels, Names, Rank, StripeSize, are_in_order, are_ranked, count_in, first_at,
+  Census, Labels, Names, Rank, StripeSize, are_as_they_appear, are_ranked, count_in, first_at,
 }
 import ./wheels { Group }
 
@@ -54,7 +54,7 @@ pub spec fn are_classified<K: Key, G: Key>(
   groups: [G],
 ) -> Bool {
   classified.size == group_names.size
-    and are_in_order(names, categories)
+    and are_as_they_appear(names, categories)
     and every number, group in classified {
       group.size == count_in(groups, group_names[number])
         and group.category < names.size
@@ -110,12 +110,14 @@ fn rarest_by_label(
   spec group_labels = groups.all()
   spec category_labels = categories.all()
   claim result.size == group_count
-    and are_rarest(result, group_labels, category_labels, category_ranks, sizes, group_labels.size)
+    and are_rarest_by_label(
+      result, group_labels, category_labels, category_ranks, sizes, group_labels.size,
+    )
 
   rarities = category_ranks.map(rank => Rarity { size: sizes[rank.number], category: rank.number })
   var rarest = List.filled(group_count, unseen)
   for at in 0..groups.size() {
-    invariant are_rarest(rarest, group_labels, category_labels, category_ranks, sizes, at)
+    invariant are_rarest_by_label(rarest, group_labels, category_labels, category_ranks, sizes, at)
 
     (group, label) = (groups.at(at), categories.at(at))
     prove group == group_labels[at] and label == category_labels[at]
@@ -131,12 +133,12 @@ fn rarest_by_group(
   group_ranks: [List<Rank>],
   count: Size,
 ) -> List<Rarity> {
-  claim result.size == count and are_merged(result, stripes, group_ranks, stripes.size, 0)
+  claim result.size == count and are_rarest_by_group(result, stripes, group_ranks, stripes.size, 0)
 
   var rarest = List.filled(count, unseen)
   for stripe, found in stripes {
     for label, rank in group_ranks[stripe] {
-      invariant are_merged(rarest, stripes, group_ranks, stripe, label)
+      invariant are_rarest_by_group(rarest, stripes, group_ranks, stripe, label)
 
       group = rank.number
       rarest[group] = rarer(found[label], rarest[group])

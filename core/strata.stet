@@ -14,7 +14,8 @@ import ./streams { Stream }
 
 part proofs/strata
 
-const batch_size = 256
+// Cards are prefetched this many at a time.
+const prefetch_count = 256
 
 // How many of the first `end` records are of this category, and go to this part.
 pub spec fn count_going<K: Key>(
@@ -201,7 +202,7 @@ fn deal_stripe<Part: Narrow>(
 }
 
 // Gives each record the next card for its label. A rare category's cards are seldom still in cache,
-// so it finds and prefetches a batch of cards before it reads any.
+// so it finds and prefetches many cards before it reads any.
 fn draw_cards<Label: Narrow, Part: Narrow>(
   labels: [Label],
   edit next_card: [Int],
@@ -212,8 +213,8 @@ fn draw_cards<Label: Narrow, Part: Narrow>(
   claim are_next_cards(widened(drawn), widened(labels), old next_card, widened(cards))
   claim has_moved_on(next_card, old next_card, widened(labels))
 
-  var places = [0; batch_size]
-  for start in 0..labels.size by batch_size {
+  var places = [0; prefetch_count]
+  for start in 0..labels.size by prefetch_count {
     spec done = min(start, labels.size)
 
     invariant are_next_cards(
@@ -224,8 +225,8 @@ fn draw_cards<Label: Narrow, Part: Narrow>(
     )
     invariant has_moved_on(next_card, old next_card, widened(labels[..done]))
 
-    batch = labels[start..].first_items(batch_size)
-    for at, label in batch {
+    upcoming = labels[start..].first_items(prefetch_count)
+    for at, label in upcoming {
       invariant has_moved_on(next_card, old next_card, widened(labels[..start + at]))
       invariant every earlier in 0..at {
         own = labels[start + earlier].widened()
@@ -240,7 +241,7 @@ fn draw_cards<Label: Narrow, Part: Narrow>(
       places[at] = place
     }
 
-    for at, edit card in drawn[start..start + batch.size] {
+    for at, edit card in drawn[start..start + upcoming.size] {
       invariant are_next_cards(
         widened(drawn[..start + at]),
         widened(labels[..start + at]),

@@ -163,7 +163,7 @@ proof fn met_in_order<K: Key>(
 ) {
   require are_tallies(counts, labels, keys, stripe_size),
     are_met_in_order(names, counts, counts.size)
-  claim are_in_order(names, keys)
+  claim are_as_they_appear(names, keys)
 
   prove every later, name in names {
     every earlier in 0..later { first_at(keys, names[earlier]) < first_at(keys, name) }

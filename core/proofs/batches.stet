@@ -17,45 +17,47 @@ pub spec fn fewest_steps(size: Int, batch_size: Int, worker_count: Int) -> Int {
   size.ceil_div(batch_size * worker_count)
 }
 
-// How many batches come before the last two steps.
-spec fn early_count(size: Int, batch_size: Int, worker_count: Int) -> Int {
+// These four give a Schedule's counts, in arithmetic that can't overflow.
+
+// How many batches come before the last two steps, and so are full.
+spec fn full_count_for(size: Int, batch_size: Int, worker_count: Int) -> Int {
   require batch_size >= 1, worker_count >= 1
 
   max(fewest_steps(size, batch_size, worker_count) - 2, 0) * worker_count
 }
 
 // How many batches the last two steps have, or the only one.
-spec fn late_count(size: Int, batch_size: Int, worker_count: Int) -> Int {
+spec fn even_count_for(size: Int, batch_size: Int, worker_count: Int) -> Int {
   require batch_size >= 1, worker_count >= 1
 
   if fewest_steps(size, batch_size, worker_count) >= 2 { 2 * worker_count } else { worker_count }
 }
 
 // How many records each of those gets, if they all get the same.
-spec fn late_size(size: Int, batch_size: Int, worker_count: Int) -> Int {
+spec fn even_size_for(size: Int, batch_size: Int, worker_count: Int) -> Int {
   require batch_size >= 1, worker_count >= 1
 
-  remaining = size - early_count(size, batch_size, worker_count) * batch_size
-  remaining / late_count(size, batch_size, worker_count)
+  remaining = size - full_count_for(size, batch_size, worker_count) * batch_size
+  remaining / even_count_for(size, batch_size, worker_count)
 }
 
-// How many records that leaves.
-spec fn left_over(size: Int, batch_size: Int, worker_count: Int) -> Int {
+// How many of them get one more, from the records that are left.
+spec fn larger_count_for(size: Int, batch_size: Int, worker_count: Int) -> Int {
   require batch_size >= 1, worker_count >= 1
 
-  remaining = size - early_count(size, batch_size, worker_count) * batch_size
-  remaining % late_count(size, batch_size, worker_count)
+  remaining = size - full_count_for(size, batch_size, worker_count) * batch_size
+  remaining % even_count_for(size, batch_size, worker_count)
 }
 
 // How many records the first `number` batches hold.
 pub spec fn taken_by(size: Int, batch_size: Int, worker_count: Int, number: Int) -> Int {
   require batch_size >= 1, worker_count >= 1
 
-  early = early_count(size, batch_size, worker_count)
-  if number <= early { return number * batch_size }
-  early * batch_size
-    + (number - early) * late_size(size, batch_size, worker_count)
-    + min(number - early, left_over(size, batch_size, worker_count))
+  full = full_count_for(size, batch_size, worker_count)
+  if number <= full { return number * batch_size }
+  full * batch_size
+    + (number - full) * even_size_for(size, batch_size, worker_count)
+    + min(number - full, larger_count_for(size, batch_size, worker_count))
 }
 
 pub spec fn nth_batch(order: [Int], batch_size: Int, worker_count: Int, number: Int) -> [Int] {

@@ -12,7 +12,7 @@ spec fn Dealer.has_trays(self, full: Int) -> Bool {
         + @ledger.piles.sum(records => records.size % tray_size)
       == @ledger.dealt.size
     and every pile, records in @ledger.piles {
-      runs = runs_of(@owners, pile)
+      runs = run_count(@owners, pile)
       runs == records.size / tray_size - Int(pile == full)
         and is_tray(@trays, pile, @tops[pile], records, runs)
     }
@@ -34,7 +34,7 @@ spec fn Dealer.has_runs(self, home: [T]) -> Bool {
   } and @spilled.size == spills_in(@owners, @staying) * tray_size
 }
 
-spec fn runs_of(owners: [u16], pile: Int) -> Int { owners.count(owner => owner == pile) }
+spec fn run_count(owners: [u16], pile: Int) -> Int { owners.count(owner => owner == pile) }
 
 spec fn spills_in(owners: [u16], staying: Int) -> Int { owners.count(owner => owner >= staying) }
 
@@ -42,7 +42,7 @@ spec fn spills_in(owners: [u16], staying: Int) -> Int { owners.count(owner => ow
 spec fn rank_of(owners: [u16], number: Int) -> Int {
   require 0 <= number < owners.size
 
-  runs_of(owners[..number], owners[number])
+  run_count(owners[..number], owners[number])
 }
 
 // Whether the chunk at `place` is the pile's run that has this rank.

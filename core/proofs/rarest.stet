@@ -20,7 +20,7 @@ spec fn rarity_at(
 }
 
 // Whether each group's label has the rarest category of its records, among a stripe's first `done`.
-spec fn are_rarest(
+spec fn are_rarest_by_label(
   rarest: [Rarity],
   group_labels: [Int],
   category_labels: [Int],
@@ -43,7 +43,7 @@ spec fn are_rarest(
 }
 
 // Whether each group has the rarest that was found for it, before this label of this stripe.
-spec fn are_merged(
+spec fn are_rarest_by_group(
   rarest: [Rarity],
   stripes: [[Rarity]],
   group_ranks: [[Rank]],
@@ -145,7 +145,9 @@ proof fn stripe_is_found<K: Key, G: Key>(
   require every number, name in names { sizes[number] == count_in(categories, name) }
   require are_ranked(group_labels, group_ranks, group_names, groups, start, end),
     are_ranked(category_labels, category_ranks, names, categories, start, end)
-  require are_rarest(found, group_labels, category_labels, category_ranks, sizes, group_labels.size)
+  require are_rarest_by_label(
+    found, group_labels, category_labels, category_ranks, sizes, group_labels.size,
+  )
   claim is_found(found, group_ranks, group_names, names, categories, groups, start, end)
 }
 
@@ -188,7 +190,7 @@ proof fn none_is_rarer<K: Key, G: Key>(
   at: Int,
 ) {
   require are_found(stripes, group_ranks, group_names, names, categories, groups, stripe_size)
-  require are_merged(rarest, stripes, group_ranks, stripes.size, 0),
+  require are_rarest_by_group(rarest, stripes, group_ranks, stripes.size, 0),
     group_names.all_distinct(name => name)
   require 0 <= number < rarest.size == group_names.size,
     0 <= at < groups.size,
@@ -220,10 +222,10 @@ proof fn rarest_is_found<K: Key, G: Key>(
   number: Int,
 ) {
   require are_found(stripes, group_ranks, group_names, names, categories, groups, stripe_size)
-  require are_merged(rarest, stripes, group_ranks, stripes.size, 0),
+  require are_rarest_by_group(rarest, stripes, group_ranks, stripes.size, 0),
     group_names.all_distinct(name => name)
   require 0 <= number < rarest.size == group_names.size, count_in(groups, group_names[number]) > 0
-  require are_in_order(names, categories), categories.size < unseen.size
+  require are_as_they_appear(names, categories), categories.size < unseen.size
   claim rarest[number].category < names.size
     and counts_under(categories, groups, group_names[number], names[rarest[number].category])
 
@@ -258,7 +260,7 @@ proof fn all_are_found<K: Key + Copy, G: Key + Copy>(
     categories.size < unseen.size
   require by_category.has_sizes(categories),
     by_category.has_ranks(categories, stripe_size),
-    are_in_order(names, categories)
+    are_as_they_appear(names, categories)
   require by_group.has_sizes(groups),
     by_group.has_ranks(groups, stripe_size),
     every size in by_group.sizes { size > 0 }
@@ -266,7 +268,7 @@ proof fn all_are_found<K: Key + Copy, G: Key + Copy>(
     stripe < by_group.labels.size
       and stripe < by_category.labels.size
       and found.size == by_group.ranks[stripe].size
-      and are_rarest(
+      and are_rarest_by_label(
         found,
         by_group.labels[stripe].all(),
         by_category.labels[stripe].all(),
@@ -277,7 +279,7 @@ proof fn all_are_found<K: Key + Copy, G: Key + Copy>(
   }
 
   require rarest.size == group_names.size,
-    are_merged(rarest, stripes, by_group.ranks, stripes.size, 0)
+    are_rarest_by_group(rarest, stripes, by_group.ranks, stripes.size, 0)
 
   claim every number, rarity in rarest {
     rarity.category < names.size

@@ -221,7 +221,7 @@ proof fn wheels_share_out(row: [Group], parts: [Int], shares: [Int], wheels: [Wh
 }
 
 // Whether `row` and `drawn` are the groups and their parts, in this order.
-spec fn are_in_order(
+spec fn are_reordered(
   order: [Int],
   groups: [Group],
   parts: [Int],
@@ -253,7 +253,7 @@ proof fn same_going(
   part: Int,
 ) {
   require is_permutation(order, range_list(0, groups.size)),
-    are_in_order(order, groups, parts, row, drawn)
+    are_reordered(order, groups, parts, row, drawn)
   claim records_going(row, drawn, category, part, row.size)
     == records_going(groups, parts, category, part, groups.size)
 
@@ -272,7 +272,7 @@ proof fn order_is_ignored(
   shares: [Int],
 ) {
   require is_permutation(order, range_list(0, groups.size)),
-    are_in_order(order, groups, parts, row, drawn)
+    are_reordered(order, groups, parts, row, drawn)
   require is_shared_out(row, drawn, shares)
   claim is_shared_out(groups, parts, shares)
 
