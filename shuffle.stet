@@ -9,9 +9,9 @@ import parallel
 import ./core/batches { Schedule, can_be_cut, fewest_steps, may_be_short, nth_batch }
 import ./core/buckets { Layout }
 import ./core/census { stripe_size_for }
-import ./core/counting { are_at, is_drawn_from, joined }
 import ./core/grouped { is_within_a_group, keeps_groups }
 import ./core/heats { drawable, is_bad, with_weight }
+import ./core/proofs/list_lemmas { are_at, is_drawn_from, joined }
 import ./core/quotas { Shares }
 import ./core/race
 import ./core/splits { Split, are_parts }
@@ -169,7 +169,7 @@ pub fn sample<T: Copy + Owned>(records: [T], count: Size, seed: u64) -> List<T> 
 
   indexes = sample_indexes(records.size, count, seed)
   picked = records_at(indexes, records)
-  proof counting.drawn_by_index(indexes, records, picked)
+  proof list_lemmas.drawn_by_index(indexes, records, picked)
   picked
 }
 
@@ -188,7 +188,7 @@ pub fn sample_indexes(size: Size, count: Size, seed: u64) -> List<Int> fails Sam
   if count > size { fail :too_few_records(size) }
   stream = Stream.new(seed, :shuffling)
   indexes = buckets.first_shuffled(size, count, stream, Layout.for_size(size))
-  proof counting.drawn_indexes_differ(indexes, size)
+  proof list_lemmas.drawn_indexes_differ(indexes, size)
   indexes
 }
 
@@ -249,7 +249,7 @@ pub fn weighted_indexes(weights: [F64], count: Size, seed: u64) -> List<Int> fai
   }
 
   proof heats.drawn_with_weight(indexes, weights)
-  proof counting.drawn_indexes_differ(indexes, weights.size)
+  proof list_lemmas.drawn_indexes_differ(indexes, weights.size)
   indexes
 }
 

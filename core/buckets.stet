@@ -9,12 +9,12 @@
 
 import masks
 import parallel
-import ./counting { begins, is_drawn_from, joined }
 import ./fisher_yates
 import ./marks { each_mark, is_marked }
 import ./piles {
   Dealer, PileCount, Piles, all_dealt, gathered, gathered_below, max_dealt, tray_size,
 }
+import ./proofs/list_lemmas { begins, is_drawn_from, joined }
 import ./streams { Stream, row_size }
 
 part proofs/buckets
@@ -290,9 +290,9 @@ pub fn first_shuffled(size: Size, count: Size, stream: Stream, layout: Layout) -
     collect_kept(edit first, stripes, bounds[..=needed], stream)
     proof {
       piles.gathers_more(stripes, needed, kept)
-      counting.drawn_start(first, gathered_below(stripes, needed), count)
-      counting.drawn_in_turn(first[..count], gathered_below(stripes, needed), all_dealt(stripes))
-      counting.drawn_in_turn(first[..count], all_dealt(stripes), all)
+      list_lemmas.drawn_start(first, gathered_below(stripes, needed), count)
+      list_lemmas.drawn_in_turn(first[..count], gathered_below(stripes, needed), all_dealt(stripes))
+      list_lemmas.drawn_in_turn(first[..count], all_dealt(stripes), all)
     }
 
     first.truncate(count)
@@ -326,13 +326,13 @@ fn deal_kept(
     each_mark(found, at => {
       invariant 0 <= passed <= offset + min(at, buckets.size) and dealer.spills(kept)
 
-      proof counting.draw_next(dealer.ledger.dealt, positions, passed, offset + at)
+      proof list_lemmas.draw_next(dealer.ledger.dealt, positions, passed, offset + at)
       dealer.deal(buckets[at], start + offset + at)
       spec passed = offset + at + 1
     })
   })
 
-  proof counting.drawn_in_turn(dealer.ledger.dealt, positions[..passed], positions)
+  proof list_lemmas.drawn_in_turn(dealer.ledger.dealt, positions[..passed], positions)
   dealer.finish()
 }
 

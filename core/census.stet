@@ -4,8 +4,8 @@
 // Keys are numbered as they first appear, so nothing depends on their values, types or hashes.
 
 import parallel
-import ./counting { begins }
 import ./narrow { can_number }
+import ./proofs/list_lemmas { begins }
 import ./streams { Stream }
 
 part proofs/census, proofs/appearance

@@ -1,7 +1,7 @@
 // The Fisher-Yates shuffle, for records that fit in one core's cache.
 
-import ./counting { joined }
 import ./piles { tray_size }
+import ./proofs/list_lemmas { joined }
 import ./streams { Stream }
 import ./swaps { Swaps, max_ready, next_three }
 

@@ -2,8 +2,8 @@
 
 import parallel
 import ./census { Census, Labels, Rank, StripeSize, count_in, first_at }
-import ./counting_sorts { having }
 import ./narrow { Narrow, can_number, widened }
+import ./proofs/sort_lemmas { having }
 import ./quotas { Shares }
 import ./rarest { are_classified, classify, counts_under }
 import ./splits { Assignment, Split, are_parts }

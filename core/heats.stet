@@ -1,10 +1,10 @@
 // Finds the records of one stripe that finish a weighted race by a cutoff. A cheap test rules out
 // most of the others, and the rest are packed into heats, whose times vectors work out together.
 
-import ./counting { are_at, is_drawn_from, leading_to }
 import ./finish_times { Deadline, chance_at, chance_of, exponential, time_key }
 import ./marks { each_mark, is_marked }
 import ./piles { Dealer }
+import ./proofs/list_lemmas { are_at, is_drawn_from, leading_to }
 import ./ranking { Finisher, indexes_of }
 import ./streams { Stream, row_size }
 

@@ -6,8 +6,8 @@
 
 import masks
 import parallel
-import ./counting_sorts { are_placed, having, start_of }
 import ./narrow { Narrow, widened }
+import ./proofs/sort_lemmas { are_placed, having, start_of }
 
 part proofs/partition
 
@@ -81,7 +81,7 @@ pub fn partition<T: Copy + Owned, Part: Narrow>(
           + having(records[first..end], keys[first..end], part),
       )
     } by {
-      counting_sorts.having_join(records, keys, part, first, end)
+      sort_lemmas.having_join(records, keys, part, first, end)
     }
 
     collect_round(edit lists, blocks)
@@ -175,7 +175,7 @@ inline fn Block.group<T: Copy + Owned, Part: Narrow>(
     invariant total == start_of(keys, part)
     invariant every other in 0..part { tops[other] == start_of(keys, other) }
 
-    proof counting_sorts.next_start(keys, part)
+    proof sort_lemmas.next_start(keys, part)
     (top, total) = (total, total + top)
   }
 
@@ -186,9 +186,7 @@ inline fn Block.group<T: Copy + Owned, Part: Narrow>(
     invariant if parts.size <= records.size { are_placed(records, tops, items, keys, at) }
 
     top = tops[part.widened()]
-    proof if parts.size <= records.size {
-      counting_sorts.place_next(records, tops, items, keys, at)
-    }
+    proof if parts.size <= records.size { sort_lemmas.place_next(records, tops, items, keys, at) }
 
     records[top] = record_at(at)
     tops[part.widened()] = top + 1

@@ -4,7 +4,7 @@
 // so memory is only written a few whole cache lines at a time. A run either goes to a list of
 // spilled runs, or stays home, over records that have already been dealt.
 
-import ./counting { begins, is_drawn_from, joined }
+import ./proofs/list_lemmas { begins, is_drawn_from, joined }
 
 part proofs/piles
 
@@ -150,7 +150,7 @@ inline fn Dealer.add(edit self, pile: u16, take record: T) -> Bool {
   }
 
   proof if @has_trays(-1) and pile < @ledger.piles.size {
-    counting.push_to_one(@ledger.piles, @ledger.dealt, pile, record)
+    list_lemmas.push_to_one(@ledger.piles, @ledger.dealt, pile, record)
   }
 
   @ledger = proof_only(

@@ -6,12 +6,12 @@
 // deals those that finish by that cutoff onto piles, by time, and each pile is sorted in cache.
 
 import parallel
-import ./counting { is_drawn_from }
 import ./finish_times { chance_at, exponential, time_key }
 import ./heats { are_valid, deal_finishers, drawable, is_bad, is_valid }
 import ./piles {
   Dealer, PileCount, Piles, all_dealt, gathered, gathered_below, max_dealt, max_piles,
 }
+import ./proofs/list_lemmas { is_drawn_from }
 import ./ranking { Cells, Finisher, indexes_of }
 import ./streams { Stream }
 
@@ -222,7 +222,7 @@ fn first_ranked(stripes: [Piles<Finisher>], bounds: [Int], plan: Plan, count: Si
   proof if is_ready {
     ranked = indexes_of(gathered_below(stripes, plan.pile_count))
     piles.gathers_all(stripes, plan.pile_count)
-    counting.drawn_in_turn(indexes, ranked, indexes_of(all_dealt(stripes)))
+    list_lemmas.drawn_in_turn(indexes, ranked, indexes_of(all_dealt(stripes)))
   }
 
   indexes

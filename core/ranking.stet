@@ -1,8 +1,8 @@
 // Sorts one pile of a race's finishers. Their times are random, so within a pile's narrow range
 // they're spread almost evenly, and a finisher's time nearly gives its place.
 
-import ./counting { is_drawn_from, joined }
-import ./counting_sorts { are_placed, start_of }
+import ./proofs/list_lemmas { is_drawn_from, joined }
+import ./proofs/sort_lemmas { are_placed, start_of }
 
 pub data Finisher { time: Int, index: Int }
 
@@ -67,7 +67,7 @@ pub fn rank(runs: [[Finisher]], earliest: Int, latest: Int, edit out: [Int]) {
 
   for place, edit index in out { index = finishers[place].index }
 
-  proof counting.drawn_start(indexes_of(finishers), indexes_of(joined(runs)), out.size)
+  proof list_lemmas.drawn_start(indexes_of(finishers), indexes_of(joined(runs)), out.size)
 }
 
 // Returns the finishers in order of time, apart from groups of a few neighbors.
@@ -81,7 +81,7 @@ fn nearly_sorted(runs: [[Finisher]], size: Size, cells: Cells) -> List<Finisher>
   for number, run in runs {
     invariant done == joined(runs[..number]).size and done <= all.size
 
-    proof counting.run_in_joined(runs, number)
+    proof list_lemmas.run_in_joined(runs, number)
     later = runs[min(number + 4, runs.size - 1)]
     for at, finisher in run {
       invariant every cell, top in tops { top == keys[..done + at].count_of(cell) }
@@ -109,11 +109,11 @@ fn nearly_sorted(runs: [[Finisher]], size: Size, cells: Cells) -> List<Finisher>
   for number, run in runs {
     invariant done == joined(runs[..number]).size and finishers.size == all.size
 
-    proof counting.run_in_joined(runs, number)
+    proof list_lemmas.run_in_joined(runs, number)
     for at, finisher in run {
       invariant are_placed(finishers, tops, all, keys, done + at)
 
-      proof counting_sorts.place_next(finishers, tops, all, keys, done + at)
+      proof sort_lemmas.place_next(finishers, tops, all, keys, done + at)
       edit top = tops[cells.cell_of(finisher.time)]
       finishers.prefetch(top)
       finishers[top] = finisher
@@ -123,7 +123,7 @@ fn nearly_sorted(runs: [[Finisher]], size: Size, cells: Cells) -> List<Finisher>
     spec done += run.size
   }
 
-  proof counting_sorts.all_placed(finishers, tops, all, keys)
+  proof sort_lemmas.all_placed(finishers, tops, all, keys)
   for (start, end) in crowded { finishers[start..end].sort_by_int(finisher => finisher.time) }
 
   finishers

@@ -1,10 +1,10 @@
 // What the plain and the grouped split have in common. Each draws a part for every record in its
 // own way, and then the records are copied into their parts.
 
-import ./counting { joined }
-import ./counting_sorts { by_keys, having }
 import ./narrow { Narrow, widened }
 import ./partition { Rounds, partition }
+import ./proofs/list_lemmas { joined }
+import ./proofs/sort_lemmas { by_keys, having }
 
 // Each record's part, and each part's size.
 pub data Assignment<Part: Narrow> { part_of: List<Part>, sizes: List<Int> }
@@ -40,5 +40,5 @@ pub proof fn parts_keep_all<T: Exact>(lists: [[T]], records: [T], part_of: [Int]
     identical(joined(lists[..count]), by_keys(records, part_of, count))
   }
 
-  counting_sorts.keeps_all(records, part_of, lists.size)
+  sort_lemmas.keeps_all(records, part_of, lists.size)
 }

@@ -5,9 +5,9 @@
 import parallel
 import ./buckets { Layout }
 import ./census { Census, Labels, Rank, StripeSize, are_ranked, count_in }
-import ./counting_sorts { having }
 import ./decks { are_quotas, is_deck, shuffle_deck }
 import ./narrow { Narrow, can_number, widened }
+import ./proofs/sort_lemmas { having }
 import ./quotas { Shares, allot, is_within_one }
 import ./splits { Assignment, Split, are_parts }
 import ./streams { Stream }

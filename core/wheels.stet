@@ -10,7 +10,7 @@
 
 import parallel
 import ./buckets { Layout }
-import ./counting
+import ./proofs/list_lemmas
 import ./quotas { Shares }
 import ./streams { Stream }
 

@@ -29,8 +29,8 @@ pub proof fn drawn_with_weight(drawn: [Int], weights: [F64]) {
       and 0 <= index < weights.size
       and weights[index] > 0.0
   } by {
-    counting.drawn_count(drawn, drawable(weights, 0, weights.size), index)
-    counting.count_in_range(weights.size, index)
+    list_lemmas.drawn_count(drawn, drawable(weights, 0, weights.size), index)
+    list_lemmas.count_in_range(weights.size, index)
     count_drawable(weights, weights.size, index)
   }
 }
@@ -74,8 +74,8 @@ proof fn at_most_each_drawable<T: Exact>(
 
   if end > 0 {
     at_most_each_drawable(indexes, records, weights, record, end - 1)
-    counting.one_more_index(indexes, records, record, end - 1)
-    counting.drawn_count(indexes, drawable(weights, 0, weights.size), end - 1)
+    list_lemmas.one_more_index(indexes, records, record, end - 1)
+    list_lemmas.drawn_count(indexes, drawable(weights, 0, weights.size), end - 1)
     count_drawable(weights, weights.size, end - 1)
     drawable_join(weights, 0, end - 1, end)
   }
@@ -95,7 +95,7 @@ proof fn draw_next(drawn: [Int], weights: [F64], start: Int, passed: Int, index:
   claim is_drawn_from(drawn + [index], drawable(weights, start, index + 1))
 
   draw_later(drawn, weights, start, passed, index)
-  counting.drawn_together(drawn, drawable(weights, start, index), [index], [index])
+  list_lemmas.drawn_together(drawn, drawable(weights, start, index), [index], [index])
 }
 
 // Whether no zero weight is marked, and nothing past the last weight.

@@ -51,7 +51,7 @@ proof fn runs_by_blocks<T: Owned>(
     last = blocks.size - 1
     middle = min(first + last * block_size, keys.size)
     runs_by_blocks(blocks[..last], records, keys, first, block_size, part)
-    counting_sorts.having_join(records[first..], keys[first..], part, middle - first, end - first)
+    sort_lemmas.having_join(records[first..], keys[first..], part, middle - first, end - first)
   }
 }
 

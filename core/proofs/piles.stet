@@ -113,7 +113,7 @@ pub proof fn drawn_by_stripes<T: Owned>(dealt: [Piles<T>], records: [T], stripe_
     start = earlier.size * stripe_size
     end = min(start + stripe_size, records.size)
     drawn_by_stripes(earlier, records, stripe_size)
-    counting.drawn_together(
+    list_lemmas.drawn_together(
       all_dealt(earlier),
       records[..start],
       last.ledger.dealt,

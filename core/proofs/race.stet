@@ -36,7 +36,7 @@ proof fn drawn_by_stripes(stripes: [Piles<Finisher>], weights: [F64], stripe_siz
     start = earlier.size * stripe_size
     end = min(start + stripe_size, weights.size)
     drawn_by_stripes(earlier, weights, stripe_size)
-    counting.drawn_together(
+    list_lemmas.drawn_together(
       indexes_of(all_dealt(earlier)),
       drawable(weights, 0, start),
       indexes_of(last.ledger.dealt),

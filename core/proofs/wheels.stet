@@ -234,7 +234,7 @@ spec fn are_reordered(
 }
 
 proof fn same_groups(order: [Int], groups: [Group], row: [Group]) {
-  require is_permutation(order, range_list(0, groups.size)), counting.are_at(row, order, groups)
+  require is_permutation(order, range_list(0, groups.size)), list_lemmas.are_at(row, order, groups)
   claim is_permutation(row, groups)
 
   if groups.first() is some(first) {
