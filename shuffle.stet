@@ -181,6 +181,8 @@ pub fn sample_indexes(size: Size, count: Size, seed: u64) -> List<Int> fails Sam
     result.size == count and is_drawn_from(result, range_list(0, size))
   }
 
+  // The claim above covers this one, which is for callers' proofs. They can't name `is_drawn_from`
+  // or use its lemmas, and the prover doesn't work out for itself that the indexes differ.
   claim if succeeds {
     result.all_distinct(index => index) and result.all(index => 0 <= index < size)
   }
@@ -205,6 +207,8 @@ pub fn weighted_sample<T: Copy + Owned>(
     is_drawn_from(result, with_weight(records, weights, 0, records.size))
   }
 
+  // The claim above covers this one, which is for callers' proofs. It says that a record with zero
+  // weight is never sampled, in terms that they can use and that don't rely on `with_weight`.
   claim if succeeds {
     every drawn in result {
       any index in 0..records.size { identical(drawn, records[index]) and weights[index] > 0.0 }
@@ -229,6 +233,8 @@ pub fn weighted_indexes(weights: [F64], count: Size, seed: u64) -> List<Int> fai
     uses nothing {
   claim if succeeds { result.size == count }
   claim if succeeds { is_drawn_from(result, drawable(weights, 0, weights.size)) }
+
+  // The claim above covers these two, which are for callers' proofs, as in the other samples.
   claim if succeeds { result.all_distinct(index => index) }
   claim if succeeds {
     every index in result { 0 <= index < weights.size and weights[index] > 0.0 }
