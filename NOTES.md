@@ -13,8 +13,6 @@ None.
 7. The workers' batches, taken in turn with worker 0 first in each step, are exactly the seed's order. Every worker gets the same number, and none is empty or larger than the batch size. A request that can't meet this is refused. Every step before the last two is full. The batches of the last two steps, or of the only one, differ in size by one at most, and the larger ones are taken first. So with two steps or more, none has fewer records than half the batch size, rounded down.
 
 ## Other rules
-- A shuffle, a weighted sample, a plain split and a grouped split that are given the same seed are unrelated to each other.
 - Any positive weight can be drawn, however small. A weight of -0.0 counts as zero.
-- Renaming the categories or the groups doesn't change a split, but reordering the records or the shares does. Adding or removing a record may change the whole outcome of any call.
-- A share of zero gives an empty part.
+- Reordering the records or the shares changes a split. Adding or removing a record may change the whole outcome of any call.
 - A request for batches that's wrong in several ways is refused for the first of these: the number of records, the batch size, the number of workers, the worker's number, and records that can't be shared out. A bad request is refused even if it has no records.
