@@ -122,12 +122,10 @@ pub fn stripe_size_for<K: Key + Copy>(keys: [K]) -> StripeSize {
   // Each test finds lists that the other misses. The start says nothing of what follows a stretch
   // that's in order. Probes miss keys that never come back, such as groups of one record, and those
   // take a little less memory in few stripes.
-  has_many = begins_with_many(keys) or are_many_scattered(keys)
-  stripes = if has_many { few_stripes } else { many_stripes }
+  begins_with_many = Set.of(keys[..start_size]).size > few_keys
+  stripes = if begins_with_many or are_many_scattered(keys) { few_stripes } else { many_stripes }
   keys.size.ceil_div(stripes).clamp(least_stripe_size, u32.max_value())
 }
-
-fn begins_with_many<K: Key + Copy>(keys: [K]) -> Bool { Set.of(keys[..start_size]).size > few_keys }
 
 // Whether probes along the whole list meet many keys, and come back to one that they've left, which
 // they never do if it's all in order. Two probes share a key as two people do a birthday, so a few
